@@ -1,0 +1,82 @@
+// The film of water on the moss, as a whole depth in each cell.
+import ./land { Cell, Land, cell_count, columns }
+import ./life { Moisture }
+
+// A film is thin up to this depth, and wet above it.
+pub const thin_depth = 200
+
+// The leaves hold on to this much, and only what's above it can run or seep away.
+pub const held_depth = 1300
+pub const greatest_depth = 6000
+
+pub type Depth = Int where 0 <= it <= greatest_depth
+
+pub type Film { pub readonly depths: List<Depth> } where depths.size == cell_count
+
+pub fn Film.new() -> Film {
+  claim every cell in 0..cell_count { result.depths[cell] == 0 }
+
+  Film { depths: List.filled(cell_count, 0) }
+}
+
+pub fn Film.moisture(self, cell: Cell) -> Moisture {
+  depth = @depths[cell]
+  if depth > thin_depth { :wet } else if depth > 0 { :thin } else { :dry }
+}
+
+// Deepens a cell's film to `depth`, unless it's that deep already.
+pub fn Film.fill(edit self, cell: Cell, depth: Depth) {
+  claim @depths[cell] == max(old @depths[cell], depth)
+  claim every other in 0..cell_count { other == cell or @depths[other] == (old @depths)[other] }
+
+  @depths[cell] = max(@depths[cell], depth)
+}
+
+// Lets the water run and dry for one tick.
+pub fn Film.tick(edit self, ground: Land) {
+  // A film always turns thin before it dries, so a bear has its warning.
+  claim every cell in 0..cell_count {
+    if (old self).moisture(cell) == :wet { @moisture(cell) != :dry }
+  }
+
+  // Water doesn't appear by itself.
+  claim @depths.sum() <= old @depths.sum()
+
+  @run(ground)
+  @dry(ground)
+}
+
+// Each cell trades with the one on its right and the one below. The last column trades with the
+// first, which does no harm, since both are bare stone.
+fn Film.run(edit self, ground: Land) {
+  claim @depths.sum() == old @depths.sum()
+  claim every cell in 0..cell_count { @depths[cell] >= min((old @depths)[cell], held_depth) }
+
+  for cell in 0..cell_count - columns {
+    @level_out(cell, cell + 1, ground)
+    @level_out(cell, cell + columns, ground)
+  }
+}
+
+fn Film.level_out(edit self, a: Cell, b: Cell, ground: Land) {
+  if @depths[a] <= held_depth and @depths[b] <= held_depth { return }
+
+  drop = @depths[a] + ground[a].level - @depths[b] - ground[b].level
+  (high, low) = if drop > 0 { (a, b) } else { (b, a) }
+  free = max(@depths[high] - held_depth, 0)
+  amount = min(min(drop.abs(), free) / 12, greatest_depth - @depths[low])
+  @depths[high] -= amount
+  @depths[low] += amount
+}
+
+fn Film.dry(edit self, ground: Land) {
+  // Every film gets shallower, so that no wet spell lasts unless it's watered.
+  claim every cell in 0..cell_count { @depths[cell] < (old @depths)[cell] or @depths[cell] == 0 }
+
+  for cell in 0..cell_count {
+    depth = @depths[cell]
+    if depth == 0 { continue }
+    seepage = max(depth - held_depth, 0) / 128
+    @depths[cell] = max(depth - ground[cell].drying - seepage, 0)
+  }
+}

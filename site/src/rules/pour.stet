@@ -1,0 +1,34 @@
+// The ways in which water reaches the moss.
+import shading { Vec2, smoothstep }
+import ./film { Film }
+import ./land
+
+// A drop adds to the film, so drops in one place make a pool. Mist only clings, and tops the film
+// up to its own depth, however long it's sprayed. A spritz is a lighter mist.
+pub table Kind | radius: F32 | depth: F32 {
+  drop         | 17          | 3600
+  mist         | 34          | 1200
+  spritz       | 34          | 680
+}
+
+pub data Pour { kind: Kind, at: Vec2 }
+
+pub fn Pour.wet(self, edit water: Film) {
+  claim every cell in 0..land.cell_count { water.depths[cell] >= (old water.depths)[cell] }
+
+  reach = shading.vec2(0, @kind.radius)
+  for cell in land.cell_at(@at - reach) / land.columns * land.columns..land.cell_count {
+    offset = land.center_of(cell) - @at
+    if offset.y > @kind.radius { return }
+    if offset.x.abs() > @kind.radius { continue }
+
+    depth = @kind.depth_at(offset.length())
+    total = if @kind == :drop { water.depths[cell] + depth } else { depth }
+    water.fill(cell, min(total, film.greatest_depth))
+  }
+}
+
+fn Kind.depth_at(self, distance: F32) -> film.Depth {
+  core = @radius * (if self == :drop { 0.3 } else { 0.65 })
+  (@depth * smoothstep(@radius, core, distance)).to_int_clamped(0, film.greatest_depth)
+}
