@@ -1,0 +1,56 @@
+// A bear in its place on the moss, and how it crawls.
+import random { Rng }
+import shading { Vec2, direction }
+import ./algae { Algae }
+import ./film { Film }
+import ./land { Cell }
+import ./life { Life }
+
+// How far a bear crawls in a tick, and how far ahead it smells food.
+const stride: F32 = 0.17
+const reach: F32 = 3.5
+
+// `came_from` and `last_heading` are from the tick before, so that the picture can glide between
+// ticks.
+pub data Body {
+  at: Vec2,
+  heading: F32,
+  cell: Cell,
+  came_from: Vec2,
+  last_heading: F32,
+  distance_crawled: F32 = 0,
+}
+
+pub fn Body.new(at: Vec2, heading: F32) -> Body {
+  Body { at, heading, cell: land.cell_at(at), came_from: at, last_heading: heading }
+}
+
+pub data Bear { id: Int, life: Life, body: Body, generation: Int = 0, eggs_laid: Int = 0 }
+
+pub fn Body.stand(edit self) { (@came_from, @last_heading) = (@at, @heading) }
+
+// Takes one step toward food, or turns away from the water's edge.
+pub fn Body.crawl(edit self, food: Algae, water: Film, edit rng: Rng) {
+  // A bear never crawls out of the wet.
+  claim @cell == old @cell or water.moisture(@cell) == :wet
+
+  (left, right) = (@smell(-0.7, food, water), @smell(0.7, food, water))
+  @heading += shading.sign(F32(right - left)) * 0.14 + F32(rng.float() - 0.5) * 0.3
+
+  // It dawdles where there's something to eat.
+  step = if food.beads[@cell] > 0 { stride * 0.35 } else { stride }
+  ahead = @at + direction(@heading) * step
+  cell = land.cell_at(ahead)
+  if water.moisture(cell) == :wet and land.outwardness(ahead) < 0.98 {
+    (@at, @cell) = (ahead, cell)
+    @distance_crawled += step
+  } else {
+    @heading += 0.4
+  }
+}
+
+// The beads that lie to one side of straight ahead, or -1 if it isn't wet there.
+fn Body.smell(self, turn: F32, food: Algae, water: Film) -> Int {
+  cell = land.cell_at(@at + direction(@heading + turn) * reach)
+  if water.moisture(cell) == :wet { food.beads[cell] } else { -1 }
+}
