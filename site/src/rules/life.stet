@@ -163,7 +163,7 @@ pub fn Life.lay(edit self, mutation: Mutation) -> Life {
   Life.new((@delay + mutation).clamp(shortest_delay, longest_delay), endowment)
 }
 
-spec fn after_tick(before: Life, moisture: Moisture) -> Life {
+pub spec fn after_tick(before: Life, moisture: Moisture) -> Life {
   var bear = before
   bear.tick(moisture)
   bear

@@ -1,0 +1,137 @@
+// All the bears and their food, with the books that account for every unit of their energy.
+import math { tau }
+import random { Rng }
+import shading { Vec2, vec2 }
+import ./algae { Algae }
+import ./bear { Bear, Body }
+import ./film { Film }
+import ./land { Land }
+import ./life { Life, curling_cost, waking_cost }
+
+pub const founder_count = 2600
+
+// Food runs short well before this, which only keeps a slow computer safe.
+pub const most_bears = 6000
+
+// `supplied` is the energy that there was at the start, and all that the algae have made since.
+// `lost` is what the dead took with them.
+pub data Ledger { supplied: Int, wakings: Int = 0, curlings: Int = 0, lost: Int = 0 }
+
+pub fn Ledger.spent(self) -> Int { @wakings * waking_cost + @curlings * curling_cost }
+
+// The bears are in order of their ids, which count up from 0 as they're laid.
+pub type Colony {
+  pub readonly bears: List<Bear>,
+  pub readonly food: Algae,
+  pub readonly ledger: Ledger,
+  pub readonly next_id: Int,
+}
+  // Energy comes only from the algae, and goes only to waking, to curling and with the dead.
+  claim stored_in(@bears) + @food.beads.sum() + @ledger.spent() + @ledger.lost == @ledger.supplied
+  claim @bears.size <= most_bears
+
+pub fn stored_in(bears: [Bear]) -> Int { bears.sum(bear => bear.life.energy) }
+
+// The founders are asleep, and each delay is as likely in one place as in any other.
+pub fn Colony.new(ground: Land, edit rng: Rng) -> Colony {
+  claim every bear in result.bears { bear.life.stage == :dormant }
+
+  var bears = List<Bear>()
+  for id in 0..founder_count {
+    invariant bears.size == id and every bear in bears { bear.life.stage == :dormant }
+
+    bears.push(founder(id, edit rng))
+  }
+
+  food = Algae.new(ground, edit rng)
+  ledger = Ledger { supplied: stored_in(bears) + food.beads.sum() }
+  Colony { bears, food, ledger, next_id: founder_count }
+}
+
+fn founder(id: Int, edit rng: Rng) -> Bear {
+  delay = rng.between(life.shortest_delay, life.longest_delay)
+  Bear {
+    id,
+    life: Life.new(delay, rng.between(8, 16), age: rng.between(1, life.lifespan / 2)),
+    body: Body.new(place_on_moss(edit rng), F32(rng.float() * tau)),
+  }
+}
+
+// Places in the crevices are the likeliest.
+fn place_on_moss(edit rng: Rng) -> Vec2 {
+  loop {
+    at = vec2(F32(rng.float() - 0.5), F32(rng.float() - 0.5)) * land.extent
+    if land.outwardness(at) < 0.96 and rng.chance(0.3 + F64(land.hollowness(at))) { return at }
+  }
+}
+
+// Every bear lives through one tick in the water that's around it.
+pub fn Colony.react(edit self, water: Film) {
+  claim @bears.size == old @bears.size
+  claim every at, was in old @bears {
+    identical(@bears[at], Bear {
+      ..was,
+      life: life.after_tick(was.life, water.moisture(was.body.cell)),
+    })
+  }
+
+  for at in 0..@bears.size {
+    edit bear = @bears[at]
+    before = bear.life.stage
+    bear.life.tick(water.moisture(bear.body.cell))
+    if bear.life.stage == before { continue }
+    if bear.life.stage == :waking { @ledger.wakings += 1 }
+    if bear.life.stage == :curling { @ledger.curlings += 1 }
+  }
+}
+
+// The algae grow, and the active bears that are in the wet crawl and eat.
+pub fn Colony.forage(edit self, ground: Land, water: Film, edit rng: Rng) {
+  @ledger.supplied += @food.grow(ground, water, edit rng)
+  for at in 0..@bears.size {
+    edit bear = @bears[at]
+    bear.body.stand()
+    if bear.life.stage != :active or water.moisture(bear.body.cell) != :wet { continue }
+    bear.body.crawl(@food, water, edit rng)
+    if bear.life.is_hungry() and @food.graze(bear.body.cell) { bear.life.eat() }
+  }
+}
+
+// Each bear that's full and in the wet lays an egg.
+pub fn Colony.breed(edit self, water: Film, edit rng: Rng) {
+  claim stored_in(@bears) == old stored_in(@bears)
+
+  for at in 0..@bears.size {
+    if @bears.size == most_bears { return }
+    edit parent = @bears[at]
+    if not parent.life.can_lay() or water.moisture(parent.body.cell) != :wet { continue }
+    egg = lay_egg(edit parent, @next_id, edit rng)
+    @bears.push(egg)
+    @next_id += 1
+  }
+}
+
+fn lay_egg(edit parent: Bear, id: Int, edit rng: Rng) -> Bear {
+  proved require parent.life.can_lay()
+
+  parent.eggs_laid += 1
+  Bear {
+    id,
+    life: parent.life.lay(rng.between(-life.largest_mutation, life.largest_mutation)),
+    body: Body.new(parent.body.at, F32(rng.float() * tau)),
+    generation: parent.generation + 1,
+  }
+}
+
+// Removes the dead, once they've faded from sight.
+pub fn Colony.sweep(edit self) {
+  claim identical(@bears, (old @bears).filter(bear => not bear.life.has_faded()))
+
+  @ledger.lost += stored_in(@bears.filter(bear => bear.life.has_faded()))
+  @bears.retain(bear => not bear.life.has_faded())
+}
+
+pub fn Colony.find(self, id: Int) -> Bear? {
+  bear = try @bears.get(@bears.partition_point(bear => bear.id < id))
+  if bear.id == id { bear } else { none }
+}

@@ -1,0 +1,49 @@
+import shading { Vec2, vec2 }
+import ./life
+
+fn Cushion.run(edit self, ticks: Int) {
+  for _ in 0..ticks { @tick() }
+}
+
+fn Cushion.soak(edit self, at: Vec2, ticks: Int) {
+  for _ in 0..ticks {
+    @receive(Pour { kind: :mist, at })
+    @tick()
+  }
+}
+
+test "nothing changes in a drought" {
+  var cushion = Cushion.new(1)
+  before = cushion.colony
+  cushion.run(200)
+  expect cushion.colony == before and before.bears.size == 2600
+}
+
+test "a wet spell wakes just the bears under it whose delays it outlasts" {
+  var cushion = Cushion.new(1)
+  cushion.soak(vec2(20, 10), 30)
+  for bear in cushion.colony.bears {
+    distance = (bear.body.at - vec2(20, 10)).length()
+    if distance < 20 { expect bear.life.is_out() == (bear.life.delay <= 30) }
+    if distance > 38 { expect bear.life.stage == :dormant }
+  }
+
+  expect cushion.colony.ledger.wakings == cushion.colony.bears.count(bear => bear.life.is_out()) > 0
+}
+
+test "a long soak brings eggs, and everyone is asleep or gone once it has dried" {
+  var cushion = Cushion.new(1)
+  cushion.soak(vec2(60, 0), 300)
+  expect cushion.colony.bears.count(bear => bear.generation > 0) > 100
+  cushion.run(250)
+  expect cushion.colony.bears.all(bear => bear.life.stage == :dormant)
+}
+
+test "a bear is found by its id, until it has died and faded" {
+  var cushion = Cushion.new(1)
+  cushion.soak(vec2(60, 0), 700)
+  expect cushion.colony.ledger.lost > 0
+  for id in 0..=cushion.colony.next_id {
+    expect cushion.colony.find(id) == cushion.colony.bears.first_where(bear => bear.id == id)
+  }
+}
