@@ -27,6 +27,23 @@ pub fn Body.new(at: Vec2, heading: F32) -> Body {
 
 pub data Bear { id: Int, life: Life, body: Body, generation: Int = 0, eggs_laid: Int = 0 }
 
+// A bear that could curl is never left out where it isn't wet, and so is never the one that dries.
+pub spec fn Bear.heeds_the_water(self, water: Film) -> Bool {
+  if @life.can_afford_to_curl() {
+    @life.stage != :dried and (not @life.is_out() or water.moisture(@body.cell) == :wet)
+  } else {
+    true
+  }
+}
+
+// Only an active bear moves, eats or lays.
+pub spec fn Bear.rests_unless_active(self, was: Bear) -> Bool {
+  @id == was.id
+    and @life.stage == was.life.stage
+    and @life.delay == was.life.delay
+    and (was.life.stage == :active or (@life == was.life and identical(@body.at, was.body.at)))
+}
+
 pub fn Body.stand(edit self) { (@came_from, @last_heading) = (@at, @heading) }
 
 // Takes one step toward food, or turns away from the water's edge.

@@ -17,7 +17,7 @@ pub const most_bears = 6000
 // `lost` is what the dead took with them.
 pub data Ledger { supplied: Int, wakings: Int = 0, curlings: Int = 0, lost: Int = 0 }
 
-pub fn Ledger.spent(self) -> Int { @wakings * waking_cost + @curlings * curling_cost }
+spec fn Ledger.spent(self) -> Int { @wakings * waking_cost + @curlings * curling_cost }
 
 // The bears are in order of their ids, which count up from 0 as they're laid.
 pub type Colony {
@@ -31,6 +31,10 @@ pub type Colony {
   claim @bears.size <= most_bears
 
 pub fn stored_in(bears: [Bear]) -> Int { bears.sum(bear => bear.life.energy) }
+
+pub spec fn Colony.heeds(self, water: Film) -> Bool {
+  every bear in @bears { bear.heeds_the_water(water) }
+}
 
 // The founders are asleep, and each delay is as likely in one place as in any other.
 pub fn Colony.new(ground: Land, edit rng: Rng) -> Colony {
@@ -87,6 +91,10 @@ pub fn Colony.react(edit self, water: Film) {
 
 // The algae grow, and the active bears that are in the wet crawl and eat.
 pub fn Colony.forage(edit self, ground: Land, water: Film, edit rng: Rng) {
+  claim @bears.size == old @bears.size
+  claim every at, was in old @bears { @bears[at].rests_unless_active(was) }
+  claim if old @heeds(water) { @heeds(water) }
+
   @ledger.supplied += @food.grow(ground, water, edit rng)
   for at in 0..@bears.size {
     edit bear = @bears[at]
@@ -100,6 +108,9 @@ pub fn Colony.forage(edit self, ground: Land, water: Film, edit rng: Rng) {
 // Each bear that's full and in the wet lays an egg.
 pub fn Colony.breed(edit self, water: Film, edit rng: Rng) {
   claim stored_in(@bears) == old stored_in(@bears)
+  claim @bears.size >= old @bears.size
+  claim every at, was in old @bears { @bears[at].rests_unless_active(was) }
+  claim if old @heeds(water) { @heeds(water) }
 
   for at in 0..@bears.size {
     if @bears.size == most_bears { return }

@@ -4,6 +4,7 @@ import ./bear { Bear }
 import ./colony { Colony }
 import ./film { Film }
 import ./land { Land }
+import ./life
 import ./pour { Pour }
 
 pub type Cushion {
@@ -13,6 +14,8 @@ pub type Cushion {
   pub readonly ticks: Int = 0,
   rng: Rng,
 }
+  // However it's watered, the only bears that dry out are those that were too weak to curl.
+  claim @colony.heeds(@water)
 
 pub fn Cushion.new(seed: Int) -> Cushion {
   var rng = random.new(seed)
@@ -24,10 +27,23 @@ pub fn Cushion.new(seed: Int) -> Cushion {
 pub fn Cushion.receive(edit self, poured: Pour) { poured.wet(edit @water) }
 
 pub fn Cushion.tick(edit self) {
+  // No sleeper is ever lost, moved or charged, except that it wakes at the end of its delay.
+  claim every was in old @colony.bears {
+    if was.life.stage == :dormant {
+      any now in @colony.bears { is_sleeper_a_tick_later(was, now, @water) }
+    }
+  }
+
   @colony.sweep()
   @water.tick(@ground)
   @colony.react(@water)
   @colony.forage(@ground, @water, edit @rng)
   @colony.breed(@water, edit @rng)
   @ticks += 1
+}
+
+spec fn is_sleeper_a_tick_later(was: Bear, now: Bear, water: Film) -> Bool {
+  now.id == was.id
+    and identical(now.body.at, was.body.at)
+    and now.life == life.after_tick(was.life, water.moisture(was.body.cell))
 }

@@ -1,5 +1,4 @@
 import shading { Vec2, vec2 }
-import ./life
 
 fn Cushion.run(edit self, ticks: Int) {
   for _ in 0..ticks { @tick() }
