@@ -99,8 +99,8 @@ fn ground_at(at: Vec2) -> Ground {
   Ground {
     is_moss,
     level: i16((hollowness(at) * -700).to_int_clamped(-2000, 0)),
-    drying: if is_moss { (21 - shelter(at) * 14).to_int_clamped(1, 21) } else { fastest_drying },
-    fertility: if is_moss { 0.008 + F64(richness) * 0.04 } else { 0.0 },
+    drying: if is_moss { (21 - shelter(at) * 12).to_int_clamped(1, 21) } else { fastest_drying },
+    fertility: if is_moss { 0.01 + F64(richness) * 0.045 } else { 0.0 },
     crevice: nearest_crevice(at),
   }
 }

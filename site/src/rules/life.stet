@@ -15,7 +15,7 @@ pub const shortest_delay = 5
 pub const longest_delay = 100
 pub const waking_time = 10
 pub const curling_time = 10
-pub const chewing_time = 8
+pub const chewing_time = 7
 pub const fading_time = 50
 pub const lifespan = 700
 

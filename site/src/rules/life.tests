@@ -29,10 +29,10 @@ test "an hour's drought costs a sleeper nothing" {
 }
 
 test "waking for a passing drop costs more than it earns, and a long soak pays" {
-  expect energy_after_spell(delay: 5, spell: 30) == 6
+  expect energy_after_spell(delay: 5, spell: 30) == 7
   expect energy_after_spell(delay: 40, spell: 30) == 10
-  expect energy_after_spell(delay: 5, spell: 120) == 18
-  expect energy_after_spell(delay: 40, spell: 120) == 13
+  expect energy_after_spell(delay: 5, spell: 120) == 20
+  expect energy_after_spell(delay: 40, spell: 120) == 15
 }
 
 // What a bear that starts with ten units has left, if there's always food.

@@ -27,7 +27,7 @@ test "a drop wets the moss all round where it lands, and nowhere else" {
 
 test "the same mist passes in a sunny crevice, and lasts in a deep one" {
   expect 45 <= spell_after(:mist, 1, :nick) <= 60
-  expect 120 <= spell_after(:mist, 1, :well) <= 150
+  expect 105 <= spell_after(:mist, 1, :well) <= 120
 }
 
 test "drops add up, but mist doesn't" {

@@ -1,0 +1,24 @@
+import ./bear { Body }
+import ./life { Life, Moisture }
+
+fn bear_in(crevice: Crevice, delay: Delay, weather: [Moisture] = []) -> Bear {
+  var one = Bear { id: 0, life: Life.new(delay, 10), body: Body.new(crevice.middle, 0) }
+  for moisture in weather { one.life.tick(moisture) }
+  one
+}
+
+test "the living are counted by their crevice and their delay, and the dead aren't" {
+  soaked: List<Moisture> = List.filled(10, :wet)
+  bears = [
+    bear_in(:nick, 100),
+    bear_in(:nick, 11),
+    bear_in(:well, 10, soaked),
+    bear_in(:well, 5, soaked + [:dry]),
+  ]
+  count = Census.new(bears, land.survey())
+  expect (count.whole.asleep, count.whole.awake) == (2, 1)
+  expect count.whole.bands == [1, 1, 0, 0, 0, 0, 0, 0, 0, 1]
+  expect count.of(:nick).mean_delay() == 5.55
+  expect count.of(:well).mean_delay() == 1.0
+  expect count.of(:seam).mean_delay() is none
+}

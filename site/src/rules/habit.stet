@@ -1,0 +1,69 @@
+// Habits of watering, which repeat until they're changed.
+import shading { direction, fract, vec2 }
+import ./land
+import ./life { ticks_per_second }
+import ./pour { Kind, Pour }
+
+// `beats` has what's poured in each tick of one round, and `played` is the next of them.
+pub type Habit { beats: List<List<Pour>>, played: Size = 0 } where played < beats.size
+
+pub fn Habit.next(edit self) -> List<Pour> {
+  pours = @beats[@played]
+  @played = (@played + 1) % @beats.size
+  pours
+}
+
+fn Habit.lasting(seconds: Int) -> Habit {
+  require 1 <= seconds <= 600
+
+  Habit { beats: List.filled(seconds * ticks_per_second, []) }
+}
+
+// No water at all.
+pub fn drought() -> Habit { Habit.lasting(1) }
+
+// Mists that last in the deep crevices and pass in the sunny ones, with now and then a rain.
+pub fn changeable() -> Habit {
+  var habit = Habit.lasting(114)
+  habit.add(3 * ticks_per_second, Pour { kind: :drop, at: land.Crevice.fold.middle })
+  for k in 0..5 { habit.add_front(:mist, 10 + 15 * k, F32(k) * 2.3) }
+  habit.add_rain(86, 9)
+  habit
+}
+
+// Spritzes that pass everywhere, so that only the rain is worth waking for.
+pub fn teasing() -> Habit {
+  var habit = Habit.lasting(110)
+  for k in 0..6 { habit.add_front(:spritz, 11 * k, F32(k) * 2.3) }
+  habit.add_rain(68, 16)
+  habit
+}
+
+// Short rains, each of which is worth waking for.
+pub fn faithful() -> Habit {
+  var habit = Habit.lasting(26)
+  habit.add_rain(0, 3)
+  habit
+}
+
+fn Habit.add(edit self, tick: Int, poured: Pour) { @beats[tick].push(poured) }
+
+// A bank of mist that crosses the whole cushion in five seconds.
+fn Habit.add_front(edit self, kind: Kind, second: Int, angle: F32) {
+  for step in 0..=25 {
+    for lane in -2..=2 {
+      at = vec2(F32(step) * 9.6 - 120, F32(lane) * 44).rotate(direction(angle))
+      @add(second * ticks_per_second + step * 2, Pour { kind, at })
+    }
+  }
+}
+
+// Stepping by these two irrational fractions scatters the drops without leaving gaps.
+fn Habit.add_rain(edit self, second: Int, seconds: Int) {
+  count = 110 + seconds * 8
+  for k in 0..count {
+    place = vec2(fract(F32(k) * 0.7548777), fract(F32(k) * 0.5698403)) * 2 - vec2(1, 1)
+    tick = second * ticks_per_second + k * seconds * ticks_per_second / count
+    if place.length() < 1.05 { @add(tick, Pour { kind: :drop, at: place * land.radii }) }
+  }
+}
