@@ -1,0 +1,78 @@
+// How wet and how green each place looks. The rules' film changes in steps and by cells, and this
+// smooths it in time and in space.
+import gpu
+import graphics as g
+import shading { Camera2d, Rgba, Vec2, exp, noise, rgba, vec2 }
+import ../rules/film { Film }
+import ../rules/land
+
+// `depth` is 1 where the film turns thin. `green` runs from 0 to 1.
+pub data Patch { depth: F32 = 0, green: F32 = 0 }
+pub Patch is vector
+
+pub type Damp { pub readonly patches: List<Patch> }
+
+pub fn Damp.new() -> Damp { Damp { patches: List.filled(land.cell_count, Patch {}) } }
+
+// Leaves open within a couple of seconds, and take a little longer to wither.
+pub fn Damp.follow(edit self, water: Film, seconds: F32) {
+  (spreading, opening) = (1 - exp(seconds * -9), 1 - exp(seconds * -1.1))
+  withering = 1 - exp(seconds * -0.45)
+  for cell, edit patch in @patches {
+    depth = F32(water.depths[cell]) / F32(film.thin_depth)
+    patch.depth += (depth - patch.depth) * spreading
+    patch.green += if depth > 1 { (1 - patch.green) * opening } else { -patch.green * withering }
+  }
+}
+
+const texels_per_cell = 4
+const camera = Camera2d { top_left: land.extent * -0.5, size: land.extent }
+
+// The dampness as a texture, which any shader can read.
+pub data Field { texture: g.Texture }
+
+// `slope` is that of the water's surface.
+pub data Dampness { depth: F32, green: F32, slope: Vec2 }
+
+pub fn Field.at(self, at: Vec2) -> Dampness {
+  texel = @texture.sample(at / land.extent + vec2(0.5, 0.5))
+  Dampness { depth: texel.r, green: texel.g, slope: texel.ba() }
+}
+
+pub fn Damp.render(self, edit frame: g.Frame) -> Field {
+  patches = gpu.Buffer.of(@patches)
+  (width, height) = (land.columns * texels_per_cell, land.rows * texels_per_cell)
+  texture = frame.render_to_texture(width, height, shading.transparent, (edit pass) => {
+    pass.camera = camera
+    pass.fill_with_alpha(:replace, pixel => smoothed(patches, pixel.position_2d()))
+  })
+
+  Field { texture }
+}
+
+// A blend of the nine nearest cells. The place is jostled first, so that shores look ragged.
+fn smoothed(patches: gpu.Buffer<Patch>, at: Vec2) -> Rgba {
+  jostle = vec2(noise(at * 0.3), noise(at * 0.3 + vec2(40, 9))) - vec2(0.5, 0.5)
+  place = (at + land.extent / 2) / land.cell_size + jostle * 0.9
+  var sum = Patch {}, slope = Vec2.zero()
+  for k in 0..9 {
+    center = place.map(shading.floor) + vec2(F32(k % 3) - 0.5, F32(k / 3) - 0.5)
+    patch = patches.items()[land.cell_at(center * land.cell_size - land.extent / 2)]
+    (x, y) = (spline(place.x - center.x), spline(place.y - center.y))
+    sum += patch * (x.weight * y.weight)
+    slope += vec2(x.slope * y.weight, x.weight * y.slope) * patch.depth.sqrt()
+  }
+
+  // Beyond the grid, the texture's edge is repeated, so that has to be dry.
+  margin = land.extent / 2 - at.abs()
+  rgba(sum.depth, sum.green, slope.x, slope.y) * shading.smoothstep(1, 9, min(margin.x, margin.y))
+}
+
+data Spline { weight: F32, slope: F32 }
+
+// The quadratic B-spline, at this many cells from a cell's center.
+fn spline(x: F32) -> Spline {
+  if x.abs() < 0.5 { return Spline { weight: 0.75 - x * x, slope: -2 * x } }
+  rest = max(1.5 - x.abs(), 0)
+  Spline { weight: rest * rest / 2, slope: -rest * shading.sign(x) }
+}

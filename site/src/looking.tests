@@ -1,0 +1,65 @@
+// Helpers for the tests that open the page and look at its picture.
+import shading { Vec2, vec2 }
+import test_tabs { BrowserTab, TestColor, css, open_blank_tab, wait }
+import ./world
+
+// A tab, and the size of its canvas. It only draws when it's asked to, since that's slow.
+pub data Viewer { tab: BrowserTab, size: Vec2 }
+
+pub fn Viewer.new(width: Int = 800, height: Int = 600) -> Viewer {
+  tab = open_blank_tab()
+  tab.add_gpu()
+  tab.resize(width, height)
+  tab.set_frame_rate(4)
+  tab.set_gpu_drawing(false)
+  tab.visit("/")
+  wait(250ms)
+  box = tab.bounding_box(css("canvas"))
+  Viewer { tab, size: vec2(F32(box.width), F32(box.height)) }
+}
+
+// Lets half a second pass, and leaves a fresh picture on the canvas.
+pub fn Viewer.draw(self) {
+  @tab.set_gpu_drawing(true)
+  wait(500ms)
+}
+
+pub fn Viewer.wait(self, time: Duration) {
+  @tab.set_gpu_drawing(false)
+  wait(time)
+}
+
+fn Viewer.pixel_of(self, at: Vec2) -> Vec2 {
+  camera = world.camera_for(@size.x / @size.y)
+  (at - camera.top_left) / camera.size * @size
+}
+
+pub fn Viewer.point_at(self, at: Vec2) {
+  pixel = @pixel_of(at)
+  @tab.point_at(css("canvas"), F64(pixel.x), F64(pixel.y))
+}
+
+pub fn Viewer.touch(self, at: Vec2) {
+  @point_at(at)
+  @tab.pointer_down()
+  @tab.pointer_up()
+}
+
+pub fn Viewer.color_at(self, at: Vec2) -> TestColor {
+  pixel = @pixel_of(at)
+  @tab.color_at(css("canvas"), F64(pixel.x), F64(pixel.y))
+}
+
+// The mean of nine points, which evens out the single leaves and bears.
+pub fn Viewer.color_around(self, at: Vec2) -> TestColor {
+  colors = List.filled_by(9, k => @color_at(at + vec2(F32(k % 3 - 1), F32(k / 3 - 1)) * 2.5))
+  TestColor {
+    r: colors.sum(color => color.r) / 9,
+    g: colors.sum(color => color.g) / 9,
+    b: colors.sum(color => color.b) / 9,
+  }
+}
+
+pub fn is_brown(color: TestColor) -> Bool { color.r > color.g + 8 and color.g > color.b + 8 }
+
+pub fn is_green(color: TestColor) -> Bool { color.g > color.r + 12 and color.g > color.b + 12 }
