@@ -1,5 +1,6 @@
 import test_tabs { open_tab }
-import ./looking { Viewer, is_brown, is_green }
+import ./rules/bear { Bear }
+import ./looking { Viewer, is_blue, is_brown, is_green, is_orange }
 
 with test_tabs
 
@@ -19,6 +20,23 @@ test "brown moss stands on gray stone, and turns green where it's touched" {
   viewer.draw()
   expect is_green(viewer.color_around(hummock))
   expect is_brown(viewer.color_around(far_hummock))
+}
+
+// The page's first cushion always has these bears. Those with close neighbors are left out.
+fn founders_apart() -> List<Bear> {
+  all = World.new(1).moss.colony.bears
+  all.filter(one => all.count(other => (other.body.at - one.body.at).length() < 2.5) == 1)
+}
+
+test "sleepers are drawn in their places, in the colors of their delays" {
+  set_time_limit(3m)
+  viewer = Viewer.new(1000, 900)
+  viewer.draw()
+  western = founders_apart().filter(one => -60 < one.body.at.x < -10 and one.body.at.y < 0)
+  quick = western.filter(one => one.life.delay <= 20)
+  patient = western.filter(one => one.life.delay >= 80)
+  for one in quick[..5] { expect is_orange(viewer.color_at(one.body.at)) }
+  for one in patient[..5] { expect is_blue(viewer.color_at(one.body.at)) }
 }
 
 test "a browser with no GPU is told so" {

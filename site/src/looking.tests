@@ -63,3 +63,7 @@ pub fn Viewer.color_around(self, at: Vec2) -> TestColor {
 pub fn is_brown(color: TestColor) -> Bool { color.r > color.g + 8 and color.g > color.b + 8 }
 
 pub fn is_green(color: TestColor) -> Bool { color.g > color.r + 12 and color.g > color.b + 12 }
+
+pub fn is_orange(color: TestColor) -> Bool { color.r > 130 and color.r > color.b + 55 }
+
+pub fn is_blue(color: TestColor) -> Bool { color.b > 120 and color.b > color.r + 30 }

@@ -2,7 +2,7 @@
 // smooths it in time and in space.
 import gpu
 import graphics as g
-import shading { Camera2d, Rgba, Vec2, exp, noise, rgba, vec2 }
+import shading { Camera2d, Rgba, Vec2, exp, noise, rgba, smoothstep, vec2 }
 import ../rules/film { Film }
 import ../rules/land
 
@@ -63,9 +63,10 @@ fn smoothed(patches: gpu.Buffer<Patch>, at: Vec2) -> Rgba {
     slope += vec2(x.slope * y.weight, x.weight * y.slope) * patch.depth.sqrt()
   }
 
-  // Beyond the grid, the texture's edge is repeated, so that has to be dry.
+  // Beyond the grid, the texture's edge is repeated, so the water has to fade out before that.
   margin = land.extent / 2 - at.abs()
-  rgba(sum.depth, sum.green, slope.x, slope.y) * shading.smoothstep(1, 9, min(margin.x, margin.y))
+  fade = smoothstep(1.16, 1.02, land.outwardness(at)) * smoothstep(1, 5, min(margin.x, margin.y))
+  rgba(sum.depth, sum.green, slope.x, slope.y) * fade
 }
 
 data Spline { weight: F32, slope: F32 }

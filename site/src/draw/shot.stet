@@ -7,6 +7,7 @@ pub data Shot { camera: Camera2d, pixel: F32, time: F32 }
 // The sun is at the top left, so shadows fall this way.
 pub const shadow_way = vec2(0.6, 0.8)
 pub const to_sun = vec3(-0.42, -0.56, 0.71)
+pub const halfway_to_sun = vec3(-0.227, -0.303, 0.925)
 pub const sunlight = rgb(1.15, 1.05, 0.86)
 pub const skylight = rgb(0.2, 0.25, 0.3)
 

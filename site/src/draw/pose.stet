@@ -1,0 +1,55 @@
+// How a bear looks at one instant, worked out from its stage of life.
+import shading { Rgb, Vec2, mix, random, saturate, smoothstep }
+import ../rules/bear { Bear }
+import ../rules/life { Life }
+import ./coat
+
+// These run from 0 to 1: `out` from curled to stretched, `soaked` through the bear's delay,
+// `fullness` through its reserves, and `faded` from its death until it's gone. `gait` is the angle
+// that the legs have reached in their cycle.
+pub data Pose {
+  at: Vec2,
+  heading: F32,
+  size: F32,
+  gait: F32,
+  out: F32,
+  soaked: F32,
+  fullness: F32,
+  faded: F32,
+  color: Rgb,
+  is_egg: Bool,
+  is_dead: Bool,
+}
+
+// `progress` is how far time has gone from the last tick toward the next.
+pub fn Pose.new(bear: Bear, progress: F32) -> Pose {
+  (body, state) = (bear.body, bear.life)
+  ticks = F32(state.ticks) + progress
+  is_soaking = state.stage == :dormant and state.ticks > 0
+  grown = if bear.generation == 0 { 1 } else { saturate(F32(state.age) / 150) }
+  paddling = if state.is_out() { (F32(state.age) + progress) * 0.3 } else { 0 }
+  Pose {
+    at: body.came_from.mix(body.at, progress),
+    heading: mix(body.last_heading, body.heading, progress),
+    size: mix(0.62, 1, grown) * mix(1, 1.22, random(bear.id)),
+    gait: (body.distance_crawled - (body.at - body.came_from).length() * (1 - progress)) * 5
+      + paddling,
+    out: stretch(state, ticks),
+    soaked: if is_soaking { ticks / F32(state.delay) } else { 0 },
+    fullness: F32(state.energy) / F32(life.full),
+    faded: if state.is_dead() { saturate(ticks / F32(life.fading_time)) } else { 0 },
+    color: coat.for_delay(F32(state.delay) / F32(life.ticks_per_second)),
+    is_egg: state.age == 0 and state.stage == :dormant,
+    is_dead: state.is_dead(),
+  }
+}
+
+fn stretch(state: Life, ticks: F32) -> F32 {
+  match state.stage {
+    :dormant => 0
+    :waking => smoothstep(0, F32(life.waking_time), ticks)
+    :active => 1
+    :curling => smoothstep(F32(life.curling_time), 0, ticks)
+    :dried | :spent => 1 - smoothstep(0, 20, ticks) * 0.3
+  }
+}
