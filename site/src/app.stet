@@ -2,9 +2,9 @@
 import browser
 import gpu
 import graphics
-import shading { vec2 }
+import shading { Vec2, vec2 }
+import extra/gestures
 import ./draw/scene { Scene }
-import ./rules/pour { Pour }
 import ./world { World }
 
 var state = World.new(1)
@@ -40,10 +40,9 @@ task play {
   }
 }
 
-fn drip(event: PointerEvent) {
+fn point_of(event: PointerEvent) -> Vec2 {
   camera = world.camera_for(F32(event.width / event.height))
-  uv = vec2(F32(event.x / event.width), F32(event.y / event.height))
-  @state.water(Pour { kind: :drop, at: camera.top_left + uv * camera.size })
+  camera.top_left + vec2(F32(event.x / event.width), F32(event.y / event.height)) * camera.size
 }
 
 view Page() {
@@ -52,7 +51,11 @@ view Page() {
       role="img"
       aria-label="A cushion of moss on a stone"
       on.mount={@screen = element}
-      on.pointerdown={drip(event)}
+      on.pointerdown={@state.press(point_of(event))}
+      on.pointermove={@state.move(point_of(event))}
+      on.pointerup={@state.release()}
+      on.pointercancel={@state.release()}
+      on.wheel.prevent={@state.lens.zoom(F32(gestures.wheel(event, always_zooms: true).scale))}
     ></canvas>
     if @has_gpu == false { <p>"This page needs WebGPU."</p> }
   </main>

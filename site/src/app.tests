@@ -1,5 +1,8 @@
+import shading
 import test_tabs { open_tab }
 import ./rules/bear { Bear }
+import ./magnifier
+import ./rules/land
 import ./looking { Viewer, is_blue, is_brown, is_green, is_orange }
 
 with test_tabs
@@ -37,6 +40,29 @@ test "sleepers are drawn in their places, in the colors of their delays" {
   patient = western.filter(one => one.life.delay >= 80)
   for one in quick[..5] { expect is_orange(viewer.color_at(one.body.at)) }
   for one in patient[..5] { expect is_blue(viewer.color_at(one.body.at)) }
+}
+
+// Drags the magnifier by its rim from where it starts.
+fn carry_magnifier(viewer: Viewer, to: Vec2) {
+  rim = vec2(-magnifier.radius - 1, 0)
+  viewer.drag(land.mouth_of_well + rim, to + rim)
+}
+
+test "the magnifier is dragged by its rim, and shows a sleeper many times its size" {
+  set_time_limit(3m)
+  viewer = Viewer.new()
+  sleeper = founders_apart().first_where(one => one.life.delay >= 80 and one.body.at.length() < 30)
+    else panic("there's no such founder")
+  at = sleeper.body.at
+  carry_magnifier(viewer, at)
+  viewer.draw()
+  side = shading.direction(sleeper.body.heading)
+  expect is_blue(viewer.color_at(at + side * 1.8)) and is_blue(viewer.color_at(at - side * 1.8))
+  expect not is_blue(viewer.color_at(at + side * 6))
+
+  brass = viewer.color_at(at + vec2(0, -48.5))
+  expect brass.r > 130 and brass.r > brass.g > brass.b + 30
+  expect is_brown(viewer.color_around(at + magnifier.handle_way * 92))
 }
 
 test "a browser with no GPU is told so" {

@@ -67,3 +67,10 @@ pub fn is_green(color: TestColor) -> Bool { color.g > color.r + 12 and color.g >
 pub fn is_orange(color: TestColor) -> Bool { color.r > 130 and color.r > color.b + 55 }
 
 pub fn is_blue(color: TestColor) -> Bool { color.b > 120 and color.b > color.r + 30 }
+
+pub fn Viewer.drag(self, from: Vec2, to: Vec2) {
+  @point_at(from)
+  @tab.pointer_down()
+  @point_at(to)
+  @tab.pointer_up()
+}

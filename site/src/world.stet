@@ -1,6 +1,9 @@
 // The cushion as the viewer meets it: running in real time, and watered by hand and by habit.
 import shading { Camera2d, Vec2, vec2 }
 import ./draw/damp { Damp }
+import ./hand { Hand }
+import ./magnifier { Magnifier }
+import ./rules/land
 import ./rules/cushion { Cushion }
 import ./rules/habit { Habit }
 import ./rules/life { ticks_per_second }
@@ -11,11 +14,19 @@ pub type World {
   pub readonly moss: Cushion,
   pub readonly dampness: Damp,
   pub readonly progress: F32 = 0,
+  pub lens: Magnifier,
   watering: Habit,
+  pointer: Hand,
 }
 
 pub fn World.new(seed: Int) -> World {
-  World { moss: Cushion.new(seed), dampness: Damp.new(), watering: habit.changeable() }
+  World {
+    moss: Cushion.new(seed),
+    dampness: Damp.new(),
+    lens: Magnifier { at: land.mouth_of_well },
+    watering: habit.changeable(),
+    pointer: Hand.new(),
+  }
 }
 
 // The part of the world that a picture of this shape shows, which is all of the cushion.
@@ -30,6 +41,14 @@ pub fn World.clock(self) -> F32 {
 }
 
 pub fn World.water(edit self, poured: Pour) { @moss.receive(poured) }
+
+pub fn World.press(edit self, point: Vec2) {
+  if @pointer.press(point, @lens) is some(poured) { @water(poured) }
+}
+
+pub fn World.move(edit self, point: Vec2) { @pointer.move(point, edit @lens) }
+
+pub fn World.release(edit self) { @pointer.release() }
 
 pub fn World.advance(edit self, seconds: F32) {
   @progress += seconds * F32(ticks_per_second)

@@ -1,5 +1,3 @@
-import ./rules/land
-
 fn World.run(edit self, seconds: Int) {
   for _ in 0..seconds * 8 { @advance(0.125) }
 }
@@ -20,4 +18,21 @@ test "leaves are green within seconds of a drop, and brown again after it has dr
   expect state.green_at(at) > 0.9 and state.green_at(vec2(30, -40)) == 0
   state.run(25)
   expect state.green_at(at) < 0.05
+}
+
+test "a drop that's aimed through the glass lands on what's seen there" {
+  var state = World.new(1)
+  state.press(state.lens.at + vec2(-36, 0))
+  expect state.moss.water.moisture(land.cell_at(state.lens.at)) == :wet
+  expect state.moss.water.moisture(land.cell_at(state.lens.at + vec2(-36, 0))) == :dry
+}
+
+test "carrying the magnifier spills nothing, and ends when it's let go" {
+  var state = World.new(1)
+  start = state.lens.at
+  state.press(start + vec2(-48, 0))
+  state.move(start + vec2(-58, -30))
+  state.release()
+  state.move(vec2(0, 0))
+  expect state.lens.at == start + vec2(-10, -30) and state.moss.water.depths.sum() == 0
 }

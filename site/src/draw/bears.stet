@@ -41,7 +41,7 @@ fn skin(bear: Pose) -> Rgb {
   }
 
   bear.color.mix(rgb(0.5, 0.4, 0.3), 0.16 * (1 - bear.out))
-    * mix(0.55 + bear.soaked * 0.25, 1.15, bear.out)
+    * mix(0.46 + bear.soaked * 0.25, 0.92, bear.out)
 }
 
 fn half_length(bear: Pose) -> F32 { mix(0.17 + bear.soaked * 0.05, 0.64, bear.out) }
@@ -63,8 +63,8 @@ fn from_spine(bear: Pose, at: Vec2) -> Vec2 {
 fn plump(bear: Pose, color: Rgb, slope: Vec2) -> Rgb {
   rim = min(slope.length_squared(), 1)
   normal = Vec3.of(slope.rotate(direction(bear.heading)), (1 - rim).sqrt()).normalize_or_zero()
-  gleam = saturate(normal.dot(shot.halfway_to_sun)).powi(40) * mix(0.15, 0.7, bear.out)
-  color * (shot.light_on(normal) * 0.72 + gray(0.12 + rim.powi(3) * 0.3 * bear.out)) + white * gleam
+  gleam = saturate(normal.dot(shot.halfway_to_sun)).powi(50) * mix(0.08, 0.32, bear.out)
+  color * (shot.light_on(normal) * 0.8 + gray(rim.powi(4) * 0.35 * bear.out)) + white * gleam
 }
 
 fn trunk(bear: Pose, at: Vec2, view: Shot) -> Rgba {
@@ -77,9 +77,9 @@ fn trunk(bear: Pose, at: Vec2, view: Shot) -> Rgba {
 
   // The gut shows through the skin, and is as long as the bear's reserves.
   gut = ((at + vec2(0.12, 0)) / vec2(0.12 + bear.fullness * 0.5, 0.17)).length()
-  fed = skin(bear).mix(rgb(0.2, 0.24, 0.02), smoothstep(1.1, 0.5, gut) * 0.7 * bear.out * detail)
+  fed = skin(bear).mix(rgb(0.1, 0.13, 0.01), smoothstep(1.15, 0.6, gut) * 0.8 * bear.out * detail)
   eye = (vec2(at.x, at.y.abs()) - vec2(half_length(bear) + 0.07, 0.125)).length() - 0.042
-  lit = plump(bear, fed * (1 - fold * mix(0.6, 0.35, bear.out)), slope)
+  lit = plump(bear, fed * (1 - fold * mix(0.68, 0.45, bear.out)), slope)
   painted(lit * (1 - view.coverage(eye) * bear.out * detail * 0.96), coverage)
 }
 
@@ -108,8 +108,8 @@ fn limb(bear: Pose, at: Vec2, view: Shot) -> Rgba {
   fan = toe.normalize_or_zero()
   claws = smoothstep(0.3, 0.8, (fan.y * 13).cos()) * smoothstep(0.72, 0.8, fan.x)
     * view.coverage(toe.length() - 0.2 * bear.out) * view.resolves(0.14)
-  color = skin(bear) * (0.45 + at.x * 1.1) * (1 - thickness * thickness * 0.35)
-  over(painted(color, view.coverage((thickness - 1) * radius)), painted(gray(0.8), claws * 0.8))
+  color = skin(bear) * (0.25 + at.x * 1.4) * (1 - thickness * thickness * 0.35)
+  over(painted(color, view.coverage((thickness - 1) * radius)), painted(gray(0.55), claws * 0.8))
 }
 
 // An egg is a pearl with spikes.
@@ -124,9 +124,9 @@ fn countdown(bear: Pose, place: Vec2, view: Shot) -> Rgba {
   if bear.soaked == 0 { return transparent }
   offset = place - bear.at
   turn = 0.5 - offset.x.atan2(offset.y) / tau
-  ring = view.coverage((offset.length() - 0.86 * bear.size).abs() - 0.04) * view.resolves(0.34)
+  ring = view.coverage((offset.length() - 0.76 * bear.size).abs() - 0.022) * view.resolves(0.34)
   if turn < bear.soaked {
-    painted(bear.color.mix(white, 0.25) * 1.5, ring)
+    painted(bear.color.mix(white, 0.1), ring)
   } else {
     painted(shading.black, ring * 0.45)
   }

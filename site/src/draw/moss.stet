@@ -26,7 +26,7 @@ pub fn leaves() -> List<Leaf> {
     .flat_map(shoot => shoot.leaves())
 }
 
-// Shoots stand in jostled rows. They're smaller in the crevices, and leave the floors bare.
+// Shoots stand in jostled rows. They're stunted in the crevices, where the litter shows.
 fn shoots() -> List<Shoot> {
   var found = List<Shoot>()
   for row in -26..=26 {
@@ -35,8 +35,9 @@ fn shoots() -> List<Shoot> {
       jostle = vec2(random(seed), random(seed + 1)) * 0.7
       at = (vec2(F32(column) + F32(row % 2) / 2, F32(row) * 0.87) + jostle) * spacing
       hollowness = land.hollowness(at)
-      if land.outwardness(at) > 1 or hollowness > 0.72 + random(seed + 2) * 0.27 { continue }
-      size = mix(3.7, 5.3, random(seed + 3)) * (1 - hollowness * 0.3)
+      if land.outwardness(at) > 1 { continue }
+      size = mix(3.7, 5.3, random(seed + 3))
+        * (1 - hollowness.powi(2) * mix(0.25, 0.55, random(seed + 2)))
       found.push(Shoot { at, seed, size, height: land.height(at) + random(seed + 4) * 6 })
     }
   }
@@ -67,7 +68,7 @@ fn Shoot.leaves(self) -> List<Leaf> {
 fn light_at(at: Vec2) -> Rgb {
   across = land.height(at - vec2(2, 0)) - land.height(at + vec2(2, 0))
   down = land.height(at - vec2(0, 2)) - land.height(at + vec2(0, 2))
-  shade = (1 - land.hollowness(at) * 0.55) * (1.15 - land.shelter(at) * 0.35)
+  shade = (1 - land.hollowness(at) * 0.62) * (1.15 - land.shelter(at) * 0.35)
   shot.light_on(vec3(across, down, 4).normalize_or_zero()) * shade
 }
 

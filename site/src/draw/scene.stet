@@ -2,7 +2,9 @@
 import browser
 import gpu
 import graphics as g
-import shading { Rgb, black, exp, transparent, vec2 }
+import shading { Rgb, Vec2, black, exp, transparent, vec2 }
+import ../magnifier { Magnifier }
+import ./glass
 import ../world { World }
 import ./beads { Bead }
 import ./bears
@@ -29,18 +31,55 @@ pub fn Scene.draw(self, state: World, canvas: HTMLCanvasElement) {
   }
 
   camera = world.camera_for(F32(frame.width) / F32(frame.height))
-  wide = Shot { camera, pixel: camera.size.y / F32(frame.height), time: state.clock() }
-  picture = frame.render_to_texture(
-    frame.width,
-    frame.height,
+  pixel_size = camera.size.y / F32(frame.height)
+  wide = @photograph(edit frame, cast, Shot { camera, pixel: pixel_size, time: state.clock() })
+
+  // The middle of the glass is a little stronger than its power, and needs the extra pixels.
+  lens = state.lens
+  close = @photograph(edit frame, cast, Shot {
+    ..wide.view,
+    camera: lens.camera(),
+    pixel: pixel_size / (lens.power * 1.2),
+  })
+
+  frame.render_to_screen(black, (edit pass) => {
+    pass.camera = camera
+    pass.fill(pixel => {
+      vignette = 1.1 - (pixel.uv - vec2(0.45, 0.42)).length_squared() * 1.1
+      develop(compose(pixel.position_2d(), wide, close, lens) * vignette)
+    })
+  })
+}
+
+// A picture of the cushion, and the view that it was taken with.
+data Photo { texture: g.Texture, view: Shot }
+
+fn Photo.at(self, place: Vec2) -> Rgb {
+  @texture.sample((place - @view.camera.top_left) / @view.camera.size).rgb()
+}
+
+fn Scene.photograph(self, edit frame: g.Frame, cast: Cast, view: Shot) -> Photo {
+  size = view.camera.size / view.pixel
+  texture = frame.render_to_texture(
+    size.x.round().to_int_clamped(1, 8192),
+    size.y.round().to_int_clamped(1, 8192),
     transparent,
-    (edit pass) => @draw_cushion(edit pass, wide, cast),
+    (edit pass) => @draw_cushion(edit pass, view, cast),
   )
 
-  frame.render_to_screen(black, (edit pass) => pass.fill(pixel => {
-    vignette = 1.1 - (pixel.uv - vec2(0.45, 0.42)).length_squared() * 1.1
-    develop(pixel.sample(picture, pixel.uv).rgb() * vignette)
-  }))
+  Photo { texture, view }
+}
+
+// Lays the magnifier, and the close picture that's seen in it, over the wide one.
+fn compose(point: Vec2, wide: Photo, close: Photo, lens: Magnifier) -> Rgb {
+  behind = if (point - lens.at).length() < magnifier.radius + 1 {
+    glass.tint(close.at(lens.refract(point)), lens, point)
+  } else {
+    wide.at(point) * glass.shade_at(lens, point)
+  }
+
+  frame = glass.frame_at(lens, point, wide.view)
+  behind.mix(frame.rgb(), frame.a)
 }
 
 fn Scene.draw_cushion(self, edit pass: g.RenderPass, view: Shot, cast: Cast) {

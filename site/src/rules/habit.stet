@@ -25,7 +25,7 @@ pub fn drought() -> Habit { Habit.lasting(1) }
 // Mists that last in the deep crevices and pass in the sunny ones, with now and then a rain.
 pub fn changeable() -> Habit {
   var habit = Habit.lasting(114)
-  habit.add(3 * ticks_per_second, Pour { kind: :drop, at: land.Crevice.fold.middle })
+  habit.add(3 * ticks_per_second, Pour { kind: :drop, at: land.mouth_of_well })
   for k in 0..5 { habit.add_front(:mist, 10 + 15 * k, F32(k) * 2.3) }
   habit.add_rain(86, 9)
   habit

@@ -42,6 +42,9 @@ pub table Crevice | label: Str | middle: Vec2 | angle: F32 | half_length: F32 | 
   well    | "The Well"    | vec2(64, 4)    | 1.75 | 42 | 12  | 1.0
 }
 
+// Where the magnifier starts, and where the first drop falls.
+pub const mouth_of_well = vec2(58, 46)
+
 // A place on the crevice's floor, as `along` goes from -1 at one end to 1 at the other.
 pub fn Crevice.floor_at(self, along: F32) -> Vec2 {
   wiggle = (along * 6).sin() * 1.8
