@@ -65,6 +65,24 @@ test "the magnifier is dragged by its rim, and shows a sleeper many times its si
   expect is_brown(viewer.color_around(at + magnifier.handle_way * 92))
 }
 
+// The brightest of some points along a line, by its blue, which neither moss nor stone has much of.
+fn bluest(viewer: Viewer, from: Vec2, to: Vec2) -> Int {
+  List.filled_by(12, k => viewer.color_at(from.mix(to, F32(k) / 11)).b).max() else 0
+}
+
+test "a drop makes rings on the stone, and leaves a puddle with a bright shore" {
+  set_time_limit(3m)
+  viewer = Viewer.new()
+  (far_stone, near_stone) = (vec2(-125, -85), vec2(-78, -72))
+  viewer.touch(near_stone)
+  viewer.wait(1s)
+  viewer.touch(far_stone)
+  viewer.draw()
+  expect bluest(viewer, far_stone + vec2(12, 0), far_stone + vec2(17.5, 0)) > 105
+  expect bluest(viewer, far_stone + vec2(0, 24), far_stone + vec2(0, 30)) < 75
+  expect bluest(viewer, near_stone + vec2(0, 13), near_stone + vec2(0, 19)) > 105
+}
+
 test "a browser with no GPU is told so" {
   expect open_tab("/").is_visible("This page needs WebGPU.")
 }

@@ -1,6 +1,7 @@
 // The cushion as the viewer meets it: running in real time, and watered by hand and by habit.
 import shading { Camera2d, Vec2, vec2 }
 import ./draw/damp { Damp }
+import ./draw/splash { Splash }
 import ./hand { Hand }
 import ./magnifier { Magnifier }
 import ./rules/land
@@ -14,6 +15,7 @@ pub type World {
   pub readonly moss: Cushion,
   pub readonly dampness: Damp,
   pub readonly progress: F32 = 0,
+  pub readonly splashes: List<Splash> = [],
   pub lens: Magnifier,
   watering: Habit,
   pointer: Hand,
@@ -40,7 +42,10 @@ pub fn World.clock(self) -> F32 {
   (F32(@moss.ticks % (3600 * ticks_per_second)) + @progress) / F32(ticks_per_second)
 }
 
-pub fn World.water(edit self, poured: Pour) { @moss.receive(poured) }
+pub fn World.water(edit self, poured: Pour) {
+  @moss.receive(poured)
+  @splashes.push(Splash.new(poured))
+}
 
 pub fn World.press(edit self, point: Vec2) {
   if @pointer.press(point, @lens) is some(poured) { @water(poured) }
@@ -51,6 +56,7 @@ pub fn World.move(edit self, point: Vec2) { @pointer.move(point, edit @lens) }
 pub fn World.release(edit self) { @pointer.release() }
 
 pub fn World.advance(edit self, seconds: F32) {
+  splash.age_all(edit @splashes, seconds)
   @progress += seconds * F32(ticks_per_second)
   while @progress >= 1 {
     @progress -= 1

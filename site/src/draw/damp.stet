@@ -6,8 +6,9 @@ import shading { Camera2d, Rgba, Vec2, exp, noise, rgba, smoothstep, vec2 }
 import ../rules/film { Film }
 import ../rules/land
 
-// `depth` is 1 where the film turns thin. `green` runs from 0 to 1.
-pub data Patch { depth: F32 = 0, green: F32 = 0 }
+// `level` grows with the root of the film's depth, and is 1 where it turns thin. `green` runs from
+// 0 to 1.
+pub data Patch { level: F32 = 0, green: F32 = 0 }
 pub Patch is vector
 
 pub type Damp { pub readonly patches: List<Patch> }
@@ -19,9 +20,9 @@ pub fn Damp.follow(edit self, water: Film, seconds: F32) {
   (spreading, opening) = (1 - exp(seconds * -9), 1 - exp(seconds * -1.1))
   withering = 1 - exp(seconds * -0.45)
   for cell, edit patch in @patches {
-    depth = F32(water.depths[cell]) / F32(film.thin_depth)
-    patch.depth += (depth - patch.depth) * spreading
-    patch.green += if depth > 1 { (1 - patch.green) * opening } else { -patch.green * withering }
+    level = (F32(water.depths[cell]) / F32(film.thin_depth)).sqrt()
+    patch.level += (level - patch.level) * spreading
+    patch.green += if level > 1 { (1 - patch.green) * opening } else { -patch.green * withering }
   }
 }
 
@@ -32,11 +33,11 @@ const camera = Camera2d { top_left: land.extent * -0.5, size: land.extent }
 pub data Field { texture: g.Texture }
 
 // `slope` is that of the water's surface.
-pub data Dampness { depth: F32, green: F32, slope: Vec2 }
+pub data Dampness { level: F32, green: F32, slope: Vec2 }
 
 pub fn Field.at(self, at: Vec2) -> Dampness {
   texel = @texture.sample(at / land.extent + vec2(0.5, 0.5))
-  Dampness { depth: texel.r, green: texel.g, slope: texel.ba() }
+  Dampness { level: texel.r, green: texel.g, slope: texel.ba() }
 }
 
 pub fn Damp.render(self, edit frame: g.Frame) -> Field {
@@ -57,16 +58,20 @@ fn smoothed(patches: gpu.Buffer<Patch>, at: Vec2) -> Rgba {
   var sum = Patch {}, slope = Vec2.zero()
   for k in 0..9 {
     center = place.map(shading.floor) + vec2(F32(k % 3) - 0.5, F32(k / 3) - 0.5)
-    patch = patches.items()[land.cell_at(center * land.cell_size - land.extent / 2)]
+    cell_center = center * land.cell_size - land.extent / 2
+    patch = patches.items()[land.cell_at(cell_center)] * showing(cell_center)
     (x, y) = (spline(place.x - center.x), spline(place.y - center.y))
     sum += patch * (x.weight * y.weight)
-    slope += vec2(x.slope * y.weight, x.weight * y.slope) * patch.depth.sqrt()
+    slope += vec2(x.slope * y.weight, x.weight * y.slope) * patch.level
   }
 
-  // Beyond the grid, the texture's edge is repeated, so the water has to fade out before that.
+  rgba(sum.level, sum.green, slope.x, slope.y)
+}
+
+// Beyond the grid, the texture's edge is repeated, so water on the stone has to fade before that.
+fn showing(at: Vec2) -> F32 {
   margin = land.extent / 2 - at.abs()
-  fade = smoothstep(1.16, 1.02, land.outwardness(at)) * smoothstep(1, 5, min(margin.x, margin.y))
-  rgba(sum.depth, sum.green, slope.x, slope.y) * fade
+  smoothstep(1.2, 1.02, land.outwardness(at)) * smoothstep(2, 8, min(margin.x, margin.y))
 }
 
 data Spline { weight: F32, slope: F32 }

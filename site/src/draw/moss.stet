@@ -77,6 +77,9 @@ fn Leaf.openness(self, field: Field) -> F32 {
 }
 
 pub fn Leaf.quad(self, view: Shot, field: Field) -> Quad {
+  // Most leaves are outside the magnifier, and needn't be worked out for it.
+  if not view.shows(@root, @length * 1.2) { return Quad.square(@root, 0) }
+
   open = @openness(field)
   sway = (view.time * 1.3 + @root.x * 0.2 + @angle * 3).sin() * 0.035 * open
   half = direction(@angle + (1 - open) * 1.15 + sway) * (@length * mix(0.43, 0.56, open))

@@ -12,7 +12,9 @@ import ./pose { Pose }
 import ./damp { Field }
 import ./moss { Leaf }
 import ./shot { Shot }
+import ./splash { Splash }
 import ./stone
+import ./water { Surface }
 
 // What stays on the GPU from frame to frame.
 pub type Scene { leaves: gpu.Buffer<Leaf> }
@@ -20,7 +22,12 @@ pub type Scene { leaves: gpu.Buffer<Leaf> }
 pub fn Scene.new() -> Scene { Scene { leaves: gpu.Buffer.of(moss.leaves()) } }
 
 // What's sent to the GPU for one frame.
-data Cast { field: Field, bears: gpu.Buffer<Pose>, beads: gpu.Buffer<Bead> }
+data Cast {
+  field: Field,
+  bears: gpu.Buffer<Pose>,
+  beads: gpu.Buffer<Bead>,
+  splashes: gpu.Buffer<Splash>,
+}
 
 pub fn Scene.draw(self, state: World, canvas: HTMLCanvasElement) {
   var frame = g.Frame.new(canvas)
@@ -28,6 +35,7 @@ pub fn Scene.draw(self, state: World, canvas: HTMLCanvasElement) {
     field: state.dampness.render(edit frame),
     bears: gpu.Buffer.of(state.moss.colony.bears.map(bear => Pose.new(bear, state.progress))),
     beads: gpu.Buffer.of(beads.all_of(state.moss.colony.food)),
+    splashes: gpu.Buffer.of(state.splashes),
   }
 
   camera = world.camera_for(F32(frame.width) / F32(frame.height))
@@ -42,11 +50,12 @@ pub fn Scene.draw(self, state: World, canvas: HTMLCanvasElement) {
     pixel: pixel_size / (lens.power * 1.2),
   })
 
+  field = cast.field
   frame.render_to_screen(black, (edit pass) => {
     pass.camera = camera
     pass.fill(pixel => {
       vignette = 1.1 - (pixel.uv - vec2(0.45, 0.42)).length_squared() * 1.1
-      develop(compose(pixel.position_2d(), wide, close, lens) * vignette)
+      develop(compose(pixel.position_2d(), wide, close, lens, field) * vignette)
     })
   })
 }
@@ -54,7 +63,15 @@ pub fn Scene.draw(self, state: World, canvas: HTMLCanvasElement) {
 // A picture of the cushion, and the view that it was taken with.
 data Photo { texture: g.Texture, view: Shot }
 
-fn Photo.at(self, place: Vec2) -> Rgb {
+// How a place looks through the water that's over it.
+fn Photo.at(self, place: Vec2, field: Field) -> Rgb {
+  damp = field.at(place)
+  if damp.level < 0.2 { return @bare(place) }
+  surface = Surface.new(place, damp, @view)
+  surface.over(@bare(place + surface.refraction()), place, @view)
+}
+
+fn Photo.bare(self, place: Vec2) -> Rgb {
   @texture.sample((place - @view.camera.top_left) / @view.camera.size).rgb()
 }
 
@@ -71,11 +88,11 @@ fn Scene.photograph(self, edit frame: g.Frame, cast: Cast, view: Shot) -> Photo 
 }
 
 // Lays the magnifier, and the close picture that's seen in it, over the wide one.
-fn compose(point: Vec2, wide: Photo, close: Photo, lens: Magnifier) -> Rgb {
+fn compose(point: Vec2, wide: Photo, close: Photo, lens: Magnifier, field: Field) -> Rgb {
   behind = if (point - lens.at).length() < magnifier.radius + 1 {
-    glass.tint(close.at(lens.refract(point)), lens, point)
+    glass.tint(close.at(lens.refract(point), field), lens, point)
   } else {
-    wide.at(point) * glass.shade_at(lens, point)
+    wide.at(point, field) * glass.shade_at(lens, point)
   }
 
   frame = glass.frame_at(lens, point, wide.view)
@@ -103,6 +120,12 @@ fn Scene.draw_cushion(self, edit pass: g.RenderPass, view: Shot, cast: Cast) {
     :premultiplied,
     bear => bears.quad(bear),
     (pixel, bear) => bears.color_at(bear, pixel.position_2d(), view),
+  )
+  pass.draw_quads(
+    cast.splashes,
+    :alpha,
+    one => one.quad(),
+    (pixel, one) => one.color_at(pixel.position_2d(), view),
   )
 }
 

@@ -11,6 +11,11 @@ pub const halfway_to_sun = vec3(-0.227, -0.303, 0.925)
 pub const sunlight = rgb(1.15, 1.05, 0.86)
 pub const skylight = rgb(0.2, 0.25, 0.3)
 
+pub fn Shot.shows(self, at: Vec2, margin: F32) -> Bool {
+  beyond = (at - @camera.top_left - @camera.size / 2).abs() - @camera.size / 2
+  max(beyond.x, beyond.y) < margin
+}
+
 // How much of a pixel a shape covers, given the distance outside its outline.
 pub fn Shot.coverage(self, distance: F32) -> F32 {
   smoothstep(@pixel * 0.7, @pixel * -0.7, distance)

@@ -60,7 +60,7 @@ fn Habit.add_front(edit self, kind: Kind, second: Int, angle: F32) {
 
 // Stepping by these two irrational fractions scatters the drops without leaving gaps.
 fn Habit.add_rain(edit self, second: Int, seconds: Int) {
-  count = 110 + seconds * 8
+  count = 84 + seconds * 6
   for k in 0..count {
     place = vec2(fract(F32(k) * 0.7548777), fract(F32(k) * 0.5698403)) * 2 - vec2(1, 1)
     tick = second * ticks_per_second + k * seconds * ticks_per_second / count

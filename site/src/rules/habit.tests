@@ -49,5 +49,5 @@ test "a habit comes round again" {
   var habit = faithful()
   first_round = List.filled_by(260, _ => habit.next())
   expect List.filled_by(260, _ => habit.next()) == first_round
-  expect first_round.sum(pours => pours.size) > 100
+  expect first_round.sum(pours => pours.size) > 80
 }

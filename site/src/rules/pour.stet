@@ -6,7 +6,7 @@ import ./land
 // A drop adds to the film, so drops in one place make a pool. Mist only clings, and tops the film
 // up to its own depth, however long it's sprayed. A spritz is a lighter mist.
 pub table Kind | radius: F32 | depth: F32 {
-  drop         | 17          | 3600
+  drop         | 20          | 3600
   mist         | 34          | 1200
   spritz       | 34          | 680
 }

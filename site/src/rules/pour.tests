@@ -20,8 +20,8 @@ test "a drop wets the moss all round where it lands, and nowhere else" {
   Pour { kind: :drop, at }.wet(edit water)
   for cell in 0..land.cell_count {
     distance = (land.center_of(cell) - at).length()
-    if distance < 14 { expect water.moisture(cell) == :wet }
-    if distance > 17 { expect water.moisture(cell) == :dry }
+    if distance < 16 { expect water.moisture(cell) == :wet }
+    if distance > 20 { expect water.moisture(cell) == :dry }
   }
 }
 

@@ -1,0 +1,64 @@
+// Water as it arrives: the rings and spray of a drop, and the drifting cloud of a mist.
+import math { tau }
+import shading {
+  Quad, Rgba, Vec2, direction, floor, noise, random, rgb, saturate, smoothstep, vec2,
+}
+import ../rules/pour { Kind, Pour }
+import ./shot { Shot }
+
+const seconds_shown: F32 = 1.5
+const spray = rgb(0.72, 0.9, 1)
+
+// `age` runs from 0 to 1.
+pub data Splash { at: Vec2, radius: F32, is_drop: Bool, strength: F32, age: F32 = 0 }
+
+pub fn Splash.new(poured: Pour) -> Splash {
+  Splash {
+    at: poured.at,
+    radius: poured.kind.radius,
+    is_drop: poured.kind == :drop,
+    strength: poured.kind.depth / Kind.mist.depth,
+  }
+}
+
+pub fn age_all(edit splashes: List<Splash>, seconds: F32) {
+  for edit one in splashes { one.age += seconds / seconds_shown }
+  splashes.retain(one => one.age < 1)
+}
+
+pub fn Splash.quad(self) -> Quad { Quad.square(@at, @radius * 1.25) }
+
+pub fn Splash.color_at(self, place: Vec2, view: Shot) -> Rgba {
+  spray.with_alpha(
+    if @is_drop { @rings(place) + @droplets(place, view) } else { @cloud(place, view) }
+  )
+}
+
+// Three rings, which slow down and fade as they spread.
+fn Splash.rings(self, place: Vec2) -> F32 {
+  offset = place - @at
+  behind = @radius * 1.15 * (1 - (1 - @age).powi(3)) - offset.length()
+  crest = (behind * 1.15).sin().powi(8) * smoothstep(0, 0.5, behind) * smoothstep(9, 0, behind)
+  sunward = 0.65 - offset.normalize_or_zero().dot(shot.shadow_way) * 0.35
+  crest * sunward * (1 - @age).powi(2) * 0.6
+}
+
+// A crown of beads is thrown out, one in each of several sectors.
+fn Splash.droplets(self, place: Vec2, view: Shot) -> F32 {
+  offset = place - @at
+  flight = @age * 3
+  if flight > 1 { return 0 }
+  sector = floor(offset.y.atan2(offset.x) / tau * 11) + 0.5
+  throw = 0.55 + random((sector * 31 + @at.x * 7).to_int_clamped(-9999, 9999)) * 0.6
+  bead = direction(sector / 11 * tau) * (@radius * throw * flight.sqrt())
+  view.coverage((offset - bead).length() - 0.75 * (1 - flight)) * 0.85
+}
+
+fn Splash.cloud(self, place: Vec2, view: Shot) -> F32 {
+  body = smoothstep(@radius * 1.25, 0, (place - @at).length()) * smoothstep(0, 0.12, @age)
+    * (1 - @age).powi(2) * @strength
+  wisps = noise(place * 0.06 + vec2(0.5, 0.3) * view.time) * 0.7
+    + noise(place.rotate(vec2(0.13, 0.1)) - vec2(0.2, 0.7) * view.time) * 0.3
+  specks = smoothstep(0.9, 0.97, noise(place.rotate(vec2(1.2, 0.9)) + @at + vec2(@age * 5, 0)))
+  saturate(body * (wisps * wisps * 0.17 + specks * 0.4))
+}
