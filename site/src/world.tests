@@ -2,7 +2,7 @@ fn World.run(edit self, seconds: Int) {
   for _ in 0..seconds * 8 { @advance(0.125) }
 }
 
-fn World.green_at(self, at: Vec2) -> F32 { @dampness.patches[land.cell_at(at)].green }
+fn World.green_at(self, at: Vec2) -> F32 { @dampness.greens[land.cell_at(at)] }
 
 test "the rules take ten ticks a second" {
   var state = World.new(1)
