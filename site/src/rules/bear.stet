@@ -2,6 +2,7 @@
 import random { Rng }
 import shading { Vec2, direction }
 import ./algae { Algae }
+import ./crowd { Crowd }
 import ./film { Film }
 import ./land { Cell }
 import ./life { Life }
@@ -46,16 +47,18 @@ pub spec fn Bear.rests_unless_active(self, was: Bear) -> Bool {
 
 pub fn Body.stand(edit self) { (@came_from, @last_heading) = (@at, @heading) }
 
-// Takes one step toward food, or turns away from the water's edge.
-pub fn Body.crawl(edit self, food: Algae, water: Film, edit rng: Rng) {
+// Takes one step toward food and away from other bears, or turns back from the water's edge.
+pub fn Body.crawl(edit self, food: Algae, water: Film, others: Crowd, edit rng: Rng) {
   // A bear never crawls out of the wet.
   claim @cell == old @cell or water.moisture(@cell) == :wet
 
-  (left, right) = (@smell(-0.7, food, water), @smell(0.7, food, water))
+  left = @smell(-0.7, food, water) - @feel(-0.6, others)
+  right = @smell(0.7, food, water) - @feel(0.6, others)
   @heading += shading.sign(F32(right - left)) * 0.14 + F32(rng.float() - 0.5) * 0.3
 
-  // It dawdles where there's something to eat.
-  step = if food.beads[@cell] > 0 { stride * 0.35 } else { stride }
+  // It dawdles where it has something to eat, and room to eat it.
+  is_content = food.beads[@cell] > 0 and others.others_at(@at, @at) == 0
+  step = if is_content or @feel(0, others) > 0 { stride * 0.35 } else { stride }
   ahead = @at + direction(@heading) * step
   cell = land.cell_at(ahead)
   if water.moisture(cell) == :wet and land.outwardness(ahead) < 0.98 {
@@ -70,4 +73,9 @@ pub fn Body.crawl(edit self, food: Algae, water: Film, edit rng: Rng) {
 fn Body.smell(self, turn: F32, food: Algae, water: Film) -> Int {
   cell = land.cell_at(@at + direction(@heading + turn) * reach)
   if water.moisture(cell) == :wet { food.beads[cell] } else { -1 }
+}
+
+// How much the bears to one side put it off, in beads.
+fn Body.feel(self, turn: F32, others: Crowd) -> Int {
+  others.others_at(@at + direction(@heading + turn) * 1.6, @at) * 5
 }

@@ -4,6 +4,7 @@ import random { Rng }
 import shading { Vec2, vec2 }
 import ./algae { Algae }
 import ./bear { Bear, Body }
+import ./crowd { Crowd }
 import ./film { Film }
 import ./land { Land }
 import ./life { Life, curling_cost, waking_cost }
@@ -40,11 +41,13 @@ pub spec fn Colony.heeds(self, water: Film) -> Bool {
 pub fn Colony.new(ground: Land, edit rng: Rng) -> Colony {
   claim every bear in result.bears { bear.life.stage == :dormant }
 
-  var bears = List<Bear>()
+  var bears = List<Bear>(), others = Crowd.new()
   for id in 0..founder_count {
     invariant bears.size == id and every bear in bears { bear.life.stage == :dormant }
 
-    bears.push(founder(id, edit rng))
+    at = free_place(others, edit rng)
+    others.add(at)
+    bears.push(founder(id, at, edit rng))
   }
 
   food = Algae.new(ground, edit rng)
@@ -52,20 +55,21 @@ pub fn Colony.new(ground: Land, edit rng: Rng) -> Colony {
   Colony { bears, food, ledger, next_id: founder_count }
 }
 
-fn founder(id: Int, edit rng: Rng) -> Bear {
+fn founder(id: Int, at: Vec2, edit rng: Rng) -> Bear {
   delay = rng.between(life.shortest_delay, life.longest_delay)
   Bear {
     id,
     life: Life.new(delay, rng.between(8, 16), age: rng.between(1, life.lifespan / 2)),
-    body: Body.new(place_on_moss(edit rng), F32(rng.float() * tau)),
+    body: Body.new(at, F32(rng.float() * tau)),
   }
 }
 
 // Places in the crevices are the likeliest.
-fn place_on_moss(edit rng: Rng) -> Vec2 {
+fn free_place(others: Crowd, edit rng: Rng) -> Vec2 {
   loop {
     at = vec2(F32(rng.float() - 0.5), F32(rng.float() - 0.5)) * land.extent
-    if land.outwardness(at) < 0.96 and rng.chance(0.3 + F64(land.hollowness(at))) { return at }
+    if land.outwardness(at) > 0.96 or others.count_at(at) > 0 { continue }
+    if rng.chance(0.3 + F64(land.hollowness(at))) { return at }
   }
 }
 
@@ -96,11 +100,13 @@ pub fn Colony.forage(edit self, ground: Land, water: Film, edit rng: Rng) {
   claim if old @heeds(water) { @heeds(water) }
 
   @ledger.supplied += @food.grow(ground, water, edit rng)
+  var others = Crowd.new()
+  for bear in @bears { others.add(bear.body.at) }
   for at in 0..@bears.size {
     edit bear = @bears[at]
     bear.body.stand()
     if bear.life.stage != :active or water.moisture(bear.body.cell) != :wet { continue }
-    bear.body.crawl(@food, water, edit rng)
+    bear.body.crawl(@food, water, others, edit rng)
     if bear.life.is_hungry() and @food.graze(bear.body.cell) { bear.life.eat() }
   }
 }
