@@ -1,5 +1,6 @@
-import shading
-import test_tabs { open_tab }
+import shading { Vec2, vec2 }
+import test_tabs { css, open_tab }
+import ./world { World }
 import ./rules/bear { Bear }
 import ./magnifier
 import ./rules/land
@@ -33,7 +34,7 @@ fn founders_apart() -> List<Bear> {
 
 test "sleepers are drawn in their places, in the colors of their delays" {
   set_time_limit(3m)
-  viewer = Viewer.new(1000, 900)
+  viewer = Viewer.new(1300, 900)
   viewer.draw()
   western = founders_apart().filter(one => -60 < one.body.at.x < -10 and one.body.at.y < 0)
   quick = western.filter(one => one.life.delay <= 20)
@@ -73,14 +74,41 @@ fn bluest(viewer: Viewer, from: Vec2, to: Vec2) -> Int {
 test "a drop makes rings on the stone, and leaves a puddle with a bright shore" {
   set_time_limit(3m)
   viewer = Viewer.new()
-  (far_stone, near_stone) = (vec2(-125, -85), vec2(-78, -72))
+  (far_stone, near_stone) = (vec2(110, -90), vec2(-78, -72))
   viewer.touch(near_stone)
   viewer.wait(1s)
   viewer.touch(far_stone)
   viewer.draw()
-  expect bluest(viewer, far_stone + vec2(12, 0), far_stone + vec2(17.5, 0)) > 105
+  expect bluest(viewer, far_stone - vec2(12, 0), far_stone - vec2(17.5, 0)) > 105
   expect bluest(viewer, far_stone + vec2(0, 24), far_stone + vec2(0, 30)) < 75
   expect bluest(viewer, near_stone + vec2(0, 13), near_stone + vec2(0, 19)) > 105
+}
+
+test "mist is a pale cloud, and greens more moss than a drop does" {
+  set_time_limit(3m)
+  viewer = Viewer.new()
+  viewer.tab.click("Mist")
+  viewer.point_at(hummock)
+  viewer.tab.pointer_down()
+  viewer.wait(3s)
+  viewer.draw()
+  viewer.tab.pointer_up()
+  expect viewer.color_around(hummock).b > 80
+  expect is_green(viewer.color_around(hummock + vec2(22, -8)))
+}
+
+test "the keys choose tools and the pace, and open the help" {
+  tab = open_tab("/")
+  pressed = css("button[aria-pressed=true]")
+  expect tab.texts(pressed) == ["Drip"]
+  tab.press("m")
+  tab.press("p")
+  expect tab.texts(pressed) == ["Mist", "Pause"]
+  expect tab.has_text(css(".hint"), "Sweep over the moss")
+  tab.press("u")
+  expect tab.texts(pressed) == ["Mist"]
+  tab.press("?")
+  expect tab.has_text(css("dialog"), "waking costs 3 units of energy and curling up costs 2")
 }
 
 test "a browser with no GPU is told so" {

@@ -1,24 +1,49 @@
 // What the viewer's pointer is doing, in the world's units.
 import shading { Vec2 }
 import ./magnifier { Magnifier }
-import ./rules/pour { Pour }
+import ./rules/pour { Kind, Pour }
+
+pub type Tool = drip | mist | look
+
+// While the dropper is held, it lets a drop go this often.
+const ticks_between_drops = 3
 
 // The magnifier is carried by a point that's `offset` from its middle.
-type Grip = open | carrying(offset: Vec2)
+type Grip = open | carrying(offset: Vec2) | pouring(kind: Kind)
 
-pub type Hand { grip: Grip = :open }
+pub type Hand { grip: Grip = :open, point: Vec2 = Vec2.zero(), ticks_held: Int = 0 }
 
 pub fn Hand.new() -> Hand { Hand {} }
 
-// Returns the water that falls at once, if there is any.
-pub fn Hand.press(edit self, point: Vec2, lens: Magnifier) -> Pour? {
-  if not lens.is_gripped_at(point) { return Pour { kind: :drop, at: lens.place_seen_at(point) } }
-  @grip = :carrying(point - lens.at)
-  none
+// Any tool can carry the magnifier by its frame. Returns the water that falls at once.
+pub fn Hand.press(edit self, tool: Tool, point: Vec2, edit lens: Magnifier) -> Pour? {
+  is_gripped = lens.is_gripped_at(point)
+  if tool == :look and not is_gripped and not lens.covers(point) { lens.move_to(point) }
+  grip: Grip = match tool {
+    :drip if not is_gripped => :pouring(:drop)
+    :mist if not is_gripped => :pouring(:mist)
+    else => :carrying(point - lens.at)
+  }
+
+  self = Hand { grip, point }
+  @pour(lens)
 }
 
-pub fn Hand.move(self, point: Vec2, edit lens: Magnifier) {
+pub fn Hand.move(edit self, point: Vec2, edit lens: Magnifier) {
+  @point = point
   if @grip is :carrying(offset) { lens.move_to(point - offset) }
 }
 
 pub fn Hand.release(edit self) { @grip = :open }
+
+// Returns the water that falls in one more tick.
+pub fn Hand.tick(edit self, lens: Magnifier) -> Pour? {
+  @ticks_held += 1
+  @pour(lens)
+}
+
+fn Hand.pour(self, lens: Magnifier) -> Pour? {
+  :pouring(kind) = @grip else return none
+  if kind == :drop and @ticks_held % ticks_between_drops != 0 { return none }
+  Pour { kind, at: lens.place_seen_at(@point) }
+}

@@ -6,7 +6,7 @@ import ./world
 // A tab, and the size of its canvas. It only draws when it's asked to, since that's slow.
 pub data Viewer { tab: BrowserTab, size: Vec2 }
 
-pub fn Viewer.new(width: Int = 800, height: Int = 600) -> Viewer {
+pub fn Viewer.new(width: Int = 1100, height: Int = 600) -> Viewer {
   tab = open_blank_tab()
   tab.add_gpu()
   tab.resize(width, height)

@@ -27,8 +27,10 @@ pub fn Magnifier.refract(self, point: Vec2) -> Vec2 {
 
 // The place that's seen at any point of the picture, through the glass or beside it.
 pub fn Magnifier.place_seen_at(self, point: Vec2) -> Vec2 {
-  if (point - @at).length() < radius { @refract(point) } else { point }
+  if @covers(point) { @refract(point) } else { point }
 }
+
+pub fn Magnifier.covers(self, point: Vec2) -> Bool { (point - @at).length() < radius }
 
 // Whether a point is on the rim or the handle, or near enough for a finger.
 pub fn Magnifier.is_gripped_at(self, point: Vec2) -> Bool {

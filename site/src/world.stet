@@ -2,7 +2,7 @@
 import shading { Camera2d, Vec2, vec2 }
 import ./draw/damp { Damp }
 import ./draw/splash { Splash }
-import ./hand { Hand }
+import ./hand { Hand, Tool }
 import ./magnifier { Magnifier }
 import ./rules/land
 import ./rules/cushion { Cushion }
@@ -47,8 +47,11 @@ pub fn World.water(edit self, poured: Pour) {
   @splashes.push(Splash.new(poured))
 }
 
-pub fn World.press(edit self, point: Vec2) {
-  if @pointer.press(point, @lens) is some(poured) { @water(poured) }
+// Returns whether any water fell.
+pub fn World.press(edit self, tool: Tool, point: Vec2) -> Bool {
+  poured = @pointer.press(tool, point, edit @lens) else return false
+  @water(poured)
+  true
 }
 
 pub fn World.move(edit self, point: Vec2) { @pointer.move(point, edit @lens) }
@@ -61,6 +64,7 @@ pub fn World.advance(edit self, seconds: F32) {
   while @progress >= 1 {
     @progress -= 1
     for poured in @watering.next() { @water(poured) }
+    if @pointer.tick(@lens) is some(poured) { @water(poured) }
     @moss.tick()
   }
 

@@ -22,7 +22,7 @@ test "leaves are green within seconds of a drop, and brown again after it has dr
 
 test "a drop that's aimed through the glass lands on what's seen there" {
   var state = World.new(1)
-  state.press(state.lens.at + vec2(-36, 0))
+  expect state.press(:drip, state.lens.at + vec2(-36, 0))
   expect state.moss.water.moisture(land.cell_at(state.lens.at)) == :wet
   expect state.moss.water.moisture(land.cell_at(state.lens.at + vec2(-36, 0))) == :dry
 }
@@ -30,9 +30,27 @@ test "a drop that's aimed through the glass lands on what's seen there" {
 test "carrying the magnifier spills nothing, and ends when it's let go" {
   var state = World.new(1)
   start = state.lens.at
-  state.press(start + vec2(-48, 0))
+  expect not state.press(each(Tool.all), start + vec2(-48, 0))
   state.move(start + vec2(-58, -30))
   state.release()
   state.move(vec2(0, 0))
   expect state.lens.at == start + vec2(-10, -30) and state.moss.water.depths.sum() == 0
+}
+
+test "a held dropper drips three times a second, and a held mister sprays where it's moved" {
+  var state = World.new(1)
+  expect state.press(:drip, vec2(-50, -20))
+  state.run(1)
+  expect state.splashes.map(one => one.is_drop) == [true, true, true, true]
+
+  expect state.press(:mist, vec2(-50, -20))
+  state.move(vec2(0, -70))
+  state.run(1)
+  expect state.moss.water.moisture(land.cell_at(vec2(20, -70))) == :wet
+}
+
+test "looking at a place brings the magnifier there" {
+  var state = World.new(1)
+  expect not state.press(:look, vec2(-50, -20))
+  expect state.lens.at == vec2(-50, -20)
 }

@@ -1,0 +1,91 @@
+// The toolbar, its keys, and the help that explains them.
+import icons { Icon }
+import widgets/dialog
+import widgets/shortcuts { Command }
+import ../hand { Tool }
+import ../rules/life
+import ./session
+
+type Action = choose(Tool) | use_tool | pause | hurry | help
+
+const commands: List<Command<Action>> = [
+  Command { id: :choose(:drip), label: "Take the dropper", keys: "d" },
+  Command { id: :choose(:mist), label: "Take the mister", keys: "m" },
+  Command { id: :choose(:look), label: "Take the magnifier", keys: "l" },
+  Command { id: :use_tool, label: "Use the tool under the magnifier", keys: "u" },
+  Command { id: :pause, label: "Pause", keys: "p" },
+  Command { id: :hurry, label: "Hurry", keys: "h" },
+  Command { id: :help, label: "Help", keys: "?" },
+]
+
+var listener = shortcuts.Listener()
+var shows_help = false
+
+pub fn hear(event: KeyEvent) {
+  if @listener.press(event, commands) is some(chosen) { perform(chosen) }
+}
+
+fn perform(chosen: Action) {
+  match chosen {
+    :choose(tool) => session.choose_tool(tool)
+    :use_tool => session.use_tool_under_magnifier()
+    :pause => session.toggle_pace(:paused)
+    :hurry => session.toggle_pace(:fast)
+    :help => @shows_help = true
+  }
+}
+
+table hint(tool: Tool) -> Str {
+  :drip => "Touch the moss to drip. Hold for a pool that lasts."
+  :mist => "Sweep over the moss to mist it. It won't last long in the sun."
+  :look => "Drag the glass, and scroll or pinch to zoom."
+}
+
+pub view Toolbar() {
+  <div class="toolbar">
+    <div role="group" aria-label="Tools">
+      <ToolButton tool={:drip}><Icon name={icons.pipette}/>"Drip"</ToolButton>
+      <ToolButton tool={:mist}><Icon name={icons.spray_can}/>"Mist"</ToolButton>
+      <ToolButton tool={:look}><Icon name={icons.search}/>"Look"</ToolButton>
+    </div>
+    <div role="group" aria-label="Time and help">
+      <button aria-pressed={session.pace == :paused} on.click={perform(:pause)}>
+        <Icon name={icons.pause}/>"Pause"
+      </button>
+      <button aria-pressed={session.pace == :fast} on.click={perform(:hurry)}>
+        <Icon name={icons.fast_forward}/>"Hurry"
+      </button>
+      <button on.click={perform(:help)}><Icon name={icons.info}/>"Help"</button>
+    </div>
+  </div>
+  <p class="hint">{hint(session.tool)}</p>
+  if @shows_help { <Help/> }
+}
+
+view ToolButton(tool: Tool, children: view()) {
+  <button aria-pressed={session.tool == tool} on.click={perform(:choose(tool))}>children()</button>
+}
+
+view Help() {
+  <dialog.Dialog class="help" aria-label="How the moss works" on.close={@shows_help = false}>
+    <h2>"How the moss works"</h2>
+    <p>
+      "Each water bear inherits a delay, and wakes only once it has been wet for that long without a break. "
+      "Under the glass, a ring closes around it as it waits."
+    </p>
+    <p>
+      "Sleep is free, but waking costs {life.waking_cost} units of energy and curling up costs {life.curling_cost}. "
+      "Each golden bead of algae earns one. "
+      "A bear that wakes for too many passing splashes grows too weak to curl, and dries out."
+    </p>
+    <p>
+      "A bear that saves {life.full} units lays an egg and gives it {life.endowment}. "
+      "So the way that you water decides who inherits each crevice."
+    </p>
+    <shortcuts.Sheet commands={commands}/>
+    <p class="muted">
+      "While the moss has the focus, the arrows move the magnifier, and + and - zoom."
+    </p>
+    <button class="primary" on.click={@shows_help = false}>"Close"</button>
+  </dialog.Dialog>
+}

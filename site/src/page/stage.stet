@@ -1,0 +1,90 @@
+// The canvas: it runs the world, draws it on each frame, and passes it the pointer.
+import browser
+import gpu
+import graphics
+import shading { Vec2, vec2 }
+import extra/gestures
+import ../draw/scene { Scene }
+import ../world
+import ./session
+
+var screen: HTMLCanvasElement? = none
+var has_gpu: Bool? = none
+var pointers = gestures.Pointers.new()
+
+// A browser may take its GPU away, as after a long sleep, and then have none for a while. The
+// bears live on the CPU, so they carry on once it's back.
+task find_gpu {
+  loop {
+    @has_gpu = await gpu.start()
+    if @has_gpu == true {
+      await gpu.lost()
+      @has_gpu = none
+    }
+
+    await sleep(2s)
+  }
+}
+
+task play {
+  run while @has_gpu == true and @screen is some(canvas)
+
+  picture = Scene.new()
+  var last_frame = await Window.next_frame()
+  loop {
+    now = await Window.next_frame()
+
+    // A hidden tab gets no frames, so the gap is limited.
+    session.advance(F32(min(now - last_frame, 250.0) / 1000.0))
+    last_frame = now
+    graphics.resize_to_display(canvas, most_pixels: 3_000_000)
+    picture.draw(session.state, canvas)
+  }
+}
+
+fn point_of(event: PointerEvent) -> Vec2 {
+  camera = world.camera_for(F32(event.width / event.height))
+  camera.top_left + vec2(F32(event.x / event.width), F32(event.y / event.height)) * camera.size
+}
+
+// A second finger turns a press into a pinch.
+fn press(event: PointerEvent) {
+  if event.button != 0 { return }
+  @pointers.press(event)
+  if @pointers.count() == 1 { session.press(point_of(event)) } else { session.release() }
+}
+
+fn move(event: PointerEvent) {
+  if @pointers.move(event) is some(motion) { session.zoom(motion.scale) }
+  session.move(point_of(event))
+}
+
+fn lift(event: PointerEvent) {
+  @pointers.cancel(event)
+  session.release()
+}
+
+// The arrows move the magnifier three units, and + and - change its power.
+fn steer(event: KeyEvent) {
+  motion = gestures.key(event, 30.0, 30.0) else return
+  event.prevent_default()
+  session.nudge_magnifier(-motion.dx, -motion.dy)
+  session.zoom(motion.scale)
+}
+
+pub view Stage() {
+  <canvas
+    class="tool-{session.tool.name}"
+    role="img"
+    aria-label="A cushion of moss on a stone, under a magnifier, with thousands of water bears in it"
+    tabindex="0"
+    on.mount={@screen = element}
+    on.pointerdown={press(event)}
+    on.pointermove={move(event)}
+    on.pointerup={lift(event)}
+    on.pointercancel={lift(event)}
+    on.wheel.prevent={session.zoom(gestures.wheel(event, always_zooms: true).scale)}
+    on.keydown={steer(event)}
+  ></canvas>
+  if @has_gpu == false { <p class="no-gpu" role="alert">"This page needs WebGPU."</p> }
+}
