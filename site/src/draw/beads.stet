@@ -1,8 +1,11 @@
 // The algae, with one golden bead for each unit of food.
+import gpu
+import graphics as g
 import shading { Quad, Rgba, Vec2, random, rgb, smoothstep, vec2 }
 import ../rules/algae { Algae }
 import ../rules/land
 import ./damp { Field }
+import ./quads
 import ./shot { Shot }
 
 pub data Bead { at: Vec2, radius: F32 }
@@ -24,10 +27,24 @@ pub fn all_of(food: Algae) -> List<Bead> {
   beads
 }
 
-pub fn Bead.quad(self, view: Shot) -> Quad { Quad.square(@at, @radius * 1.4 + view.pixel) }
+pub fn draw(edit pass: g.RenderPass, all: gpu.Buffer<Bead>, view: Shot, field: Field) {
+  pass.draw(
+    :triangles,
+    all.size * quads.corners,
+    1,
+    :alpha,
+    (number, _) => {
+      bead = try all.items().get(number / quads.corners)
+      quad = Quad.square(bead.at, bead.radius * 1.4 + view.pixel)
+      corner = quads.corner(quad, number, view.camera)
+      (corner.clip, (bead, corner.place))
+    },
+    (_, (bead, place), _) => bead.color_at(place, view, field),
+  )
+}
 
 // Algae are dull crumbs while they're dry.
-pub fn Bead.color_at(self, place: Vec2, view: Shot, field: Field) -> Rgba {
+fn Bead.color_at(self, place: Vec2, view: Shot, field: Field) -> Rgba {
   offset = (place - @at) / @radius
   gleam = smoothstep(0.6, 0, (offset + shot.shadow_way * 0.4).length())
   color = rgb(0.1, 0.075, 0.015).mix(rgb(0.62, 0.6, 0.04), field.at(@at).green)

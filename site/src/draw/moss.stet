@@ -1,5 +1,6 @@
 // The moss. Each shoot is a rosette of leaves, which twist shut and brown when they're dry, and
 // spread into a green star when they're wet.
+import gpu
 import graphics as g
 import math { tau }
 import shading {
@@ -7,6 +8,7 @@ import shading {
 }
 import ../rules/land
 import ./damp { Field }
+import ./quads
 import ./shot { Shot }
 
 const spacing: F32 = 4.9
@@ -72,15 +74,27 @@ fn light_at(at: Vec2) -> Rgb {
   shot.light_on(vec3(across, down, 4).normalize_or_zero()) * shade
 }
 
-fn Leaf.openness(self, field: Field) -> F32 {
-  smoothstep(0.03 + @lag * 0.3, 0.7 + @lag * 0.27, field.at(@root).green)
+// What a leaf's corners pass on to its pixels.
+data Blade { leaf: Leaf, open: F32, uv: Vec2 }
+
+pub fn draw(edit pass: g.RenderPass, all: gpu.Buffer<Leaf>, view: Shot, field: Field) {
+  pass.draw(
+    :triangles,
+    all.size * quads.corners,
+    1,
+    :premultiplied,
+    (number, _) => {
+      leaf = try all.items().get(number / quads.corners)
+      if not view.shows(leaf.root, leaf.length * 1.2) { return none }
+      open = smoothstep(0.03 + leaf.lag * 0.3, 0.7 + leaf.lag * 0.27, field.at(leaf.root).green)
+      corner = quads.corner(leaf.quad(open, view), number, view.camera)
+      (corner.clip, Blade { leaf, open, uv: corner.uv })
+    },
+    (_, blade, _) => blade.leaf.color_at(blade.uv, blade.open, view),
+  )
 }
 
-pub fn Leaf.quad(self, view: Shot, field: Field) -> Quad {
-  // Most leaves are outside the magnifier, and needn't be worked out for it.
-  if not view.shows(@root, @length * 1.2) { return Quad.square(@root, 0) }
-
-  open = @openness(field)
+fn Leaf.quad(self, open: F32, view: Shot) -> Quad {
   sway = (view.time * 1.3 + @root.x * 0.2 + @angle * 3).sin() * 0.035 * open
   half = direction(@angle + (1 - open) * 1.15 + sway) * (@length * mix(0.43, 0.56, open))
   base = @root + direction(@angle) * (@length * 0.13 * (1 - open))
@@ -88,10 +102,9 @@ pub fn Leaf.quad(self, view: Shot, field: Field) -> Quad {
 }
 
 // The color is premultiplied, and includes the shadow that the leaf casts on those under it.
-pub fn Leaf.color_at(self, pixel: g.Fragment, view: Shot, field: Field) -> Rgba? {
-  open = @openness(field)
-  along = pixel.uv.x / 0.84
-  across = (pixel.uv.y - 0.5) * 0.62 - (1 - open) * (along * (along - 0.95) * 0.55 + 0.06)
+fn Leaf.color_at(self, uv: Vec2, open: F32, view: Shot) -> Rgba? {
+  along = uv.x / 0.84
+  across = (uv.y - 0.5) * 0.62 - (1 - open) * (along * (along - 0.95) * 0.55 + 0.06)
   half_width = profile(along) * mix(0.115, 0.185, open)
   outside = (across.abs() - half_width + max(along - 0.97, 0)) * @length
   blade = view.coverage(outside)

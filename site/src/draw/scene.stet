@@ -103,18 +103,8 @@ fn Scene.draw_cushion(self, edit pass: g.RenderPass, view: Shot, cast: Cast) {
   field = cast.field
   pass.camera = view.camera
   pass.fill(pixel => stone.color_at(pixel.position_2d(), view, field))
-  pass.draw_quads(
-    @leaves,
-    :premultiplied,
-    leaf => leaf.quad(view, field),
-    (pixel, leaf) => leaf.color_at(pixel, view, field),
-  )
-  pass.draw_quads(
-    cast.beads,
-    :alpha,
-    bead => bead.quad(view),
-    (pixel, bead) => bead.color_at(pixel.position_2d(), view, field),
-  )
+  moss.draw(edit pass, @leaves, view, field)
+  beads.draw(edit pass, cast.beads, view, field)
   pass.draw_quads(
     cast.bears,
     :premultiplied,
