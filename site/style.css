@@ -40,6 +40,13 @@ canvas:focus-visible { outline: 2px solid var(--ring); outline-offset: -2px; }
 aside { display: flex; flex-direction: column; gap: 0.9rem; padding: 1.1rem 1.25rem; overflow-y: auto; border-left: 1px solid var(--rule); background: var(--paper); }
 aside h1 { font-size: 1.65rem; font-weight: 500; }
 aside p { margin: 0.3rem 0 0; color: var(--muted-foreground); }
+aside section { padding-top: 0.8rem; border-top: 1px solid var(--rule); }
+aside h2 { margin: 0 0 0.5rem; font-size: 1.05rem; font-weight: 500; }
+
+.habits { display: flex; flex-wrap: wrap; gap: 0.3rem; }
+.habits button { flex: 1 0 30%; height: 1.9rem; min-height: 0; padding: 0; }
+.habits button[aria-pressed="true"] { color: #13200a; background: #b5d977; }
+.habit-note { min-height: 3em; }
 
 @media (max-width: 760px) {
   main { display: block; height: auto; }

@@ -1,5 +1,7 @@
 // The page: the moss and its tools, with a notebook beside them.
+import widgets/toasts
 import ./page/controls { Toolbar }
+import ./page/habits { Habits }
 import ./page/stage { Stage }
 
 view Page() {
@@ -15,6 +17,8 @@ view Page() {
           "Thousands of dried water bears are asleep here. Each must judge whether a splash will last."
         </p>
       </header>
+      <Habits/>
     </aside>
+    <toasts.ToastList/>
   </main>
 }

@@ -99,7 +99,7 @@ test "mist is a pale cloud, and greens more moss than a drop does" {
 
 test "the keys choose tools and the pace, and open the help" {
   tab = open_tab("/")
-  pressed = css("button[aria-pressed=true]")
+  pressed = css(".toolbar [aria-pressed=true]")
   expect tab.texts(pressed) == ["Drip"]
   tab.press("m")
   tab.press("p")
@@ -109,6 +109,23 @@ test "the keys choose tools and the pace, and open the help" {
   expect tab.texts(pressed) == ["Mist"]
   tab.press("?")
   expect tab.has_text(css("dialog"), "waking costs 3 units of energy and curling up costs 2")
+}
+
+test "the viewer's own watering can be made a habit, and with no habit the moss stays dry" {
+  set_time_limit(3m)
+  viewer = Viewer.new()
+  viewer.tab.click("Mine")
+  expect viewer.tab.has_text(css(".toast"), "Water the moss by hand first")
+  viewer.tab.click("None")
+  viewer.touch(hummock)
+  viewer.wait(4.5s)
+  viewer.tab.click("Mine")
+  expect viewer.tab.has_text(css(".habit-note"), "It comes round every 5 seconds.")
+
+  viewer.wait(32s)
+  viewer.draw()
+  expect is_green(viewer.color_around(hummock))
+  expect is_brown(viewer.color_around(far_hummock))
 }
 
 test "a browser with no GPU is told so" {

@@ -6,7 +6,7 @@ import ./hand { Hand, Tool }
 import ./magnifier { Magnifier }
 import ./rules/land
 import ./rules/cushion { Cushion }
-import ./rules/habit { Habit }
+import ./rules/habit { Diary, Habit }
 import ./rules/life { ticks_per_second }
 import ./rules/pour { Pour }
 
@@ -17,7 +17,8 @@ pub type World {
   pub readonly progress: F32 = 0,
   pub readonly splashes: List<Splash> = [],
   pub lens: Magnifier,
-  watering: Habit,
+  pub watering: Habit,
+  diary: Diary,
   pointer: Hand,
 }
 
@@ -27,6 +28,7 @@ pub fn World.new(seed: Int) -> World {
     dampness: Damp.new(),
     lens: Magnifier { at: land.mouth_of_well },
     watering: habit.changeable(),
+    diary: Diary.new(),
     pointer: Hand.new(),
   }
 }
@@ -42,15 +44,23 @@ pub fn World.clock(self) -> F32 {
   (F32(@moss.ticks % (3600 * ticks_per_second)) + @progress) / F32(ticks_per_second)
 }
 
-pub fn World.water(edit self, poured: Pour) {
+fn World.water(edit self, poured: Pour) {
   @moss.receive(poured)
   @splashes.push(Splash.new(poured))
 }
 
+fn World.water_by_hand(edit self, poured: Pour) {
+  @water(poured)
+  @diary.note(poured)
+}
+
+// The viewer's recent watering as a habit, if there has been any. The diary then starts afresh.
+pub fn World.take_diary(edit self) -> Habit? { replace(edit @diary, Diary.new()).habit() }
+
 // Returns whether any water fell.
 pub fn World.press(edit self, tool: Tool, point: Vec2) -> Bool {
   poured = @pointer.press(tool, point, edit @lens) else return false
-  @water(poured)
+  @water_by_hand(poured)
   true
 }
 
@@ -63,10 +73,15 @@ pub fn World.advance(edit self, seconds: F32) {
   @progress += seconds * F32(ticks_per_second)
   while @progress >= 1 {
     @progress -= 1
-    for poured in @watering.next() { @water(poured) }
-    if @pointer.tick(@lens) is some(poured) { @water(poured) }
-    @moss.tick()
+    @tick()
   }
 
   @dampness.follow(@moss.water, seconds)
+}
+
+fn World.tick(edit self) {
+  for poured in @watering.next() { @water(poured) }
+  if @pointer.tick(@lens) is some(poured) { @water_by_hand(poured) }
+  @diary.tick()
+  @moss.tick()
 }

@@ -1,6 +1,7 @@
 // The page's state, and every way in which the viewer can change it.
 import shading { Vec2, vec2 }
 import ../hand { Tool }
+import ../rules/habit { Habit }
 import ../world { World }
 
 pub table Pace | times: F32 {
@@ -9,9 +10,19 @@ pub table Pace | times: F32 {
   fast         | 5
 }
 
+pub table Routine | label: Str   | note: Str {
+  changeable      | "Changeable" | "Mists that pass in the sun and last in the shade, and now and then a rain."
+  teasing         | "Teasing"    | "Spritz after spritz that isn't worth waking for, and at last a rain."
+  faithful        | "Faithful"   | "Short rains that are always worth waking for."
+  mine            | "Mine"       | "Your own watering, over and over."
+  by_hand         | "None"       | "No water but what you give. Sleepers can wait forever."
+}
+
 pub var state = World.new(1)
 pub var tool = Tool.drip
 pub var pace = Pace.normal
+pub var routine = Routine.changeable
+pub var own_habit: Habit? = none
 
 pub fn advance(seconds: F32) { @state.advance(seconds * @pace.times) }
 
@@ -40,4 +51,22 @@ pub fn zoom(factor: F64) { @state.lens.zoom(F32(factor)) }
 
 pub fn nudge_magnifier(x: F64, y: F64) {
   @state.lens.move_to(@state.lens.at + vec2(F32(x), F32(y)))
+}
+
+// Returns false if there's no watering of the viewer's to repeat.
+pub fn choose_routine(chosen: Routine) -> Bool {
+  if chosen == :mine and @state.take_diary() is some(latest) { @own_habit = latest }
+  @state.watering = habit_of(chosen) else return false
+  @routine = chosen
+  true
+}
+
+fn habit_of(chosen: Routine) -> Habit? {
+  match chosen {
+    :changeable => habit.changeable()
+    :teasing => habit.teasing()
+    :faithful => habit.faithful()
+    :mine => @own_habit
+    :by_hand => habit.drought()
+  }
 }

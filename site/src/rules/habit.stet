@@ -13,6 +13,30 @@ pub fn Habit.next(edit self) -> List<Pour> {
   pours
 }
 
+pub fn Habit.seconds(self) -> Int { @beats.size.ceil_div(ticks_per_second) }
+
+const remembered_ticks = 60 * ticks_per_second
+
+// What the viewer has poured by hand in the last minute. `current` is for the tick that's under
+// way.
+pub type Diary { beats: List<List<Pour>> = [], current: List<Pour> = [] }
+
+pub fn Diary.new() -> Diary { Diary {} }
+
+pub fn Diary.note(edit self, poured: Pour) { @current.push(poured) }
+
+pub fn Diary.tick(edit self) {
+  @beats.push(replace(edit @current, []))
+  if @beats.size > remembered_ticks { _ = @beats.remove(0) }
+}
+
+// A habit that repeats everything from the first pour until now, including the wait at the end.
+pub fn Diary.habit(self) -> Habit? {
+  beats = @beats + [@current]
+  first = try beats.find_where(pours => not pours.is_empty())
+  Habit { beats: beats[first..] }
+}
+
 fn Habit.lasting(seconds: Int) -> Habit {
   require 1 <= seconds <= 600
 

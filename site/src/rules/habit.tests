@@ -51,3 +51,26 @@ test "a habit comes round again" {
   expect List.filled_by(260, _ => habit.next()) == first_round
   expect first_round.sum(pours => pours.size) > 80
 }
+
+test "a diary repeats what was poured, with the waits between and after" {
+  (drop, mist) = (Pour { kind: :drop, at: vec2(1, 2) }, Pour { kind: :mist, at: vec2(3, 4) })
+  var diary = Diary.new()
+  diary.tick()
+  expect diary.habit() is none
+  diary.note(drop)
+  diary.tick()
+  diary.tick()
+  diary.note(mist)
+  diary.tick()
+  var habit = diary.habit() else panic("there's a drop in it")
+  expect List.filled_by(5, _ => habit.next()) == [[drop], [], [mist], [], [drop]]
+}
+
+test "a diary forgets after a minute" {
+  var diary = Diary.new()
+  diary.note(Pour { kind: :drop, at: vec2(1, 2) })
+  for _ in 0..600 { diary.tick() }
+  expect diary.habit() is not none
+  diary.tick()
+  expect diary.habit() is none
+}

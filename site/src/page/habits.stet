@@ -1,0 +1,28 @@
+// The choice of how the moss is watered when the viewer isn't watering it.
+import widgets/toasts
+import ./session { Routine }
+
+fn choose(routine: Routine) {
+  if not session.choose_routine(routine) {
+    toasts.show("Water the moss by hand first, wait as long as you like, and then choose Mine.")
+  }
+}
+
+pub view Habits() {
+  <section>
+    <h2>"Habit of watering"</h2>
+    <div class="habits" role="group" aria-label="Habit of watering">
+      for routine in Routine.all {
+        <button aria-pressed={session.routine == routine} on.click={choose(routine)}>
+          {routine.label}
+        </button>
+      }
+    </div>
+    <p class="habit-note">
+      {session.routine.note}
+      if session.routine == :mine and session.own_habit is some(own) {
+        " It comes round every {own.seconds().with_noun("second", "seconds")}."
+      }
+    </p>
+  </section>
+}
