@@ -22,6 +22,10 @@ canvas { display: block; width: 100%; height: 100%; touch-action: none; outline:
 canvas.tool-look { cursor: grab; }
 canvas:focus-visible { outline: 2px solid var(--ring); outline-offset: -2px; }
 
+/* The unit matches camera_for in world.stet. */
+.label { --unit: min(100cqh / 232, 100cqw / 240); position: absolute; translate: -50% -50%; padding: 0.05em 0.55em; border-radius: 1em; font: italic max(10px, 3.4 * var(--unit)) var(--font-heading); white-space: nowrap; color: #f3efe2; background: #0c100f90; pointer-events: none; transition: opacity 0.2s; }
+.label.covered { opacity: 0; }
+
 .no-gpu { position: absolute; inset: 0; display: grid; place-items: center; }
 
 .toolbar { position: absolute; top: 1rem; left: 1rem; display: grid; gap: 0.6rem; }
@@ -47,6 +51,22 @@ aside h2 { margin: 0 0 0.5rem; font-size: 1.05rem; font-weight: 500; }
 .habits button { flex: 1 0 30%; height: 1.9rem; min-height: 0; padding: 0; }
 .habits button[aria-pressed="true"] { color: #13200a; background: #b5d977; }
 .habit-note { min-height: 3em; }
+
+.numbers { display: grid; grid-template-columns: repeat(4, 1fr); gap: 0; margin: 0 0 0.6rem; }
+.numbers dt { font-size: 0.8rem; color: var(--muted-foreground); }
+.numbers dd { margin: 0; font-size: 1.15rem; font-variant-numeric: tabular-nums; }
+
+.delays { display: block; width: 100%; height: 3.25rem; }
+.scale { display: flex; justify-content: space-between; font-size: 0.8rem; }
+
+h2 + .scale { margin: -0.4rem 0 0.3rem; }
+
+.crevice { display: grid; grid-template-columns: 6rem 1fr 2.8rem; align-items: center; gap: 0.4rem; width: 100%; padding: 0.12rem 0; text-align: start; }
+.crevice:hover span { color: #b5d977; }
+.crevice svg { width: 100%; height: 1.35rem; opacity: 0.88; background: #ffffff0a; shape-rendering: crispEdges; }
+.crevice b { font-weight: 400; font-variant-numeric: tabular-nums; text-align: end; }
+
+aside footer { display: flex; align-items: center; justify-content: space-between; margin-top: auto; color: var(--muted-foreground); }
 
 @media (max-width: 760px) {
   main { display: block; height: auto; }

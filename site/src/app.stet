@@ -2,7 +2,14 @@
 import widgets/toasts
 import ./page/controls { Toolbar }
 import ./page/habits { Habits }
+import ./page/notebook { Crevices, Numbers }
+import ./page/session
+import ./rules/life
 import ./page/stage { Stage }
+
+live seconds = session.state.moss.ticks / life.ticks_per_second
+
+fn clock_text(seconds: Int) -> Text { "{seconds / 60}:{(seconds % 60).zero_pad(2)}" }
 
 view Page() {
   <main class="dark" on.keydown={controls.hear(event)}>
@@ -18,6 +25,12 @@ view Page() {
         </p>
       </header>
       <Habits/>
+      <Numbers/>
+      <Crevices/>
+      <footer>
+        <span>"{clock_text(@seconds)} under the glass"</span>
+        <button class="ghost small" on.click={session.start_again()}>"New cushion"</button>
+      </footer>
     </aside>
     <toasts.ToastList/>
   </main>

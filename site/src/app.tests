@@ -1,9 +1,9 @@
 import shading { Vec2, vec2 }
-import test_tabs { css, open_tab }
+import test_tabs { becomes_true, css, open_tab }
 import ./world { World }
 import ./rules/bear { Bear }
 import ./magnifier
-import ./rules/land
+import ./rules/land { Crevice }
 import ./looking { Viewer, is_blue, is_brown, is_green, is_orange }
 
 with test_tabs
@@ -126,6 +126,28 @@ test "the viewer's own watering can be made a habit, and with no habit the moss 
   viewer.draw()
   expect is_green(viewer.color_around(hummock))
   expect is_brown(viewer.color_around(far_hummock))
+}
+
+test "the notebook shows the colony's real numbers as they change" {
+  set_time_limit(3m)
+  viewer = Viewer.new()
+  tab = viewer.tab
+  expect tab.texts(css(".numbers dd")) == ["2,600", "0", "0", "0"]
+
+  tab.click("Hurry")
+  expect becomes_true(30s, () => tab.has_text(css("footer"), "1:40 under"))
+  tab.click("Pause")
+  var model = World.new(1)
+  while model.moss.ticks < 1000 { model.advance(0.5) }
+  (whole, colony) = (model.count.whole, model.moss.colony)
+  figures = [whole.asleep, whole.awake, colony.eggs_laid(), colony.ledger.dried_out]
+  expect tab.texts(css(".numbers dd")) == figures.map(figure => figure.with_commas())
+  delays = Crevice.all.map(crevice => model.count.of(crevice).mean_delay() else 0.0)
+  expect tab.texts(css(".crevice b")) == delays.map(delay => "{delay.to_fixed(1)} s")
+  expect tab.count(css(".delays rect")) == 10 and tab.count(css(".crevice rect")) == 6 * 21 * 3
+
+  tab.click("New cushion")
+  expect tab.texts(css(".numbers dd")) == ["2,600", "0", "0", "0"]
 }
 
 test "a browser with no GPU is told so" {

@@ -5,10 +5,13 @@ import ./draw/splash { Splash }
 import ./hand { Hand, Tool }
 import ./magnifier { Magnifier }
 import ./rules/land
+import ./rules/census { Census, History }
 import ./rules/cushion { Cushion }
 import ./rules/habit { Diary, Habit }
 import ./rules/life { ticks_per_second }
 import ./rules/pour { Pour }
+
+const ticks_between_counts = 5
 
 // `progress` is how far time has gone from the last tick toward the next, from 0 to 1.
 pub type World {
@@ -16,6 +19,8 @@ pub type World {
   pub readonly dampness: Damp,
   pub readonly progress: F32 = 0,
   pub readonly splashes: List<Splash> = [],
+  pub readonly count: Census,
+  pub readonly history: History,
   pub lens: Magnifier,
   pub watering: Habit,
   diary: Diary,
@@ -23,8 +28,14 @@ pub type World {
 }
 
 pub fn World.new(seed: Int) -> World {
+  moss = Cushion.new(seed)
+  count = moss.census()
+  var history = History.new()
+  history.record(0, count)
   World {
-    moss: Cushion.new(seed),
+    moss,
+    count,
+    history,
     dampness: Damp.new(),
     lens: Magnifier { at: land.mouth_of_well },
     watering: habit.changeable(),
@@ -84,4 +95,8 @@ fn World.tick(edit self) {
   if @pointer.tick(@lens) is some(poured) { @water_by_hand(poured) }
   @diary.tick()
   @moss.tick()
+  if @moss.ticks % ticks_between_counts == 0 {
+    @count = @moss.census()
+    @history.record(@moss.ticks, @count)
+  }
 }

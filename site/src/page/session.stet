@@ -2,6 +2,7 @@
 import shading { Vec2, vec2 }
 import ../hand { Tool }
 import ../rules/habit { Habit }
+import ../rules/land { Crevice }
 import ../world { World }
 
 pub table Pace | times: F32 {
@@ -51,6 +52,14 @@ pub fn zoom(factor: F64) { @state.lens.zoom(F32(factor)) }
 
 pub fn nudge_magnifier(x: F64, y: F64) {
   @state.lens.move_to(@state.lens.at + vec2(F32(x), F32(y)))
+}
+
+pub fn visit(crevice: Crevice) { @state.lens.move_to(crevice.middle) }
+
+// A fresh cushion, under the same habit.
+pub fn start_again() {
+  @state = World.new(Random.below(1_000_000))
+  @state.watering = habit_of(@routine) else habit.drought()
 }
 
 // Returns false if there's no watering of the viewer's to repeat.

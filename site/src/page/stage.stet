@@ -5,6 +5,8 @@ import graphics
 import shading { Vec2, vec2 }
 import extra/gestures
 import ../draw/scene { Scene }
+import ../magnifier
+import ../rules/land { Crevice }
 import ../world
 import ./session
 
@@ -86,5 +88,23 @@ pub view Stage() {
     on.wheel.prevent={session.zoom(gestures.wheel(event, always_zooms: true).scale)}
     on.keydown={steer(event)}
   ></canvas>
+  if @has_gpu == true {
+    for crevice in Crevice.all { <Label crevice={crevice}/> }
+  }
   if @has_gpu == false { <p class="no-gpu" role="alert">"This page needs WebGPU."</p> }
+}
+
+// A crevice's name, which gives way to the magnifier. `--unit` is one of the world's units.
+view Label(crevice: Crevice) {
+  live at = crevice.floor_at(0.0) - vec2(0, 11)
+  live is_covered = (@at - session.state.lens.at).length() < magnifier.radius + 16
+
+  <span
+    class="label"
+    class.covered={@is_covered}
+    style.left="calc(50% + {@at.x} * var(--unit))"
+    style.top="calc(50% + {@at.y} * var(--unit))"
+  >
+    {crevice.label}
+  </span>
 }

@@ -21,7 +21,12 @@ pub fn Tally.mean_delay(self) -> F64? {
   F64(@total_delay) / F64(@living() * ticks_per_second)
 }
 
-pub fn band_of(delay: Delay) -> Int { (delay - 1) / ticks_per_second }
+// The share of the living, from 0 to 1, whose delays are longer than this.
+pub fn Tally.share_waiting_over(self, seconds: Int) -> F64 {
+  F64(@bands[seconds..].sum()) / F64(max(@living(), 1))
+}
+
+fn band_of(delay: Delay) -> Int { (delay - 1) / ticks_per_second }
 
 fn Tally.add(edit self, bear: Bear) {
   if bear.life.stage == :dormant { @asleep += 1 } else { @awake += 1 }
@@ -29,10 +34,16 @@ fn Tally.add(edit self, bear: Bear) {
   @bands[band_of(bear.life.delay)] += 1
 }
 
-// Each bear is counted with the crevice that's nearest to it.
-pub type Census { pub readonly whole: Tally, by_crevice: List<Tally> }
+// Each bear is counted with the crevice that's nearest to it. The eggs and the deaths are all
+// that there have been.
+pub type Census {
+  pub readonly whole: Tally,
+  by_crevice: List<Tally>,
+  pub readonly eggs_laid: Int,
+  pub readonly dried_out: Int,
+}
 
-pub fn Census.new(bears: [Bear], ground: Land) -> Census {
+pub fn Census.new(bears: [Bear], ground: Land, eggs_laid: Int = 0, dried_out: Int = 0) -> Census {
   var whole = Tally {}, by_crevice = List.filled(Crevice.all.size, Tally {})
   for bear in bears {
     if bear.life.is_dead() { continue }
@@ -40,7 +51,24 @@ pub fn Census.new(bears: [Bear], ground: Land) -> Census {
     by_crevice[Int(ground[bear.body.cell].crevice)].add(bear)
   }
 
-  Census { whole, by_crevice }
+  Census { whole, by_crevice, eggs_laid, dried_out }
 }
 
 pub fn Census.of(self, crevice: Crevice) -> Tally { @by_crevice[Int(crevice)] }
+
+const longest_history = 60
+
+// Censuses at even times since the start. When there are too many, every other one is dropped, and
+// they're taken half as often.
+pub type History { pub readonly counts: List<Census> = [], interval: Int = 5 * ticks_per_second }
+  where interval >= 1
+
+pub fn History.new() -> History { History {} }
+
+pub fn History.record(edit self, tick: Int, count: Census) {
+  if tick % @interval != 0 { return }
+  @counts.push(count)
+  if @counts.size <= longest_history { return }
+  @counts = List.filled_by(@counts.size.ceil_div(2), k => @counts[k * 2])
+  @interval *= 2
+}

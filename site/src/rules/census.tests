@@ -19,6 +19,18 @@ test "the living are counted by their crevice and their delay, and the dead aren
   expect (count.whole.asleep, count.whole.awake) == (2, 1)
   expect count.whole.bands == [1, 1, 0, 0, 0, 0, 0, 0, 0, 1]
   expect count.of(:nick).mean_delay() == 5.55
+  expect count.of(:nick).share_waiting_over(1) == 1.0
+  expect count.of(:nick).share_waiting_over(2) == 0.5
   expect count.of(:well).mean_delay() == 1.0
   expect count.of(:seam).mean_delay() is none
+}
+
+test "a long history stays short and evenly spaced, and still goes back to the start" {
+  ground = land.survey()
+  var history = History.new()
+  for k in 0..=140 {
+    history.record(k * 50, Census.new(List.filled(k, bear_in(:nick, 9)), ground))
+  }
+
+  expect history.counts.map(count => count.whole.living()) == List.filled_by(36, k => k * 4)
 }

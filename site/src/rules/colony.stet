@@ -15,8 +15,14 @@ pub const founder_count = 2600
 pub const most_bears = 6000
 
 // `supplied` is the energy that there was at the start, and all that the algae have made since.
-// `lost` is what the dead took with them.
-pub data Ledger { supplied: Int, wakings: Int = 0, curlings: Int = 0, lost: Int = 0 }
+// `lost` is what the dead took with them. The rest count events.
+pub data Ledger {
+  supplied: Int,
+  wakings: Int = 0,
+  curlings: Int = 0,
+  lost: Int = 0,
+  dried_out: Int = 0,
+}
 
 spec fn Ledger.spent(self) -> Int { @wakings * waking_cost + @curlings * curling_cost }
 
@@ -90,6 +96,7 @@ pub fn Colony.react(edit self, water: Film) {
     if bear.life.stage == before { continue }
     if bear.life.stage == :waking { @ledger.wakings += 1 }
     if bear.life.stage == :curling { @ledger.curlings += 1 }
+    if bear.life.stage == :dried { @ledger.dried_out += 1 }
   }
 }
 
@@ -147,6 +154,8 @@ pub fn Colony.sweep(edit self) {
   @ledger.lost += stored_in(@bears.filter(bear => bear.life.has_faded()))
   @bears.retain(bear => not bear.life.has_faded())
 }
+
+pub fn Colony.eggs_laid(self) -> Int { @next_id - founder_count }
 
 pub fn Colony.find(self, id: Int) -> Bear? {
   bear = try @bears.get(@bears.partition_point(bear => bear.id < id))

@@ -1,6 +1,7 @@
 // The whole world of the rules: the land, the water on it and the colony that lives there.
 import random { Rng }
 import ./bear { Bear }
+import ./census { Census }
 import ./colony { Colony }
 import ./film { Film }
 import ./land { Land }
@@ -22,6 +23,15 @@ pub fn Cushion.new(seed: Int) -> Cushion {
   ground = land.survey()
   founders = Colony.new(ground, edit rng)
   Cushion { ground, water: Film.new(), colony: founders, rng }
+}
+
+pub fn Cushion.census(self) -> Census {
+  Census.new(
+    @colony.bears,
+    @ground,
+    eggs_laid: @colony.eggs_laid(),
+    dried_out: @colony.ledger.dried_out,
+  )
 }
 
 pub fn Cushion.receive(edit self, poured: Pour) { poured.wet(edit @water) }

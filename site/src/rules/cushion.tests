@@ -46,3 +46,18 @@ test "a bear is found by its id, until it has died and faded" {
     expect cushion.colony.find(id) == cushion.colony.bears.first_where(bear => bear.id == id)
   }
 }
+
+test "the census counts every egg and every bear that dries out" {
+  var cushion = Cushion.new(1), eggs = Set<Int>(), dried = Set<Int>()
+  for tick in 0..1000 {
+    is_misting = if tick < 400 { tick % 80 == 0 } else { tick < 700 }
+    if is_misting { cushion.soak(vec2(-50, -40), 1) } else { cushion.tick() }
+    for bear in cushion.colony.bears {
+      if bear.generation > 0 { _ = eggs.add(bear.id) }
+      if bear.life.stage == :dried { _ = dried.add(bear.id) }
+    }
+  }
+
+  expect cushion.census().eggs_laid == eggs.size > 0
+  expect cushion.census().dried_out == dried.size > 0
+}

@@ -9,7 +9,7 @@ fn census_after(minutes: Int, take habit: Habit, seed: Int) -> Census {
     moss.tick()
   }
 
-  count = Census.new(moss.colony.bears, moss.ground)
+  count = moss.census()
   expect 1500 < count.whole.living() < 5500
   count
 }
