@@ -37,7 +37,20 @@ canvas:focus-visible { outline: 2px solid var(--ring); outline-offset: -2px; }
 
 .hint { position: absolute; bottom: 1rem; left: 1rem; max-width: 14rem; margin: 0; color: #d8ded6; text-shadow: 0 1px 4px black; pointer-events: none; }
 
+.portrait { position: absolute; top: 1rem; right: 1rem; width: 15.5rem; padding: 0.5rem 0.9rem 0.9rem; border: 1px solid var(--rule); border-radius: 14px; background: var(--smoke); }
+.portrait header { display: flex; align-items: center; justify-content: space-between; }
+.portrait h2 { margin: 0; font: 1.2rem var(--font-heading); }
+.portrait dl { display: grid; gap: 0; margin: 0.4rem 0; }
+.portrait dl div { display: flex; justify-content: space-between; }
+.portrait dt { font-size: inherit; color: var(--muted-foreground); }
+.portrait dd { margin: 0; font-variant-numeric: tabular-nums; }
+.doing { margin: 0; color: #b5d977; }
+.units { display: flex; justify-content: space-between; }
+.units i { width: 7px; height: 7px; border-radius: 50%; background: var(--rule); }
+.units .held { background: #dcd44a; }
+
 .help p, .help dl { margin-block: 0.75rem; }
+.help h2 + p { color: inherit; }
 
 /* The notebook */
 
@@ -71,9 +84,10 @@ aside footer { display: flex; align-items: center; justify-content: space-betwee
 @media (max-width: 760px) {
   main { display: block; height: auto; }
   .stage { position: relative; height: min(104vw, 72dvh); }
-  .toolbar { position: static; grid-auto-flow: column; padding: 0.6rem; background: var(--paper); }
+  .toolbar { position: static; grid-template-columns: 3fr 4fr; padding: 0.6rem; background: var(--paper); }
   .toolbar [role="group"] { grid-auto-flow: column; }
   .toolbar button { padding-inline: 0; }
   .hint { position: static; max-width: none; padding: 0 1.25rem; background: var(--paper); }
+  .portrait { position: static; width: auto; margin: 0.75rem 1.25rem 0; }
   aside { border: 0; }
 }

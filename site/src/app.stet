@@ -3,6 +3,7 @@ import widgets/toasts
 import ./page/controls { Toolbar }
 import ./page/habits { Habits }
 import ./page/notebook { Crevices, Numbers }
+import ./page/portrait { Portrait }
 import ./page/session
 import ./rules/life
 import ./page/stage { Stage }
@@ -16,6 +17,7 @@ view Page() {
     <div class="bench">
       <div class="stage"><Stage/></div>
       <Toolbar/>
+      <Portrait/>
     </div>
     <aside>
       <header>

@@ -4,7 +4,7 @@ import ./world { World }
 import ./rules/bear { Bear }
 import ./magnifier
 import ./rules/land { Crevice }
-import ./looking { Viewer, is_blue, is_brown, is_green, is_orange }
+import ./looking { Viewer, is_blue, is_brown, is_green, is_orange, is_white }
 
 with test_tabs
 
@@ -148,6 +148,44 @@ test "the notebook shows the colony's real numbers as they change" {
 
   tab.click("New cushion")
   expect tab.texts(css(".numbers dd")) == ["2,600", "0", "0", "0"]
+}
+
+test "a followed bear has a card and a halo, and is seen to wait and then to stretch out" {
+  set_time_limit(3m)
+  viewer = Viewer.new()
+  sleeper = founders_apart()
+      .first_where(one => 72 <= one.life.delay <= 80 and one.body.at.length() < 30)
+    else panic("there's no such founder")
+  carry_magnifier(viewer, sleeper.body.at)
+  viewer.tab.click("None")
+  viewer.tab.click("Follow")
+  viewer.zoom_in()
+  expect viewer.tab.texts(css(".portrait h2")) == ["Bear {sleeper.id + 1}"]
+  expect viewer.tab.count(css(".units .held")) == sleeper.life.energy
+  expect viewer.tab.texts(css(".doing")) == ["Curled up and dry."]
+  viewer.draw()
+  at = sleeper.body.at
+  expect List
+    .filled_by(4, k => viewer.colors_along(at, F32(k) * 0.4, 23, 28))
+    .any(line => line.any(is_white))
+  curled_area = viewer.colors_within(at, 16).count(is_blue)
+  expect not viewer.colors_along(at, 0, 11, 17).any(is_blue)
+
+  // Halfway through its delay, the ring has gone round its right side but not its left.
+  viewer.point_at(at)
+  viewer.tab.pointer_down()
+  viewer.wait(1s)
+  viewer.tab.pointer_up()
+  viewer.wait(2s)
+  viewer.draw()
+  expect viewer.tab.has_text(css(".doing"), "Wet for 3.")
+  expect viewer.colors_along(at, 0, 11, 17).any(is_blue)
+  expect not viewer.colors_along(at, -2.6, 11, 17).any(is_blue)
+
+  viewer.wait(5.25s)
+  viewer.draw()
+  expect viewer.tab.texts(css(".doing")) == ["Crawling after algae."]
+  expect viewer.colors_within(at, 16).count(is_blue) > curled_area * 3 / 2 > 10
 }
 
 test "a browser with no GPU is told so" {

@@ -74,3 +74,26 @@ pub fn Viewer.drag(self, from: Vec2, to: Vec2) {
   @point_at(to)
   @tab.pointer_up()
 }
+
+// Turns the magnifier up to its highest power, at which its middle enlarges sixteen times.
+pub fn Viewer.zoom_in(self) {
+  for _ in 0..4 { @tab.press_in(css("canvas"), "+") }
+}
+
+// The colors along a ray, between two distances from where it starts.
+pub fn Viewer.colors_along(self, at: Vec2, angle: F32, from: F32, to: F32) -> List<TestColor> {
+  List.filled_by(
+    16,
+    k => @color_at(at + shading.direction(angle) * shading.mix(from, to, F32(k) / 15)),
+  )
+}
+
+// The colors at eighty points that are spread evenly over a disk.
+pub fn Viewer.colors_within(self, at: Vec2, radius: F32) -> List<TestColor> {
+  List.filled_by(
+    80,
+    k => @color_at(at + shading.direction(F32(k) * 2.4) * (radius * (F32(k) / 80).sqrt())),
+  )
+}
+
+pub fn is_white(color: TestColor) -> Bool { min(color.r, min(color.g, color.b)) > 190 }

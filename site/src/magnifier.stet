@@ -41,7 +41,10 @@ pub fn Magnifier.is_gripped_at(self, point: Vec2) -> Bool {
 }
 
 // It can't be pushed out of reach.
-pub fn Magnifier.move_to(edit self, at: Vec2) { @at = at.max(land.radii * -1).min(land.radii) }
+pub fn Magnifier.move_to(edit self, at: Vec2) {
+  farthest = land.radii * 1.08
+  @at = at.max(farthest * -1).min(farthest)
+}
 
 pub fn Magnifier.zoom(edit self, factor: F32) {
   @power = (@power * factor).clamp(lowest_power, highest_power)

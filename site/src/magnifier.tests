@@ -16,7 +16,7 @@ test "it stays in reach, and within its powers" {
   var lens = Magnifier { at: vec2(0, 0) }
   lens.move_to(vec2(-900, 40))
   lens.zoom(100)
-  expect lens == Magnifier { at: vec2(-110, 40), power: 14 }
+  expect (lens.at - vec2(-118.8, 40)).length() < 0.001 and lens.power == 14
   lens.zoom(0)
   expect lens.power == 3
 }

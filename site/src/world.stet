@@ -1,10 +1,12 @@
 // The cushion as the viewer meets it: running in real time, and watered by hand and by habit.
-import shading { Camera2d, Vec2, vec2 }
+import shading { Camera2d, Vec2, exp, vec2 }
 import ./draw/damp { Damp }
+import ./draw/pose { Pose }
 import ./draw/splash { Splash }
 import ./hand { Hand, Tool }
 import ./magnifier { Magnifier }
 import ./rules/land
+import ./rules/bear { Bear }
 import ./rules/census { Census, History }
 import ./rules/cushion { Cushion }
 import ./rules/habit { Diary, Habit }
@@ -13,7 +15,8 @@ import ./rules/pour { Pour }
 
 const ticks_between_counts = 5
 
-// `progress` is how far time has gone from the last tick toward the next, from 0 to 1.
+// `progress` is how far time has gone from the last tick toward the next, from 0 to 1. `followed`
+// is the bear that the magnifier keeps up with, as it was last seen.
 pub type World {
   pub readonly moss: Cushion,
   pub readonly dampness: Damp,
@@ -21,7 +24,8 @@ pub type World {
   pub readonly splashes: List<Splash> = [],
   pub readonly count: Census,
   pub readonly history: History,
-  pub lens: Magnifier,
+  pub readonly lens: Magnifier,
+  pub readonly followed: Bear? = none,
   pub watering: Habit,
   diary: Diary,
   pointer: Hand,
@@ -70,9 +74,44 @@ pub fn World.take_diary(edit self) -> Habit? { replace(edit @diary, Diary.new())
 
 // Returns whether any water fell.
 pub fn World.press(edit self, tool: Tool, point: Vec2) -> Bool {
-  poured = @pointer.press(tool, point, edit @lens) else return false
-  @water_by_hand(poured)
+  if tool == :look and @bear_seen_at(point) is some(seen) {
+    @followed = seen
+    return false
+  }
+
+  poured = @pointer.press(tool, point, edit @lens)
+  if @pointer.is_carrying() { @followed = none }
+  @water_by_hand(poured else return false)
   true
+}
+
+// Bears can only be picked out under the glass.
+fn World.bear_seen_at(self, point: Vec2) -> Bear? {
+  place = @lens.place_seen_at(point)
+  nearest = try @moss.colony.nearest_living(place)
+  if @lens.covers(point) and (nearest.body.at - place).length() < 1.2 { nearest } else { none }
+}
+
+pub fn World.toggle_following(edit self) {
+  @followed = if @followed is none { @moss.colony.nearest_living(@lens.at) } else { none }
+}
+
+pub fn World.look_at(edit self, at: Vec2) {
+  @followed = none
+  @lens.move_to(at)
+}
+
+pub fn World.zoom(edit self, factor: F32) { @lens.zoom(factor) }
+
+// Slides the magnifier toward the bear that it follows. This goes on during a pause.
+pub fn World.keep_up(edit self, seconds: F32) {
+  goal = (@followed else return).body.place_at(@progress)
+  @lens.move_to(goal.mix(@lens.at, exp(seconds * -4)))
+}
+
+pub fn World.poses(self) -> List<Pose> {
+  followed_id = @followed?.id else -1
+  @moss.colony.bears.map(one => Pose.new(one, @progress, is_followed: one.id == followed_id))
 }
 
 pub fn World.move(edit self, point: Vec2) { @pointer.move(point, edit @lens) }
@@ -95,6 +134,7 @@ fn World.tick(edit self) {
   if @pointer.tick(@lens) is some(poured) { @water_by_hand(poured) }
   @diary.tick()
   @moss.tick()
+  if @followed is some(one) and @moss.colony.find(one.id) is some(latest) { @followed = latest }
   if @moss.ticks % ticks_between_counts == 0 {
     @count = @moss.census()
     @history.record(@moss.ticks, @count)

@@ -54,3 +54,18 @@ test "looking at a place brings the magnifier there" {
   expect not state.press(:look, vec2(-50, -20))
   expect state.lens.at == vec2(-50, -20)
 }
+
+test "a bear that's touched under the glass is followed, until the magnifier is taken away" {
+  var state = World.new(1)
+  chosen = state.moss.colony.nearest_living(state.lens.at + vec2(3, 0)) else panic("no bears")
+  expect not state.press(:look, state.lens.at + (chosen.body.at - state.lens.at) * 6.8)
+  state.release()
+  state.run(20)
+  state.keep_up(5)
+  latest = state.followed else panic("it's lost")
+  expect latest.id == chosen.id and latest.body.distance_crawled > 2
+  expect (state.lens.at - latest.body.at).length() < 0.2
+
+  expect not state.press(:drip, state.lens.at + vec2(48, 0))
+  expect state.followed is none
+}

@@ -9,6 +9,7 @@ import ./pose { Pose }
 import ./shot { Shot }
 
 pub fn quad(bear: Pose) -> Quad {
+  if bear.is_followed { return Quad.square(bear.at, 2) }
   Quad.rectangle(bear.at, vec2(mix(2.2, 3, bear.out), 2.2) * bear.size, bear.heading)
 }
 
@@ -27,7 +28,8 @@ pub fn color_at(bear: Pose, place: Vec2, view: Shot) -> Rgba {
     over(trunk(bear, at, near), legs(bear, at, near))
   }
 
-  over(countdown(bear, place, view), over(animal, shadow)) * (1 - bear.faded.powi(2))
+  marks = over(halo(bear, place, view), countdown(bear, place, view))
+  over(marks, over(animal, shadow)) * (1 - bear.faded.powi(2))
 }
 
 fn over(top: Rgba, under: Rgba) -> Rgba { top + under * (1 - top.a) }
@@ -130,4 +132,12 @@ fn countdown(bear: Pose, place: Vec2, view: Shot) -> Rgba {
   } else {
     painted(shading.black, ring * 0.45)
   }
+}
+
+// Four white arcs turn slowly around the bear that's being followed.
+fn halo(bear: Pose, place: Vec2, view: Shot) -> Rgba {
+  if not bear.is_followed { return transparent }
+  offset = place - bear.at
+  arcs = smoothstep(-0.5, -0.3, (offset.y.atan2(offset.x) * 4 - view.time * 2).sin())
+  painted(gray(1.2), view.coverage((offset.length() - 1.6).abs() - 0.025) * arcs)
 }

@@ -19,17 +19,18 @@ pub data Pose {
   color: Rgb,
   is_egg: Bool,
   is_dead: Bool,
+  is_followed: Bool,
 }
 
 // `progress` is how far time has gone from the last tick toward the next.
-pub fn Pose.new(bear: Bear, progress: F32) -> Pose {
+pub fn Pose.new(bear: Bear, progress: F32, is_followed: Bool = false) -> Pose {
   (body, state) = (bear.body, bear.life)
   ticks = F32(state.ticks) + progress
   is_soaking = state.stage == :dormant and state.ticks > 0
   grown = if bear.generation == 0 { 1 } else { saturate(F32(state.age) / 150) }
   paddling = if state.is_out() { (F32(state.age) + progress) * 0.3 } else { 0 }
   Pose {
-    at: body.came_from.mix(body.at, progress),
+    at: body.place_at(progress),
     heading: mix(body.last_heading, body.heading, progress),
     size: mix(0.62, 1, grown) * mix(1, 1.22, random(bear.id)),
     gait: (body.distance_crawled - (body.at - body.came_from).length() * (1 - progress)) * 5
@@ -39,8 +40,9 @@ pub fn Pose.new(bear: Bear, progress: F32) -> Pose {
     fullness: F32(state.energy) / F32(life.full),
     faded: if state.is_dead() { saturate(ticks / F32(life.fading_time)) } else { 0 },
     color: coat.for_delay(F32(state.delay) / F32(life.ticks_per_second)),
-    is_egg: state.age == 0 and state.stage == :dormant,
+    is_egg: state.is_egg(),
     is_dead: state.is_dead(),
+    is_followed,
   }
 }
 

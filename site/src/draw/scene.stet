@@ -33,7 +33,7 @@ pub fn Scene.draw(self, state: World, canvas: HTMLCanvasElement) {
   var frame = g.Frame.new(canvas)
   cast = Cast {
     field: state.dampness.render(edit frame),
-    bears: gpu.Buffer.of(state.moss.colony.bears.map(bear => Pose.new(bear, state.progress))),
+    bears: gpu.Buffer.of(state.poses()),
     beads: gpu.Buffer.of(beads.all_of(state.moss.colony.food)),
     splashes: gpu.Buffer.of(state.splashes),
   }

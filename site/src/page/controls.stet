@@ -6,13 +6,14 @@ import ../hand { Tool }
 import ../rules/life
 import ./session
 
-type Action = choose(Tool) | use_tool | pause | hurry | help
+type Action = choose(Tool) | use_tool | follow | pause | hurry | help
 
 const commands: List<Command<Action>> = [
   Command { id: :choose(:drip), label: "Take the dropper", keys: "d" },
   Command { id: :choose(:mist), label: "Take the mister", keys: "m" },
   Command { id: :choose(:look), label: "Take the magnifier", keys: "l" },
   Command { id: :use_tool, label: "Use the tool under the magnifier", keys: "u" },
+  Command { id: :follow, label: "Follow the nearest bear", keys: "f" },
   Command { id: :pause, label: "Pause", keys: "p" },
   Command { id: :hurry, label: "Hurry", keys: "h" },
   Command { id: :help, label: "Help", keys: "?" },
@@ -20,6 +21,7 @@ const commands: List<Command<Action>> = [
 
 var listener = shortcuts.Listener()
 var shows_help = false
+live is_following = session.state.followed is not none
 
 pub fn hear(event: KeyEvent) {
   if @listener.press(event, commands) is some(chosen) { perform(chosen) }
@@ -29,6 +31,7 @@ fn perform(chosen: Action) {
   match chosen {
     :choose(tool) => session.choose_tool(tool)
     :use_tool => session.use_tool_under_magnifier()
+    :follow => session.toggle_following()
     :pause => session.toggle_pace(:paused)
     :hurry => session.toggle_pace(:fast)
     :help => @shows_help = true
@@ -38,7 +41,7 @@ fn perform(chosen: Action) {
 table hint(tool: Tool) -> Str {
   :drip => "Touch the moss to drip. Hold for a pool that lasts."
   :mist => "Sweep over the moss to mist it. It won't last long in the sun."
-  :look => "Drag the glass, and scroll or pinch to zoom."
+  :look => "Drag the glass, scroll or pinch to zoom, and touch a bear to follow it."
 }
 
 pub view Toolbar() {
@@ -48,7 +51,10 @@ pub view Toolbar() {
       <ToolButton tool={:mist}><Icon name={icons.spray_can}/>"Mist"</ToolButton>
       <ToolButton tool={:look}><Icon name={icons.search}/>"Look"</ToolButton>
     </div>
-    <div role="group" aria-label="Time and help">
+    <div role="group" aria-label="Watching">
+      <button aria-pressed={@is_following} on.click={perform(:follow)}>
+        <Icon name={icons.footprints}/>"Follow"
+      </button>
       <button aria-pressed={session.pace == :paused} on.click={perform(:pause)}>
         <Icon name={icons.pause}/>"Pause"
       </button>

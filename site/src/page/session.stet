@@ -25,7 +25,12 @@ pub var pace = Pace.normal
 pub var routine = Routine.changeable
 pub var own_habit: Habit? = none
 
-pub fn advance(seconds: F32) { @state.advance(seconds * @pace.times) }
+pub fn advance(seconds: F32) {
+  @state.advance(seconds * @pace.times)
+  @state.keep_up(seconds)
+}
+
+pub fn toggle_following() { @state.toggle_following() }
 
 pub fn choose_tool(chosen: Tool) { @tool = chosen }
 
@@ -48,13 +53,11 @@ pub fn use_tool_under_magnifier() {
   release()
 }
 
-pub fn zoom(factor: F64) { @state.lens.zoom(F32(factor)) }
+pub fn zoom(factor: F64) { @state.zoom(F32(factor)) }
 
-pub fn nudge_magnifier(x: F64, y: F64) {
-  @state.lens.move_to(@state.lens.at + vec2(F32(x), F32(y)))
-}
+pub fn nudge_magnifier(x: F64, y: F64) { @state.look_at(@state.lens.at + vec2(F32(x), F32(y))) }
 
-pub fn visit(crevice: Crevice) { @state.lens.move_to(crevice.middle) }
+pub fn visit(crevice: Crevice) { @state.look_at(crevice.middle) }
 
 // A fresh cushion, under the same habit.
 pub fn start_again() {

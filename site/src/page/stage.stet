@@ -70,7 +70,7 @@ fn lift(event: PointerEvent) {
 fn steer(event: KeyEvent) {
   motion = gestures.key(event, 30.0, 30.0) else return
   event.prevent_default()
-  session.nudge_magnifier(-motion.dx, -motion.dy)
+  if motion.scale == 1.0 { session.nudge_magnifier(-motion.dx, -motion.dy) }
   session.zoom(motion.scale)
 }
 

@@ -45,6 +45,9 @@ pub spec fn Bear.rests_unless_active(self, was: Bear) -> Bool {
     and (was.life.stage == :active or (@life == was.life and identical(@body.at, was.body.at)))
 }
 
+// Where it is when time has gone this share of the way from one tick to the next.
+pub fn Body.place_at(self, progress: F32) -> Vec2 { @came_from.mix(@at, progress) }
+
 pub fn Body.stand(edit self) { (@came_from, @last_heading) = (@at, @heading) }
 
 // Takes one step toward food and away from other bears, or turns back from the water's edge.

@@ -157,6 +157,12 @@ pub fn Colony.sweep(edit self) {
 
 pub fn Colony.eggs_laid(self) -> Int { @next_id - founder_count }
 
+pub fn Colony.nearest_living(self, at: Vec2) -> Bear? {
+  @bears
+    .filter(bear => not bear.life.is_dead())
+    .min_by(bear => (bear.body.at - at).length().ordered_bits())
+}
+
 pub fn Colony.find(self, id: Int) -> Bear? {
   bear = try @bears.get(@bears.partition_point(bear => bear.id < id))
   if bear.id == id { bear } else { none }

@@ -57,6 +57,8 @@ pub fn Life.is_out(self) -> Bool { @stage is :waking | :active }
 
 pub fn Life.is_dead(self) -> Bool { @stage is :dried | :spent }
 
+pub fn Life.is_egg(self) -> Bool { @stage == :dormant and @age == 0 }
+
 pub fn Life.has_faded(self) -> Bool { @is_dead() and @ticks >= fading_time }
 
 pub fn Life.can_afford_to_curl(self) -> Bool { @energy >= curling_cost + waking_cost }

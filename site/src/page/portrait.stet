@@ -1,0 +1,49 @@
+// A card about the bear that the magnifier is following.
+import icons { Icon }
+import ../rules/life { Life }
+import ./session
+
+live followed = session.state.followed
+
+pub view Portrait() {
+  if @followed is some(one) {
+    <section class="portrait" aria-label="The bear that you're following">
+      <header>
+        <h2>"Bear {one.id + 1}"</h2>
+        <button
+          class="ghost icon small"
+          aria-label="Stop following"
+          on.click={session.toggle_following()}
+        >
+          <Icon name={icons.x}/>
+        </button>
+      </header>
+      <p class="doing">{doing(one.life)}</p>
+      <dl>
+        <div><dt>"Delay"</dt><dd>"{seconds(one.life.delay)} s"</dd></div>
+        <div><dt>"Generation"</dt><dd>{one.generation + 1}</dd></div>
+        <div><dt>"Eggs laid"</dt><dd>{one.eggs_laid}</dd></div>
+        <div><dt>"Energy"</dt><dd>"{one.life.energy} of {life.full}"</dd></div>
+      </dl>
+      <div class="units" aria-hidden="true">
+        for unit in 0..life.full key unit { <i class.held={unit < one.life.energy}></i> }
+      </div>
+    </section>
+  }
+}
+
+fn seconds(ticks: Int) -> Text { (F64(ticks) / F64(life.ticks_per_second)).to_fixed(1) }
+
+fn doing(state: Life) -> Text {
+  match state.stage {
+    :dormant if state.ticks > 0 => "Wet for {seconds(state.ticks)} s, and waiting."
+    :dormant if state.is_egg() => "An egg, waiting for water."
+    :dormant => "Curled up and dry."
+    :waking => "Waking, which cost {life.waking_cost} units."
+    :active if not state.can_afford_to_curl() => "Too weak to curl. It must eat!"
+    :active => "Crawling after algae."
+    :curling => "Curling, which cost {life.curling_cost} units."
+    :dried => "Dried out, too weak to curl."
+    :spent => "Died of old age."
+  }
+}
