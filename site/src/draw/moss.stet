@@ -39,7 +39,7 @@ fn shoots() -> List<Shoot> {
       hollowness = land.hollowness(at)
       if land.outwardness(at) > 1 { continue }
       size = mix(3.7, 5.3, random(seed + 3))
-        * (1 - hollowness.powi(2) * mix(0.25, 0.55, random(seed + 2)))
+        * (1 - hollowness.powi(2) * mix(0.25, 0.62, random(seed + 2)))
       found.push(Shoot { at, seed, size, height: land.height(at) + random(seed + 4) * 6 })
     }
   }
@@ -70,8 +70,8 @@ fn Shoot.leaves(self) -> List<Leaf> {
 fn light_at(at: Vec2) -> Rgb {
   across = land.height(at - vec2(2, 0)) - land.height(at + vec2(2, 0))
   down = land.height(at - vec2(0, 2)) - land.height(at + vec2(0, 2))
-  shade = (1 - land.hollowness(at) * 0.62) * (1.15 - land.shelter(at) * 0.35)
-  shot.light_on(vec3(across, down, 4).normalize_or_zero()) * shade
+  shade = (1 - land.hollowness(at) * 0.7) * (1.25 - land.shelter(at) * 0.3)
+  shot.light_on(vec3(across, down, 3.2).normalize_or_zero()) * shade
 }
 
 // What a leaf's corners pass on to its pixels.

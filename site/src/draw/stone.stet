@@ -18,7 +18,7 @@ pub fn color_at(at: Vec2, view: Shot, field: Field) -> Rgb {
 
 fn litter(at: Vec2, view: Shot, green: F32) -> Rgb {
   crumbs = mottle(at * 0.9) + (noise(at * 7) - 0.5) * 0.25 * view.resolves(0.3)
-  rgb(0.022, 0.012, 0.007).mix(rgb(0.005, 0.009, 0.004), green) * (0.2 + crumbs * crumbs * 2.2)
+  rgb(0.014, 0.007, 0.004).mix(rgb(0.004, 0.007, 0.003), green) * (0.2 + crumbs * crumbs * 2.2)
 }
 
 fn slate(at: Vec2, view: Shot) -> Rgb {

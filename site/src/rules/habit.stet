@@ -50,6 +50,7 @@ pub fn drought() -> Habit { Habit.lasting(1) }
 pub fn changeable() -> Habit {
   var habit = Habit.lasting(114)
   habit.add(3 * ticks_per_second, Pour { kind: :drop, at: land.mouth_of_well })
+  habit.add(5 * ticks_per_second, Pour { kind: :drop, at: land.Crevice.furrow.middle })
   for k in 0..5 { habit.add_front(:mist, 10 + 15 * k, F32(k) * 2.3) }
   habit.add_rain(86, 9)
   habit
@@ -84,10 +85,12 @@ fn Habit.add_front(edit self, kind: Kind, second: Int, angle: F32) {
 
 // Stepping by these two irrational fractions scatters the drops without leaving gaps.
 fn Habit.add_rain(edit self, second: Int, seconds: Int) {
-  count = 84 + seconds * 6
+  count = 96 + seconds * 7
   for k in 0..count {
     place = vec2(fract(F32(k) * 0.7548777), fract(F32(k) * 0.5698403)) * 2 - vec2(1, 1)
     tick = second * ticks_per_second + k * seconds * ticks_per_second / count
-    if place.length() < 1.05 { @add(tick, Pour { kind: :drop, at: place * land.radii }) }
+    if place.length() < 1.05 {
+      @add(tick, Pour { kind: :drop, at: place * land.radii * 1.06 })
+    }
   }
 }

@@ -43,7 +43,7 @@ pub table Crevice | label: Str | middle: Vec2 | angle: F32 | half_length: F32 | 
 }
 
 // Where the magnifier starts, and where the first drop falls.
-pub const mouth_of_well = vec2(58, 46)
+pub const mouth_of_well = vec2(55, 43)
 
 // A place on the crevice's floor, as `along` goes from -1 at one end to 1 at the other.
 pub fn Crevice.floor_at(self, along: F32) -> Vec2 {

@@ -7,7 +7,7 @@ import ./land
 // up to its own depth, however long it's sprayed. A spritz is a lighter mist.
 pub table Kind | radius: F32 | depth: F32 {
   drop         | 20          | 3600
-  mist         | 34          | 1200
+  mist         | 34          | 1110
   spritz       | 34          | 680
 }
 

@@ -26,8 +26,8 @@ test "a drop wets the moss all round where it lands, and nowhere else" {
 }
 
 test "the same mist passes in a sunny crevice, and lasts in a deep one" {
-  expect 45 <= spell_after(:mist, 1, :nick) <= 60
-  expect 105 <= spell_after(:mist, 1, :well) <= 120
+  expect spell_after(:mist, 1, :nick) == 46
+  expect spell_after(:mist, 1, :well) == 102
 }
 
 test "drops add up, but mist doesn't" {
