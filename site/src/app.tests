@@ -1,10 +1,13 @@
 import shading { Vec2, vec2 }
-import test_tabs { becomes_true, css, open_tab }
+import test_tabs { BrowserTab, becomes_true, css, open_tab }
 import ./world { World }
 import ./rules/bear { Bear }
 import ./magnifier
 import ./rules/land { Crevice }
-import ./looking { Viewer, is_blue, is_brown, is_green, is_orange, is_white }
+import ./draw/beads
+import ./looking {
+  Viewer, is_blue, is_brown, is_green, is_orange, is_white, is_pale, is_ashen, is_golden,
+}
 
 with test_tabs
 
@@ -26,11 +29,13 @@ test "brown moss stands on gray stone, and turns green where it's touched" {
   expect is_brown(viewer.color_around(far_hummock))
 }
 
-// The page's first cushion always has these bears. Those with close neighbors are left out.
-fn founders_apart() -> List<Bear> {
-  all = World.new(1).moss.colony.bears
-  all.filter(one => all.count(other => (other.body.at - one.body.at).length() < 2.5) == 1)
+// The bears that have no close neighbors.
+fn apart(all: [Bear], gap: F32) -> List<Bear> {
+  all.filter(one => all.count(other => (other.body.at - one.body.at).length() < gap) == 1)
 }
+
+// The page's first cushion always has these bears.
+fn founders_apart() -> List<Bear> { apart(World.new(1).moss.colony.bears, 2.5) }
 
 test "sleepers are drawn in their places, in the colors of their delays" {
   set_time_limit(3m)
@@ -43,10 +48,10 @@ test "sleepers are drawn in their places, in the colors of their delays" {
   for one in patient[..5] { expect is_blue(viewer.color_at(one.body.at)) }
 }
 
-// Drags the magnifier by its rim from where it starts.
-fn carry_magnifier(viewer: Viewer, to: Vec2) {
+// Drags the magnifier by its rim.
+fn carry_magnifier(viewer: Viewer, to: Vec2, from: Vec2 = land.mouth_of_well) {
   rim = vec2(-magnifier.radius - 1, 0)
-  viewer.drag(land.mouth_of_well + rim, to + rim)
+  viewer.drag(from + rim, to + rim)
 }
 
 test "the magnifier is dragged by its rim, and shows a sleeper many times its size" {
@@ -128,17 +133,23 @@ test "the viewer's own watering can be made a habit, and with no habit the moss 
   expect is_brown(viewer.color_around(far_hummock))
 }
 
-test "the notebook shows the colony's real numbers as they change" {
-  set_time_limit(3m)
-  viewer = Viewer.new()
-  tab = viewer.tab
-  expect tab.texts(css(".numbers dd")) == ["2,600", "0", "0", "0"]
-
+// Pauses the page in its first rain, and returns a world that has run for as long. The page may be
+// up to four ticks further on.
+fn pause_in_the_rain(tab: BrowserTab) -> World {
   tab.click("Hurry")
   expect becomes_true(30s, () => tab.has_text(css("footer"), "1:40 under"))
   tab.click("Pause")
   var model = World.new(1)
   while model.moss.ticks < 1000 { model.advance(0.5) }
+  model
+}
+
+test "the notebook shows the colony's real numbers as they change" {
+  set_time_limit(3m)
+  tab = Viewer.new().tab
+  expect tab.texts(css(".numbers dd")) == ["2,600", "0", "0", "0"]
+
+  model = pause_in_the_rain(tab)
   (whole, colony) = (model.count.whole, model.moss.colony)
   figures = [whole.asleep, whole.awake, colony.eggs_laid(), colony.ledger.dried_out]
   expect tab.texts(css(".numbers dd")) == figures.map(figure => figure.with_commas())
@@ -186,6 +197,73 @@ test "a followed bear has a card and a halo, and is seen to wait and then to str
   viewer.draw()
   expect viewer.tab.texts(css(".doing")) == ["Crawling after algae."]
   expect viewer.colors_within(at, 16).count(is_blue) > curled_area * 3 / 2 > 10
+}
+
+test "the magnifier shows an egg, a dead bear and a bead of algae where the rules have them" {
+  set_time_limit(3m)
+  viewer = Viewer.new()
+  model = pause_in_the_rain(viewer.tab)
+  viewer.zoom_in()
+  loners = apart(model.moss.colony.bears, 1.6).filter(one => one.body.at.length() < 55)
+
+  egg = loners.first_where(one => one.life.is_egg() and one.life.delay > one.life.ticks + 8)
+    else panic("there's no such egg")
+  carry_magnifier(viewer, egg.body.at)
+  viewer.draw()
+  expect is_pale(viewer.color_at(egg.body.at))
+
+  husk = loners.first_where(one => one.life.is_dead() and 12 < one.life.ticks < 20)
+    else panic("there's no such husk")
+  carry_magnifier(viewer, husk.body.at, from: egg.body.at)
+  viewer.draw()
+  expect viewer.colors_within(husk.body.at, 16).count(is_ashen) > 12
+
+  bead = beads.all_of(model.moss.colony.food).first_where(one => {
+    one.at.length() < 55
+      and model.moss.colony.bears.all(near => (near.body.at - one.at).length() > 3)
+  }) else panic("there's no such bead")
+
+  carry_magnifier(viewer, bead.at, from: husk.body.at)
+  viewer.draw()
+  expect viewer.colors_within(bead.at, 3).count(is_golden) > 20
+}
+
+test "a crevice's name is written beside it, and its row brings the magnifier there" {
+  set_time_limit(3m)
+  viewer = Viewer.new()
+  box = viewer.tab.bounding_box(css(".label", text: "Sunny Nick"))
+  middle = vec2(F32(box.x + box.width / 2.0), F32(box.y + box.height / 2.0))
+  expect (middle - viewer.pixel_of(Crevice.nick.middle - vec2(0, 11))).length() < 2
+  expect viewer.tab.texts(css(".covered")) == ["Shady Fold", "The Well"]
+  viewer.tab.click(css(".crevice span", text: "Sunny Nick"))
+  expect viewer.tab.texts(css(".covered")).first() == "Sunny Nick"
+}
+
+test "the bears outlive a lost GPU, and are drawn again once it's back" {
+  set_time_limit(3m)
+  viewer = Viewer.new()
+  viewer.touch(hummock)
+  viewer.wait(2.5s)
+  viewer.tab.lose_gpu()
+  viewer.wait(3s)
+  expect viewer.tab.is_visible("This page needs WebGPU.")
+  expect becomes_true(10s, () => not viewer.tab.is_visible("This page needs WebGPU."))
+  viewer.draw()
+  viewer.draw()
+  expect is_green(viewer.color_around(hummock))
+}
+
+test "on a phone the page fits, and a pinch zooms the magnifier" {
+  set_time_limit(3m)
+  viewer = Viewer.new(390, 800)
+  expect not viewer.tab.overflows_horizontally(css("html"))
+  sleeper = founders_apart().first_where(one => one.life.delay >= 80 and one.body.at.length() < 30)
+    else panic("there's no such founder")
+  carry_magnifier(viewer, sleeper.body.at)
+  viewer.tab.click("Look")
+  viewer.pinch(sleeper.body.at + vec2(-48, 0), 3)
+  viewer.draw()
+  expect is_blue(viewer.color_at(sleeper.body.at + shading.direction(sleeper.body.heading) * 6))
 }
 
 test "a browser with no GPU is told so" {

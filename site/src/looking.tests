@@ -9,6 +9,7 @@ pub data Viewer { tab: BrowserTab, size: Vec2 }
 pub fn Viewer.new(width: Int = 1100, height: Int = 600) -> Viewer {
   tab = open_blank_tab()
   tab.add_gpu()
+  tab.add_touch_screen()
   tab.resize(width, height)
   tab.set_frame_rate(4)
   tab.set_gpu_drawing(false)
@@ -29,7 +30,7 @@ pub fn Viewer.wait(self, time: Duration) {
   wait(time)
 }
 
-fn Viewer.pixel_of(self, at: Vec2) -> Vec2 {
+pub fn Viewer.pixel_of(self, at: Vec2) -> Vec2 {
   camera = world.camera_for(@size.x / @size.y)
   (at - camera.top_left) / camera.size * @size
 }
@@ -97,3 +98,24 @@ pub fn Viewer.colors_within(self, at: Vec2, radius: F32) -> List<TestColor> {
 }
 
 pub fn is_white(color: TestColor) -> Bool { min(color.r, min(color.g, color.b)) > 190 }
+
+pub fn is_pale(color: TestColor) -> Bool { min(color.r, min(color.g, color.b)) > 130 }
+
+pub fn is_ashen(color: TestColor) -> Bool {
+  least = min(color.r, min(color.g, color.b))
+  least > 80 and max(color.r, max(color.g, color.b)) - least < 35
+}
+
+pub fn is_golden(color: TestColor) -> Bool {
+  color.r > 150 and (color.r - color.g).abs() < 30 and color.b < color.r - 50
+}
+
+// Holds one finger on a place, and moves another to this many times its distance.
+pub fn Viewer.pinch(self, at: Vec2, times: F64) {
+  pixel = @pixel_of(at).to_f64()
+  @tab.finger_down(css("canvas"), pixel.x, pixel.y)
+  @tab.finger_down(css("canvas"), pixel.x + 40.0, pixel.y, finger: 2)
+  @tab.finger_move(css("canvas"), pixel.x + 40.0 * times, pixel.y, finger: 2)
+  @tab.finger_up(finger: 2)
+  @tab.finger_up()
+}
