@@ -5,6 +5,7 @@ import ./rules/bear { Bear }
 import ./magnifier
 import ./rules/land { Crevice }
 import ./draw/beads
+import ./draw/stalks
 import ./looking {
   Viewer, is_blue, is_brown, is_green, is_orange, is_white, is_pale, is_ashen, is_golden,
 }
@@ -21,6 +22,9 @@ test "brown moss stands on gray stone, and turns green where it's touched" {
   expect is_brown(viewer.color_around(hummock))
   stone = viewer.color_around(vec2(-100, -85))
   expect 20 < stone.r <= stone.b < 100
+  stalk = stalks.all()[9]
+  tip = stalk.root + vec2(1, stalk.bend).rotate(shading.direction(stalk.angle)) * stalk.length
+  expect viewer.colors_within(tip, 1.5).any(color => color.r > 110 and is_brown(color))
 
   viewer.touch(hummock)
   viewer.wait(3s)

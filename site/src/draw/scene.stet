@@ -13,13 +13,16 @@ import ./damp { Field }
 import ./moss { Leaf }
 import ./shot { Shot }
 import ./splash { Splash }
+import ./stalks { Stalk }
 import ./stone
 import ./water { Surface }
 
 // What stays on the GPU from frame to frame.
-pub type Scene { leaves: gpu.Buffer<Leaf> }
+pub type Scene { leaves: gpu.Buffer<Leaf>, stalks: gpu.Buffer<Stalk> }
 
-pub fn Scene.new() -> Scene { Scene { leaves: gpu.Buffer.of(moss.leaves()) } }
+pub fn Scene.new() -> Scene {
+  Scene { leaves: gpu.Buffer.of(moss.leaves()), stalks: gpu.Buffer.of(stalks.all()) }
+}
 
 // What's sent to the GPU for one frame.
 data Cast {
@@ -110,6 +113,12 @@ fn Scene.draw_cushion(self, edit pass: g.RenderPass, view: Shot, cast: Cast) {
     :premultiplied,
     bear => bears.quad(bear),
     (pixel, bear) => bears.color_at(bear, pixel.position_2d(), view),
+  )
+  pass.draw_quads(
+    @stalks,
+    :premultiplied,
+    stalk => stalk.quad(),
+    (pixel, stalk) => stalk.color_at(pixel.position_2d(), view),
   )
   pass.draw_quads(
     cast.splashes,
