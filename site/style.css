@@ -61,7 +61,7 @@ aside section { padding-top: 0.8rem; border-top: 1px solid var(--rule); }
 aside h2 { margin: 0 0 0.5rem; font-size: 1.05rem; font-weight: 500; }
 
 .habits { display: flex; flex-wrap: wrap; gap: 0.3rem; }
-.habits button { flex: 1 0 30%; height: 1.9rem; min-height: 0; padding: 0; }
+.habits button { flex: 1 0 auto; min-width: 26%; height: 1.9rem; min-height: 0; padding: 0 0.5rem; }
 .habits button[aria-pressed="true"] { color: #13200a; background: #b5d977; }
 .habit-note { min-height: 3em; }
 

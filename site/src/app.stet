@@ -5,8 +5,8 @@ import ./page/habits { Habits }
 import ./page/notebook { Crevices, Numbers }
 import ./page/portrait { Portrait }
 import ./page/session
-import ./rules/life
 import ./page/stage { Stage }
+import ./rules/life
 
 live seconds = session.state.moss.ticks / life.ticks_per_second
 

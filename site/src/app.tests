@@ -1,14 +1,14 @@
 import shading { Vec2, vec2 }
 import test_tabs { BrowserTab, becomes_true, css, open_tab }
-import ./world { World }
-import ./rules/bear { Bear }
-import ./magnifier
-import ./rules/land { Crevice }
 import ./draw/beads
 import ./draw/stalks
 import ./looking {
   Viewer, is_blue, is_brown, is_green, is_orange, is_white, is_pale, is_ashen, is_golden,
 }
+import ./magnifier
+import ./rules/bear { Bear }
+import ./rules/land { Crevice }
+import ./world { World }
 
 with test_tabs
 
@@ -259,7 +259,7 @@ test "the bears outlive a lost GPU, and are drawn again once it's back" {
 
 test "on a phone the page fits, and a pinch zooms the magnifier" {
   set_time_limit(3m)
-  viewer = Viewer.new(390, 800)
+  viewer = Viewer.new(390, 800, has_touch: true)
   expect not viewer.tab.overflows_horizontally(css("html"))
   sleeper = founders_apart().first_where(one => one.life.delay >= 80 and one.body.at.length() < 30)
     else panic("there's no such founder")

@@ -6,10 +6,10 @@ import ./world
 // A tab, and the size of its canvas. It only draws when it's asked to, since that's slow.
 pub data Viewer { tab: BrowserTab, size: Vec2 }
 
-pub fn Viewer.new(width: Int = 1100, height: Int = 600) -> Viewer {
+pub fn Viewer.new(width: Int = 1100, height: Int = 600, has_touch: Bool = false) -> Viewer {
   tab = open_blank_tab()
   tab.add_gpu()
-  tab.add_touch_screen()
+  if has_touch { tab.add_touch_screen() }
   tab.resize(width, height)
   tab.set_frame_rate(4)
   tab.set_gpu_drawing(false)

@@ -5,11 +5,11 @@ import ./draw/pose { Pose }
 import ./draw/splash { Splash }
 import ./hand { Hand, Tool }
 import ./magnifier { Magnifier }
-import ./rules/land
 import ./rules/bear { Bear }
 import ./rules/census { Census, History }
 import ./rules/cushion { Cushion }
 import ./rules/habit { Diary, Habit }
+import ./rules/land
 import ./rules/life { ticks_per_second }
 import ./rules/pour { Pour }
 
@@ -48,75 +48,7 @@ pub fn World.new(seed: Int) -> World {
   }
 }
 
-// The part of the world that a picture of this shape shows, which is all of the cushion.
-pub fn camera_for(aspect: F32) -> Camera2d {
-  size = vec2(aspect, 1) * max(232, 240 / aspect)
-  Camera2d { top_left: size * -0.5, size }
-}
-
-// Seconds, for things that sway. It starts again each hour, before an F32 grows coarse.
-pub fn World.clock(self) -> F32 {
-  (F32(@moss.ticks % (3600 * ticks_per_second)) + @progress) / F32(ticks_per_second)
-}
-
-fn World.water(edit self, poured: Pour) {
-  @moss.receive(poured)
-  @splashes.push(Splash.new(poured))
-}
-
-fn World.water_by_hand(edit self, poured: Pour) {
-  @water(poured)
-  @diary.note(poured)
-}
-
-// The viewer's recent watering as a habit, if there has been any. The diary then starts afresh.
-pub fn World.take_diary(edit self) -> Habit? { replace(edit @diary, Diary.new()).habit() }
-
-// Returns whether any water fell.
-pub fn World.press(edit self, tool: Tool, point: Vec2) -> Bool {
-  if tool == :look and @bear_seen_at(point) is some(seen) {
-    @followed = seen
-    return false
-  }
-
-  poured = @pointer.press(tool, point, edit @lens)
-  if @pointer.is_carrying() { @followed = none }
-  @water_by_hand(poured else return false)
-  true
-}
-
-// Bears can only be picked out under the glass.
-fn World.bear_seen_at(self, point: Vec2) -> Bear? {
-  place = @lens.place_seen_at(point)
-  nearest = try @moss.colony.nearest_living(place)
-  if @lens.covers(point) and (nearest.body.at - place).length() < 1.2 { nearest } else { none }
-}
-
-pub fn World.toggle_following(edit self) {
-  @followed = if @followed is none { @moss.colony.nearest_living(@lens.at) } else { none }
-}
-
-pub fn World.look_at(edit self, at: Vec2) {
-  @followed = none
-  @lens.move_to(at)
-}
-
-pub fn World.zoom(edit self, factor: F32) { @lens.zoom(factor) }
-
-// Slides the magnifier toward the bear that it follows. This goes on during a pause.
-pub fn World.keep_up(edit self, seconds: F32) {
-  goal = (@followed else return).body.place_at(@progress)
-  @lens.move_to(goal.mix(@lens.at, exp(seconds * -4)))
-}
-
-pub fn World.poses(self) -> List<Pose> {
-  followed_id = @followed?.id else -1
-  @moss.colony.bears.map(one => Pose.new(one, @progress, is_followed: one.id == followed_id))
-}
-
-pub fn World.move(edit self, point: Vec2) { @pointer.move(point, edit @lens) }
-
-pub fn World.release(edit self) { @pointer.release() }
+// ## Time
 
 pub fn World.advance(edit self, seconds: F32) {
   splash.age_all(edit @splashes, seconds)
@@ -139,4 +71,80 @@ fn World.tick(edit self) {
     @count = @moss.census()
     @history.record(@moss.ticks, @count)
   }
+}
+
+fn World.water(edit self, poured: Pour) {
+  @moss.receive(poured)
+  @splashes.push(Splash.new(poured))
+}
+
+// ## The viewer's hand
+
+fn World.water_by_hand(edit self, poured: Pour) {
+  @water(poured)
+  @diary.note(poured)
+}
+
+// The viewer's recent watering as a habit, if there has been any. The diary then starts afresh.
+pub fn World.take_diary(edit self) -> Habit? { replace(edit @diary, Diary.new()).habit() }
+
+// Returns whether any water fell.
+pub fn World.press(edit self, tool: Tool, point: Vec2) -> Bool {
+  if tool == :look and @bear_seen_at(point) is some(seen) {
+    @followed = seen
+    return false
+  }
+
+  poured = @pointer.press(tool, point, edit @lens)
+  if @pointer.is_carrying() { @followed = none }
+  @water_by_hand(poured else return false)
+  true
+}
+
+pub fn World.move(edit self, point: Vec2) { @pointer.move(point, edit @lens) }
+
+pub fn World.release(edit self) { @pointer.release() }
+
+// Bears can only be picked out under the glass.
+fn World.bear_seen_at(self, point: Vec2) -> Bear? {
+  place = @lens.place_seen_at(point)
+  nearest = try @moss.colony.nearest_living(place)
+  if @lens.covers(point) and (nearest.body.at - place).length() < 1.2 { nearest } else { none }
+}
+
+// ## The magnifier
+
+pub fn World.toggle_following(edit self) {
+  @followed = if @followed is none { @moss.colony.nearest_living(@lens.at) } else { none }
+}
+
+pub fn World.look_at(edit self, at: Vec2) {
+  @followed = none
+  @lens.move_to(at)
+}
+
+pub fn World.zoom(edit self, factor: F32) { @lens.zoom(factor) }
+
+// Slides the magnifier toward the bear that it follows. This goes on during a pause.
+pub fn World.keep_up(edit self, seconds: F32) {
+  goal = (@followed else return).body.place_at(@progress)
+  @lens.move_to(goal.mix(@lens.at, exp(seconds * -4)))
+}
+
+// ## For the picture
+
+// The part of the world that a picture of this shape shows, which is all of the cushion.
+pub fn camera_for(aspect: F32) -> Camera2d {
+  size = vec2(aspect, 1) * max(232, 240 / aspect)
+  Camera2d { top_left: size * -0.5, size }
+}
+
+// Seconds, for things that sway. It starts again each hour, before an F32 grows coarse.
+pub fn World.clock(self) -> F32 {
+  (F32(@moss.ticks % (3600 * ticks_per_second)) + @progress) / F32(ticks_per_second)
+}
+
+pub fn World.poses(self) -> List<Pose> {
+  followed_id = @followed?.id else -1
+  @moss.colony.bears.map(one => Pose.new(one, @progress, is_followed: one.id == followed_id))
 }

@@ -43,7 +43,7 @@ fn skin(bear: Pose) -> Rgb {
   }
 
   bear.color.mix(rgb(0.5, 0.4, 0.3), 0.16 * (1 - bear.out))
-    * mix(0.46 + bear.soaked * 0.25, 0.92, bear.out)
+    * mix(0.58 + bear.soaked * 0.2, 0.92, bear.out)
 }
 
 fn half_length(bear: Pose) -> F32 { mix(0.17 + bear.soaked * 0.05, 0.64, bear.out) }

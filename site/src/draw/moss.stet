@@ -23,9 +23,7 @@ data Shoot { at: Vec2, seed: Int, size: F32, height: F32 }
 
 // All the leaves, from the lowest to the highest.
 pub fn leaves() -> List<Leaf> {
-  shoots()
-    .sorted_by(shoot => (shoot.height * 100).to_int_clamped())
-    .flat_map(shoot => shoot.leaves())
+  shoots().sorted_by(shoot => shoot.height).flat_map(shoot => shoot.leaves())
 }
 
 // Shoots stand in jostled rows. They're stunted in the crevices, where the litter shows.

@@ -2,20 +2,18 @@
 import browser
 import gpu
 import graphics as g
-import shading { Rgb, Vec2, black, exp, transparent, vec2 }
-import ../magnifier { Magnifier }
-import ./glass
+import shading { transparent }
 import ../world { World }
 import ./beads { Bead }
 import ./bears
-import ./pose { Pose }
 import ./damp { Field }
 import ./moss { Leaf }
+import ./photo { Photo }
+import ./pose { Pose }
 import ./shot { Shot }
 import ./splash { Splash }
 import ./stalks { Stalk }
 import ./stone
-import ./water { Surface }
 
 // What stays on the GPU from frame to frame.
 pub type Scene { leaves: gpu.Buffer<Leaf>, stalks: gpu.Buffer<Stalk> }
@@ -53,29 +51,7 @@ pub fn Scene.draw(self, state: World, canvas: HTMLCanvasElement) {
     pixel: pixel_size / (lens.power * 1.2),
   })
 
-  field = cast.field
-  frame.render_to_screen(black, (edit pass) => {
-    pass.camera = camera
-    pass.fill(pixel => {
-      vignette = 1.1 - (pixel.uv - vec2(0.45, 0.42)).length_squared() * 1.1
-      develop(compose(pixel.position_2d(), wide, close, lens, field) * vignette)
-    })
-  })
-}
-
-// A picture of the cushion, and the view that it was taken with.
-data Photo { texture: g.Texture, view: Shot }
-
-// How a place looks through the water that's over it.
-fn Photo.at(self, place: Vec2, field: Field) -> Rgb {
-  damp = field.at(place)
-  if damp.level < 0.2 { return @bare(place) }
-  surface = Surface.new(place, damp, @view)
-  surface.over(@bare(place + surface.refraction()), place, @view)
-}
-
-fn Photo.bare(self, place: Vec2) -> Rgb {
-  @texture.sample((place - @view.camera.top_left) / @view.camera.size).rgb()
+  photo.show(frame, wide, close, lens, cast.field)
 }
 
 fn Scene.photograph(self, edit frame: g.Frame, cast: Cast, view: Shot) -> Photo {
@@ -88,18 +64,6 @@ fn Scene.photograph(self, edit frame: g.Frame, cast: Cast, view: Shot) -> Photo 
   )
 
   Photo { texture, view }
-}
-
-// Lays the magnifier, and the close picture that's seen in it, over the wide one.
-fn compose(point: Vec2, wide: Photo, close: Photo, lens: Magnifier, field: Field) -> Rgb {
-  behind = if (point - lens.at).length() < magnifier.radius + 1 {
-    glass.tint(close.at(lens.refract(point), field), lens, point)
-  } else {
-    wide.at(point, field) * glass.shade_at(lens, point)
-  }
-
-  frame = glass.frame_at(lens, point, wide.view)
-  behind.mix(frame.rgb(), frame.a)
 }
 
 fn Scene.draw_cushion(self, edit pass: g.RenderPass, view: Shot, cast: Cast) {
@@ -127,6 +91,3 @@ fn Scene.draw_cushion(self, edit pass: g.RenderPass, view: Shot, cast: Cast) {
     (pixel, one) => one.color_at(pixel.position_2d(), view),
   )
 }
-
-// Lets bright colors fade gently to white, as film does.
-fn develop(light: Rgb) -> Rgb { light.map(amount => 1 - exp(max(amount, 0) * -1.5)) }

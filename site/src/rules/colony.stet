@@ -11,7 +11,7 @@ import ./life { Life, curling_cost, waking_cost }
 
 pub const founder_count = 2600
 
-// Food runs short well before this, which only keeps a slow computer safe.
+// Food usually runs short well before this. No eggs are laid beyond it, to spare a slow computer.
 pub const most_bears = 6000
 
 // `supplied` is the energy that there was at the start, and all that the algae have made since.
@@ -158,9 +158,7 @@ pub fn Colony.sweep(edit self) {
 pub fn Colony.eggs_laid(self) -> Int { @next_id - founder_count }
 
 pub fn Colony.nearest_living(self, at: Vec2) -> Bear? {
-  @bears
-    .filter(bear => not bear.life.is_dead())
-    .min_by(bear => (bear.body.at - at).length().ordered_bits())
+  @bears.filter(bear => not bear.life.is_dead()).min_by(bear => (bear.body.at - at).length())
 }
 
 pub fn Colony.find(self, id: Int) -> Bear? {

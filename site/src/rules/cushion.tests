@@ -61,3 +61,13 @@ test "the census counts every egg and every bear that dries out" {
   expect cushion.census().eggs_laid == eggs.size > 0
   expect cushion.census().dried_out == dried.size > 0
 }
+
+test "a cushion that never dries stays within its limit, and doesn't die out" {
+  set_time_limit(2m)
+  var cushion = Cushion.new(1)
+  for tick in 0..3000 {
+    cushion.soak(vec2(F32(tick % 5 - 2), F32(tick / 5 % 5 - 2)) * 42, 1)
+  }
+
+  expect 3000 < cushion.census().whole.living() <= 6000 and cushion.census().dried_out < 100
+}

@@ -25,6 +25,17 @@ pub fn center_of(cell: Cell) -> Vec2 {
   vec2(F32(cell % columns) + 0.5, F32(cell / columns) + 0.5) * cell_size - extent / 2
 }
 
+// The cells of the square that reaches this far each way from a place.
+pub fn cells_around(at: Vec2, reach: F32) -> List<Cell> {
+  (first, last) = (cell_at(at - vec2(reach, reach)), cell_at(at + vec2(reach, reach)))
+  var cells = List<Cell>()
+  for row in first / columns..=last / columns {
+    for column in first % columns..=last % columns { cells.push(row * columns + column) }
+  }
+
+  cells
+}
+
 // How far a place is from the middle, where 1 is the cushion's lumpy edge.
 pub fn outwardness(at: Vec2) -> F32 {
   (at / radii).length() + (noise(at * 0.028 + vec2(7.3, 2.1)) - 0.5) * 0.17
@@ -59,7 +70,7 @@ pub fn Crevice.distance_to(self, at: Vec2) -> F32 {
 }
 
 pub fn nearest_crevice(at: Vec2) -> Crevice {
-  Crevice.all.min_by(crevice => crevice.distance_to(at).ordered_bits()) else :seam
+  Crevice.all.min_by(crevice => crevice.distance_to(at)) else panic("there are no crevices")
 }
 
 // How far down into a crevice a place is, from 0 on the open moss to 1 on a floor.

@@ -16,13 +16,8 @@ pub data Pour { kind: Kind, at: Vec2 }
 pub fn Pour.wet(self, edit water: Film) {
   claim every cell in 0..land.cell_count { water.depths[cell] >= (old water.depths)[cell] }
 
-  reach = shading.vec2(0, @kind.radius)
-  for cell in land.cell_at(@at - reach) / land.columns * land.columns..land.cell_count {
-    offset = land.center_of(cell) - @at
-    if offset.y > @kind.radius { return }
-    if offset.x.abs() > @kind.radius { continue }
-
-    depth = @kind.depth_at(offset.length())
+  for cell in land.cells_around(@at, @kind.radius) {
+    depth = @kind.depth_at((land.center_of(cell) - @at).length())
     total = if @kind == :drop { water.depths[cell] + depth } else { depth }
     water.fill(cell, min(total, film.greatest_depth))
   }
