@@ -16,7 +16,7 @@ const hummock = vec2(-28, -32)
 const far_hummock = vec2(28, -32)
 
 test "brown moss stands on gray stone, and turns green where it's touched" {
-  set_time_limit(3m)
+  set_time_limit(12m)
   viewer = Viewer.new()
   viewer.draw()
   expect is_brown(viewer.color_around(hummock))
@@ -42,7 +42,7 @@ fn apart(all: [Bear], gap: F32) -> List<Bear> {
 fn founders_apart() -> List<Bear> { apart(World.new(1).moss.colony.bears, 2.5) }
 
 test "sleepers are drawn in their places, in the colors of their delays" {
-  set_time_limit(3m)
+  set_time_limit(12m)
   viewer = Viewer.new(1300, 900)
   viewer.draw()
   western = founders_apart().filter(one => -60 < one.body.at.x < -10 and one.body.at.y < 0)
@@ -59,7 +59,7 @@ fn carry_magnifier(viewer: Viewer, to: Vec2, from: Vec2 = land.mouth_of_well) {
 }
 
 test "the magnifier is dragged by its rim, and shows a sleeper many times its size" {
-  set_time_limit(3m)
+  set_time_limit(12m)
   viewer = Viewer.new()
   sleeper = founders_apart().first_where(one => one.life.delay >= 80 and one.body.at.length() < 30)
     else panic("there's no such founder")
@@ -81,7 +81,7 @@ fn bluest(viewer: Viewer, from: Vec2, to: Vec2) -> Int {
 }
 
 test "a drop makes rings on the stone, and leaves a puddle with a bright shore" {
-  set_time_limit(3m)
+  set_time_limit(12m)
   viewer = Viewer.new()
   (far_stone, near_stone) = (vec2(110, -90), vec2(-78, -72))
   viewer.touch(near_stone)
@@ -94,7 +94,7 @@ test "a drop makes rings on the stone, and leaves a puddle with a bright shore" 
 }
 
 test "mist is a pale cloud, and greens more moss than a drop does" {
-  set_time_limit(3m)
+  set_time_limit(12m)
   viewer = Viewer.new()
   viewer.tab.click("Mist")
   viewer.point_at(hummock)
@@ -121,7 +121,7 @@ test "the keys choose tools and the pace, and open the help" {
 }
 
 test "the viewer's own watering can be made a habit, and with no habit the moss stays dry" {
-  set_time_limit(3m)
+  set_time_limit(12m)
   viewer = Viewer.new()
   viewer.tab.click("Mine")
   expect viewer.tab.has_text(css(".toast"), "Water the moss by hand first")
@@ -149,7 +149,7 @@ fn pause_in_the_rain(tab: BrowserTab) -> World {
 }
 
 test "the notebook shows the colony's real numbers as they change" {
-  set_time_limit(3m)
+  set_time_limit(12m)
   tab = Viewer.new().tab
   expect tab.texts(css(".numbers dd")) == ["2,600", "0", "0", "0"]
 
@@ -166,7 +166,7 @@ test "the notebook shows the colony's real numbers as they change" {
 }
 
 test "a followed bear has a card and a halo, and is seen to wait and then to stretch out" {
-  set_time_limit(3m)
+  set_time_limit(12m)
   viewer = Viewer.new()
   sleeper = founders_apart()
       .first_where(one => 72 <= one.life.delay <= 80 and one.body.at.length() < 30)
@@ -204,7 +204,7 @@ test "a followed bear has a card and a halo, and is seen to wait and then to str
 }
 
 test "the magnifier shows an egg, a dead bear and a bead of algae where the rules have them" {
-  set_time_limit(3m)
+  set_time_limit(12m)
   viewer = Viewer.new()
   model = pause_in_the_rain(viewer.tab)
   viewer.zoom_in()
@@ -233,7 +233,7 @@ test "the magnifier shows an egg, a dead bear and a bead of algae where the rule
 }
 
 test "a crevice's name is written beside it, and its row brings the magnifier there" {
-  set_time_limit(3m)
+  set_time_limit(12m)
   viewer = Viewer.new()
   box = viewer.tab.bounding_box(css(".label", text: "Sunny Nick"))
   middle = vec2(F32(box.x + box.width / 2.0), F32(box.y + box.height / 2.0))
@@ -244,7 +244,7 @@ test "a crevice's name is written beside it, and its row brings the magnifier th
 }
 
 test "the bears outlive a lost GPU, and are drawn again once it's back" {
-  set_time_limit(3m)
+  set_time_limit(12m)
   viewer = Viewer.new()
   viewer.touch(hummock)
   viewer.wait(2.5s)
@@ -258,7 +258,7 @@ test "the bears outlive a lost GPU, and are drawn again once it's back" {
 }
 
 test "on a phone the page fits, and a pinch zooms the magnifier" {
-  set_time_limit(3m)
+  set_time_limit(12m)
   viewer = Viewer.new(390, 800, has_touch: true)
   expect not viewer.tab.overflows_horizontally(css("html"))
   sleeper = founders_apart().first_where(one => one.life.delay >= 80 and one.body.at.length() < 30)

@@ -8,8 +8,11 @@ pub type Tool = drip | mist | look
 // While the dropper is held, it lets a drop go this often.
 const ticks_between_drops = 3
 
-// The magnifier is carried by a point that's `offset` from its middle.
-type Grip = open | carrying(offset: Vec2) | pouring(kind: Kind)
+// A touch that strays no farther than this isn't a drag.
+const slack: F32 = 2
+
+// The magnifier is held, and then carried, by a point that's `offset` from its middle.
+type Grip = open | holding(offset: Vec2) | carrying(offset: Vec2) | pouring(kind: Kind)
 
 pub type Hand { grip: Grip = :open, point: Vec2 = Vec2.zero(), ticks_held: Int = 0 }
 
@@ -22,7 +25,7 @@ pub fn Hand.press(edit self, tool: Tool, point: Vec2, edit lens: Magnifier) -> P
   grip: Grip = match tool {
     :drip if not is_gripped => :pouring(:drop)
     :mist if not is_gripped => :pouring(:mist)
-    else => :carrying(point - lens.at)
+    else => :holding(point - lens.at)
   }
 
   self = Hand { grip, point }
@@ -30,6 +33,11 @@ pub fn Hand.press(edit self, tool: Tool, point: Vec2, edit lens: Magnifier) -> P
 }
 
 pub fn Hand.move(edit self, point: Vec2, edit lens: Magnifier) {
+  if @grip is :holding(offset) {
+    if (point - @point).length() <= slack { return }
+    @grip = :carrying(offset)
+  }
+
   @point = point
   if @grip is :carrying(offset) { lens.move_to(point - offset) }
 }

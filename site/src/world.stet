@@ -90,18 +90,16 @@ pub fn World.take_diary(edit self) -> Habit? { replace(edit @diary, Diary.new())
 
 // Returns whether any water fell.
 pub fn World.press(edit self, tool: Tool, point: Vec2) -> Bool {
-  if tool == :look and @bear_seen_at(point) is some(seen) {
-    @followed = seen
-    return false
-  }
-
-  poured = @pointer.press(tool, point, edit @lens)
-  if @pointer.is_carrying() { @followed = none }
-  @water_by_hand(poured else return false)
+  if tool == :look { @followed = @bear_seen_at(point) }
+  poured = @pointer.press(tool, point, edit @lens) else return false
+  @water_by_hand(poured)
   true
 }
 
-pub fn World.move(edit self, point: Vec2) { @pointer.move(point, edit @lens) }
+pub fn World.move(edit self, point: Vec2) {
+  @pointer.move(point, edit @lens)
+  if @pointer.is_carrying() { @followed = none }
+}
 
 pub fn World.release(edit self) { @pointer.release() }
 

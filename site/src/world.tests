@@ -67,5 +67,17 @@ test "a bear that's touched under the glass is followed, until the magnifier is 
   expect (state.lens.at - latest.body.at).length() < 0.2
 
   expect not state.press(:drip, state.lens.at + vec2(48, 0))
+  state.move(state.lens.at + vec2(58, 0))
   expect state.followed is none
+}
+
+test "the glass can be dragged by a place where there's a bear" {
+  var state = World.new(1)
+  at = (state.moss.colony.nearest_living(vec2(0, 0)) else panic("no bears")).body.at
+  state.look_at(at)
+  expect not state.press(:look, at)
+  state.move(at + vec2(1, 0))
+  expect state.followed is not none and state.lens.at == at
+  state.move(vec2(30, 0))
+  expect state.followed is none and state.lens.at == vec2(30, 0)
 }
