@@ -50,7 +50,8 @@ These are **only tested**:
   ones. Teasing favors patience everywhere, and Faithful favors quick risers where it dries soonest.
   Each is run for some minutes, from one or two seeds.
 - Algae grow only on wet moss. Bears turn toward them, steer around each other, stay on the moss,
-  and die of old age after 70 active seconds.
+  and die of old age after 70 active seconds. The proofs go by the cell that a bear is counted in,
+  and it's only tested that this is the cell under it.
 - Where drops and mist land, how long they last, and that the leaves green within seconds.
 - The picture and the page. Tests draw it on a software GPU and look for the moss, the stone, the
   capsules, water, mist, sleepers, their rings, woken bears, eggs, the dead, algae and the magnifier.

@@ -148,6 +148,12 @@ fn pause_in_the_rain(tab: BrowserTab) -> World {
   model
 }
 
+// How much of a chart's height its first or last bar fills.
+fn share_filled(tab: BrowserTab, chart: Str, which: Str) -> F64 {
+  height = tab.attribute(css("{chart} rect:{which}-of-type"), "height") else ""
+  (height.to_float() else panic("the bar has no height")) / 20.0
+}
+
 test "the notebook shows the colony's real numbers as they change" {
   set_time_limit(12m)
   tab = Viewer.new().tab
@@ -160,6 +166,13 @@ test "the notebook shows the colony's real numbers as they change" {
   delays = Crevice.all.map(crevice => model.count.of(crevice).mean_delay() else 0.0)
   expect tab.texts(css(".crevice b")) == delays.map(delay => "{delay.to_fixed(1)} s")
   expect tab.count(css(".delays rect")) == 10 and tab.count(css(".crevice rect")) == 6 * 21 * 3
+
+  // The last bar of all is for the patient sleepers of The Well, and the first is for the quickest.
+  well = model.count.of(:well)
+  patient_share = F64(well.bands[6..].sum()) / F64(well.living())
+  expect (share_filled(tab, ".crevice:last-child", "last") - patient_share).abs() < 0.01
+  quickest_share = F64(whole.bands[0]) / F64(whole.bands.max() else 1)
+  expect (share_filled(tab, ".delays", "first") - quickest_share).abs() < 0.01
 
   tab.click("New cushion")
   expect tab.texts(css(".numbers dd")) == ["2,600", "0", "0", "0"]
@@ -176,6 +189,9 @@ test "a followed bear has a card and a halo, and is seen to wait and then to str
   viewer.tab.click("Follow")
   viewer.zoom_in()
   expect viewer.tab.texts(css(".portrait h2")) == ["Bear {sleeper.id + 1}"]
+  delay = (F64(sleeper.life.delay) / 10.0).to_fixed(1)
+  expect viewer.tab.texts(css(".portrait dd"))
+    == ["{delay} s", "1", "0", "{sleeper.life.energy} of 22"]
   expect viewer.tab.count(css(".units .held")) == sleeper.life.energy
   expect viewer.tab.texts(css(".doing")) == ["Curled up and dry."]
   viewer.draw()

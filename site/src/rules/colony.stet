@@ -45,11 +45,12 @@ pub spec fn Colony.heeds(self, water: Film) -> Bool {
 
 // The founders are asleep, and each delay is as likely in one place as in any other.
 pub fn Colony.new(ground: Land, edit rng: Rng) -> Colony {
-  claim every bear in result.bears { bear.life.stage == :dormant }
+  claim every bear in result.bears { bear.life.stage == :dormant and bear.life.ticks == 0 }
 
   var bears = List<Bear>(), others = Crowd.new()
   for id in 0..founder_count {
-    invariant bears.size == id and every bear in bears { bear.life.stage == :dormant }
+    invariant bears.size == id
+      and every bear in bears { bear.life.stage == :dormant and bear.life.ticks == 0 }
 
     at = free_place(others, edit rng)
     others.add(at)
@@ -137,6 +138,8 @@ pub fn Colony.breed(edit self, water: Film, edit rng: Rng) {
 
 fn lay_egg(edit parent: Bear, id: Int, edit rng: Rng) -> Bear {
   proved require parent.life.can_lay()
+  claim result.life.energy == life.endowment == old parent.life.energy - parent.life.energy
+  claim (result.life.delay - parent.life.delay).abs() <= life.largest_mutation
 
   parent.eggs_laid += 1
   Bear {
