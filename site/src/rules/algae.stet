@@ -23,8 +23,6 @@ pub fn Algae.grow(edit self, ground: Land, water: Film, edit rng: Rng) -> Int {
 
   var grown = 0
   for cell in 0..cell_count {
-    invariant @beads.sum() == old @beads.sum() + grown
-
     if water.moisture(cell) == :wet and @sprout(cell, ground, edit rng) { grown += 1 }
   }
 

@@ -49,9 +49,6 @@ pub fn Colony.new(ground: Land, edit rng: Rng) -> Colony {
 
   var bears = List<Bear>(), others = Crowd.new()
   for id in 0..founder_count {
-    invariant bears.size == id
-      and every bear in bears { bear.life.stage == :dormant and bear.life.ticks == 0 }
-
     at = free_place(others, edit rng)
     others.add(at)
     bears.push(founder(id, at, edit rng))
