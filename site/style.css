@@ -91,3 +91,11 @@ aside footer { display: flex; align-items: center; justify-content: space-betwee
   .portrait { position: static; width: auto; margin: 0.75rem 1.25rem 0; }
   aside { border: 0; }
 }
+
+/* A phone on its side is too short for one column of buttons. */
+@media (min-width: 761px) and (max-height: 540px) {
+  main { grid-template-columns: minmax(0, 1fr) 18rem; }
+  .toolbar { top: 0.4rem; left: 0.4rem; gap: 0.3rem; }
+  .toolbar button { flex-direction: row; justify-content: start; min-height: 0; padding: 0.4rem 0.5rem; }
+  .hint { display: none; }
+}
