@@ -45,6 +45,26 @@ pub spec fn Bear.rests_unless_active(self, was: Bear) -> Bool {
     and (was.life.stage == :active or (@life == was.life and identical(@body.at, was.body.at)))
 }
 
+pub spec fn Bear.is_ready_to_lay(self, water: Film) -> Bool {
+  @life.stage == :active and @life.energy == life.full and water.moisture(@body.cell) == :wet
+}
+
+// A parent has paid for one egg, and is otherwise as it was.
+pub spec fn Bear.has_laid(self, was: Bear) -> Bool {
+  @eggs_laid == was.eggs_laid + 1
+    and @life.energy == was.life.energy - life.endowment
+    and identical(self, Bear { ..was, life: life.after_laying(was.life), eggs_laid: @eggs_laid })
+}
+
+// A new egg lies where its parent is, with nearly its delay, and has all of that delay to wait.
+pub spec fn Bear.is_new_egg_of(self, parent: Bear) -> Bool {
+  (@life.stage, @life.ticks, @life.age, @life.energy) == (:dormant, 0, 0, life.endowment)
+    and (@life.delay - parent.life.delay).abs() <= life.largest_mutation
+    and identical(@body.at, parent.body.at)
+    and @generation == parent.generation + 1
+    and @eggs_laid == 0
+}
+
 // Where it is when time has gone this share of the way from one tick to the next.
 pub fn Body.place_at(self, progress: F32) -> Vec2 { @came_from.mix(@at, progress) }
 

@@ -102,6 +102,7 @@ pub fn Colony.react(edit self, water: Film) {
 pub fn Colony.forage(edit self, ground: Land, water: Film, edit rng: Rng) {
   claim @bears.size == old @bears.size
   claim every at, was in old @bears { @bears[at].rests_unless_active(was) }
+  claim every at, was in old @bears { @bears[at].eggs_laid == was.eggs_laid }
   claim if old @heeds(water) { @heeds(water) }
 
   @ledger.supplied += @food.grow(ground, water, edit rng)
@@ -116,14 +117,47 @@ pub fn Colony.forage(edit self, ground: Land, water: Film, edit rng: Rng) {
   }
 }
 
+spec fn ready_to_lay(bears: [Bear], water: Film) -> [Bear] {
+  bears.filter(bear => bear.is_ready_to_lay(water))
+}
+
 // Each bear that's full and in the wet lays an egg.
 pub fn Colony.breed(edit self, water: Film, edit rng: Rng) {
+  spec before = old @bears
+  spec parents = ready_to_lay(before, water)
+
+  // Each parent has one egg for as long as there's room, and nothing else is added.
+  claim @bears.size == min(before.size + parents.size, most_bears)
+  claim every k, egg in @bears[before.size..] { egg.is_new_egg_of(parents[k]) }
+
+  // The parents pay for them, and no other bear does.
+  claim every egg in @bears[before.size..] {
+    any at, was in before { egg.is_new_egg_of(was) and @bears[at].has_laid(was) }
+  }
+
+  claim every at, was in before {
+    identical(@bears[at], was) or (was.is_ready_to_lay(water) and @bears[at].has_laid(was))
+  }
+
   claim stored_in(@bears) == old stored_in(@bears)
-  claim @bears.size >= old @bears.size
   claim every at, was in old @bears { @bears[at].rests_unless_active(was) }
   claim if old @heeds(water) { @heeds(water) }
 
   for at in 0..@bears.size {
+    invariant @bears.size == before.size + ready_to_lay(before[..at], water).size
+    invariant every later in at..before.size { identical(@bears[later], before[later]) }
+    invariant every k, egg in @bears[before.size..] {
+      egg.is_new_egg_of(ready_to_lay(before[..at], water)[k])
+    }
+
+    invariant every egg in @bears[before.size..] {
+      any done in 0..at {
+        egg.is_new_egg_of(before[done]) and @bears[done].has_laid(before[done])
+      }
+    }
+
+    prove identical(parents, ready_to_lay(before[..at], water) + ready_to_lay(before[at..], water))
+
     if @bears.size == most_bears { return }
     edit parent = @bears[at]
     if not parent.life.can_lay() or water.moisture(parent.body.cell) != :wet { continue }

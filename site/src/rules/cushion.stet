@@ -44,6 +44,15 @@ pub fn Cushion.tick(edit self) {
     }
   }
 
+  // The only bears that are added are new eggs, each from a parent that has just laid one.
+  spec kept = (old @colony.bears).filter(bear => not bear.life.has_faded())
+  claim @colony.bears.size >= kept.size
+  claim every egg in @colony.bears[kept.size..] {
+    any at, was in kept {
+      egg.is_new_egg_of(@colony.bears[at]) and @colony.bears[at].eggs_laid == was.eggs_laid + 1
+    }
+  }
+
   @colony.sweep()
   @water.tick(@ground)
   @colony.react(@water)

@@ -38,6 +38,22 @@ test "a long soak brings eggs, and everyone is asleep or gone once it has dried"
   expect cushion.colony.bears.all(bear => bear.life.stage == :dormant)
 }
 
+test "an egg that's laid in the wet wakes after just its own delay" {
+  var cushion = Cushion.new(1), laid_at = Map<Int, Int>(), hatched = Set<Int>()
+  for _ in 0..300 {
+    cushion.soak(vec2(60, 0), 1)
+    for bear in cushion.colony.bears {
+      if bear.generation == 0 or (bear.body.at - vec2(60, 0)).length() > 20 { continue }
+      if bear.life.stage == :dormant { _ = laid_at.get_or_insert(bear.id, cushion.ticks) }
+      if bear.life.stage == :waking and hatched.add(bear.id) {
+        expect laid_at.get(bear.id) == cushion.ticks - bear.life.delay
+      }
+    }
+  }
+
+  expect hatched.size > 50
+}
+
 test "a bear is found by its id, until it has died and faded" {
   var cushion = Cushion.new(1)
   cushion.soak(vec2(60, 0), 700)

@@ -154,8 +154,8 @@ pub fn Life.lay(edit self, mutation: Mutation) -> Life {
   proved require @can_lay()
   claim result.energy == endowment and result.energy + @energy == old @energy
   claim (result.delay - @delay).abs() <= largest_mutation
-  claim if mutation == 0 { result.delay == @delay }
-  claim result.stage == :dormant and result.ticks == 0
+  claim result.delay == min(max(@delay + mutation, shortest_delay), longest_delay)
+  claim result.stage == :dormant and result.ticks == 0 and result.is_egg()
   claim self == Life { ..old self, energy: @energy }
 
   // Laying never leaves a parent too weak to curl.
@@ -169,6 +169,10 @@ pub spec fn after_tick(before: Life, moisture: Moisture) -> Life {
   var bear = before
   bear.tick(moisture)
   bear
+}
+
+pub spec fn after_laying(before: Life) -> Life {
+  if before.can_lay() { Life { ..before, energy: full - endowment } } else { before }
 }
 
 spec fn after_weather(start: Life, weather: [Moisture]) -> Life {
