@@ -5,7 +5,7 @@ import ./algae { Algae }
 import ./crowd { Crowd }
 import ./film { Film }
 import ./land { Cell }
-import ./life { Life }
+import ./life { Life, Moisture }
 
 // How far a bear crawls in a tick, and how far ahead it smells food.
 const stride: F32 = 0.17
@@ -37,12 +37,36 @@ pub spec fn Bear.heeds_the_water(self, water: Film) -> Bool {
   }
 }
 
-// Only an active bear moves, eats or lays.
-pub spec fn Bear.rests_unless_active(self, was: Bear) -> Bool {
-  @id == was.id
-    and @life.stage == was.life.stage
-    and @life.delay == was.life.delay
-    and (was.life.stage == :active or (@life == was.life and identical(@body.at, was.body.at)))
+pub spec fn Bear.is_where(self, was: Bear) -> Bool {
+  identical(@body.at, was.body.at) and @body.cell == was.body.cell
+}
+
+// Only a bear that's active and wet can move or eat, and it has one mouthful at most.
+pub spec fn Bear.has_foraged(self, was: Bear, moisture: Moisture) -> Bool {
+  (@id, @generation, @eggs_laid) == (was.id, was.generation, was.eggs_laid)
+    and if was.life.stage == :active and moisture == :wet {
+      @life == was.life or @life == life.after_meal(was.life)
+    } else {
+      @life == was.life and @is_where(was)
+    }
+}
+
+// All that can become of a bear in one tick. It lives through that tick once, and then, if it's
+// active and wet, it may move, eat a mouthful and lay an egg.
+pub spec fn Bear.is_a_tick_after(self, was: Bear, moisture: Moisture) -> Bool {
+  ticked = life.after_tick(was.life, moisture)
+  (@id, @generation) == (was.id, was.generation)
+    and if ticked.stage == :active and moisture == :wet {
+      @has_kept_or_laid(ticked, was.eggs_laid)
+        or @has_kept_or_laid(life.after_meal(ticked), was.eggs_laid)
+    } else {
+      @life == ticked and @eggs_laid == was.eggs_laid and @is_where(was)
+    }
+}
+
+spec fn Bear.has_kept_or_laid(self, before: Life, eggs_before: Int) -> Bool {
+  if @eggs_laid == eggs_before { return @life == before }
+  @eggs_laid == eggs_before + 1 and before.can_lay() and @life == life.after_laying(before)
 }
 
 pub spec fn Bear.is_ready_to_lay(self, water: Film) -> Bool {

@@ -39,6 +39,8 @@ pub type Colony {
 
 pub fn stored_in(bears: [Bear]) -> Int { bears.sum(bear => bear.life.energy) }
 
+pub spec fn eggs_laid_by(bears: [Bear]) -> Int { bears.sum(bear => bear.eggs_laid) }
+
 pub spec fn Colony.heeds(self, water: Film) -> Bool {
   every bear in @bears { bear.heeds_the_water(water) }
 }
@@ -101,8 +103,7 @@ pub fn Colony.react(edit self, water: Film) {
 // The algae grow, and the active bears that are in the wet crawl and eat.
 pub fn Colony.forage(edit self, ground: Land, water: Film, edit rng: Rng) {
   claim @bears.size == old @bears.size
-  claim every at, was in old @bears { @bears[at].rests_unless_active(was) }
-  claim every at, was in old @bears { @bears[at].eggs_laid == was.eggs_laid }
+  claim every at, was in old @bears { @bears[at].has_foraged(was, water.moisture(was.body.cell)) }
   claim if old @heeds(water) { @heeds(water) }
 
   @ledger.supplied += @food.grow(ground, water, edit rng)
@@ -139,8 +140,8 @@ pub fn Colony.breed(edit self, water: Film, edit rng: Rng) {
     identical(@bears[at], was) or (was.is_ready_to_lay(water) and @bears[at].has_laid(was))
   }
 
+  claim eggs_laid_by(@bears[..before.size]) - eggs_laid_by(before) == @bears.size - before.size
   claim stored_in(@bears) == old stored_in(@bears)
-  claim every at, was in old @bears { @bears[at].rests_unless_active(was) }
   claim if old @heeds(water) { @heeds(water) }
 
   for at in 0..@bears.size {

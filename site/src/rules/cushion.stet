@@ -2,7 +2,7 @@
 import random { Rng }
 import ./bear { Bear }
 import ./census { Census }
-import ./colony { Colony }
+import ./colony { Colony, eggs_laid_by }
 import ./film { Film }
 import ./land { Land }
 import ./life
@@ -19,6 +19,9 @@ pub type Cushion {
   claim @colony.heeds(@water)
 
 pub fn Cushion.new(seed: Int) -> Cushion {
+  claim every bear in result.colony.bears { bear.life.stage == :dormant and bear.life.ticks == 0 }
+  claim every cell in 0..land.cell_count { result.water.moisture(cell) == :dry }
+
   var rng = random.new(seed)
   ground = land.survey()
   founders = Colony.new(ground, edit rng)
@@ -34,7 +37,12 @@ pub fn Cushion.census(self) -> Census {
   )
 }
 
-pub fn Cushion.receive(edit self, poured: Pour) { poured.wet(edit @water) }
+pub fn Cushion.receive(edit self, poured: Pour) {
+  // Watering changes nothing but the water.
+  claim identical(self, Cushion { ..old self, water: @water })
+
+  poured.wet(edit @water)
+}
 
 pub fn Cushion.tick(edit self) {
   // No sleeper is ever lost, moved or charged, except that it wakes at the end of its delay.
@@ -44,14 +52,25 @@ pub fn Cushion.tick(edit self) {
     }
   }
 
-  // The only bears that are added are new eggs, each from a parent that has just laid one.
+  // Only the faded dead are dropped. Each other bear lives one tick in the water that's under it.
   spec kept = (old @colony.bears).filter(bear => not bear.life.has_faded())
   claim @colony.bears.size >= kept.size
+  claim every at, was in kept {
+    @colony.bears[at].is_a_tick_after(was, @water.moisture(was.body.cell))
+  }
+
+  // The only bears that are added are new eggs, each from a parent that has just laid one.
   claim every egg in @colony.bears[kept.size..] {
     any at, was in kept {
       egg.is_new_egg_of(@colony.bears[at]) and @colony.bears[at].eggs_laid == was.eggs_laid + 1
     }
   }
+
+  // And there's an egg for each one that was paid for.
+  claim @colony.bears.size - kept.size
+    == eggs_laid_by(@colony.bears[..kept.size]) - eggs_laid_by(kept)
+
+  claim @ticks == old @ticks + 1 and identical(@ground, old @ground)
 
   @colony.sweep()
   @water.tick(@ground)

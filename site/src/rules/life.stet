@@ -59,7 +59,12 @@ pub fn Life.is_dead(self) -> Bool { @stage is :dried | :spent }
 
 pub fn Life.is_egg(self) -> Bool { @stage == :dormant and @age == 0 }
 
-pub fn Life.has_faded(self) -> Bool { @is_dead() and @ticks >= fading_time }
+pub fn Life.has_faded(self) -> Bool {
+  // Bears that have faded are swept away, and that must never befall a living one.
+  claim if result { @stage is :dried | :spent }
+
+  @is_dead() and @ticks >= fading_time
+}
 
 pub fn Life.can_afford_to_curl(self) -> Bool { @energy >= curling_cost + waking_cost }
 
@@ -92,6 +97,26 @@ pub fn Life.tick(edit self, moisture: Moisture) {
   claim if @is_out() and not wakes { was.is_out() }
   claim if was.is_dead() { @stage == was.stage }
   claim @delay == was.delay
+
+  // Waking and curling each take their whole time, and no longer.
+  spec stays_out = was.is_out() and moisture != :dry and not curls
+  claim if wakes or curls { @ticks == 0 }
+  claim if was.stage == :waking and stays_out {
+    (@stage, @ticks)
+      == (if was.ticks + 1 < waking_time { (Stage.waking, was.ticks + 1) } else { (:active, 0) })
+  }
+
+  claim if was.stage == :curling {
+    (@stage, @ticks)
+      == (if was.ticks + 1 < curling_time { (Stage.curling, was.ticks + 1) } else { (:dormant, 0) })
+  }
+
+  // Only active ticks age a bear, and it dies of old age on the last of its lifespan.
+  spec ages = was.stage == :active and stays_out
+  spec expires = ages and was.age + 1 == lifespan
+  claim @age == was.age + (if ages and not expires { 1 } else { 0 })
+  claim (@stage == :spent) == (expires or was.stage == :spent)
+  claim if ages and not expires { @stage == :active }
   claim never panics
 
   match @stage {
@@ -169,6 +194,10 @@ pub spec fn after_tick(before: Life, moisture: Moisture) -> Life {
   var bear = before
   bear.tick(moisture)
   bear
+}
+
+pub spec fn after_meal(before: Life) -> Life {
+  if before.is_hungry() { Life { ..before, energy: before.energy + 1, ticks: 0 } } else { before }
 }
 
 pub spec fn after_laying(before: Life) -> Life {
