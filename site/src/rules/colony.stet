@@ -106,6 +106,27 @@ pub fn Colony.forage(edit self, ground: Land, water: Film, edit rng: Rng) {
   claim every at, was in old @bears { @bears[at].has_foraged(was, water.moisture(was.body.cell)) }
   claim if old @heeds(water) { @heeds(water) }
 
+  // Only wet cells grow algae, and each mouthful is a bead from the cell that the bear has reached.
+  spec before = old @bears
+  spec beads = old @food.beads
+  claim every cell in 0..land.cell_count {
+    @food.beads[cell] <= beads[cell] + algae.most_growth(cell, water)
+  }
+
+  claim every at, was in before {
+    cell = @bears[at].body.cell
+    if @bears[at].life.energy > was.life.energy {
+      @food.beads[cell] < beads[cell] + algae.most_growth(cell, water)
+    }
+  }
+
+  // A hungry bear in the wet only goes without if its cell is bare.
+  claim every at, was in before {
+    if was.life.is_hungry() and water.moisture(was.body.cell) == :wet {
+      @bears[at].life.energy > was.life.energy or @food.beads[@bears[at].body.cell] == 0
+    }
+  }
+
   @ledger.supplied += @food.grow(ground, water, edit rng)
   var others = Crowd.new()
   for bear in @bears { others.add(bear.body.at) }

@@ -1,5 +1,6 @@
 // The whole world of the rules: the land, the water on it and the colony that lives there.
 import random { Rng }
+import ./algae
 import ./bear { Bear }
 import ./census { Census }
 import ./colony { Colony, eggs_laid_by }
@@ -69,6 +70,14 @@ pub fn Cushion.tick(edit self) {
   // And there's an egg for each one that was paid for.
   claim @colony.bears.size - kept.size
     == eggs_laid_by(@colony.bears[..kept.size]) - eggs_laid_by(kept)
+
+  // Only wet cells grow algae.
+  claim every cell in 0..land.cell_count {
+    @colony.food.beads[cell] <= (old @colony.food.beads)[cell] + algae.most_growth(cell, @water)
+  }
+
+  // Every tick takes some water from the moss, if there's any to take.
+  claim @water.depths.sum() < old @water.depths.sum() or @water.depths.sum() == 0
 
   claim @ticks == old @ticks + 1 and identical(@ground, old @ground)
 

@@ -39,8 +39,9 @@ pub fn Film.tick(edit self, ground: Land) {
     if (old self).moisture(cell) == :wet { @moisture(cell) != :dry }
   }
 
-  // Water doesn't appear by itself.
+  // Water doesn't appear by itself, and some goes in every tick until there's none.
   claim @depths.sum() <= old @depths.sum()
+  claim @depths.sum() < old @depths.sum() or @depths.sum() == 0
 
   @run(ground)
   @dry(ground)
