@@ -13,14 +13,16 @@ const reach: F32 = 3.5
 
 // `came_from` and `last_heading` are from the tick before, so that the picture can glide between
 // ticks.
-pub data Body {
-  at: Vec2,
-  heading: F32,
-  cell: Cell,
-  came_from: Vec2,
-  last_heading: F32,
-  distance_crawled: F32 = 0,
+pub type Body {
+  pub readonly at: Vec2,
+  pub readonly heading: F32,
+  pub readonly cell: Cell,
+  pub readonly came_from: Vec2,
+  pub readonly last_heading: F32,
+  pub readonly distance_crawled: F32 = 0,
 }
+  // The rules go by the cell, and the picture by the place, so the two have to agree.
+  claim @cell == land.cell_at(@at)
 
 pub fn Body.new(at: Vec2, heading: F32) -> Body {
   Body { at, heading, cell: land.cell_at(at), came_from: at, last_heading: heading }
@@ -96,8 +98,9 @@ pub fn Body.stand(edit self) { (@came_from, @last_heading) = (@at, @heading) }
 
 // Takes one step toward food and away from other bears, or turns back from the water's edge.
 pub fn Body.crawl(edit self, food: Algae, water: Film, others: Crowd, edit rng: Rng) {
-  // A bear never crawls out of the wet.
+  // A bear never crawls out of the wet, or off the moss.
   claim @cell == old @cell or water.moisture(@cell) == :wet
+  claim identical(@at, old @at) or land.outwardness(@at) < 1
 
   left = @smell(-0.7, food, water) - @feel(-0.6, others)
   right = @smell(0.7, food, water) - @feel(0.6, others)

@@ -37,6 +37,15 @@ pub type Colony {
   claim stored_in(@bears) + @food.beads.sum() + @ledger.spent() + @ledger.lost == @ledger.supplied
   claim @bears.size <= most_bears
 
+  // No bear is ever out on the stone.
+  claim every bear in @bears { land.outwardness(bear.body.at) < 1 }
+
+  // No two bears ever share an id, so one that's followed can't turn into another.
+  claim every later in 0..@bears.size {
+    every earlier in 0..later { @bears[earlier].id < @bears[later].id }
+  }
+  claim every bear in @bears { bear.id < @next_id }
+
 pub fn stored_in(bears: [Bear]) -> Int { bears.sum(bear => bear.life.energy) }
 
 pub spec fn eggs_laid_by(bears: [Bear]) -> Int { bears.sum(bear => bear.eggs_laid) }
@@ -74,8 +83,8 @@ fn founder(id: Int, at: Vec2, edit rng: Rng) -> Bear {
 fn free_place(others: Crowd, edit rng: Rng) -> Vec2 {
   loop {
     at = vec2(F32(rng.float() - 0.5), F32(rng.float() - 0.5)) * land.extent
-    if land.outwardness(at) > 0.96 or others.count_at(at) > 0 { continue }
-    if rng.chance(0.3 + F64(land.hollowness(at))) { return at }
+    is_free = land.outwardness(at) <= 0.96 and others.count_at(at) == 0
+    if is_free and rng.chance(0.3 + F64(land.hollowness(at))) { return at }
   }
 }
 
@@ -151,6 +160,8 @@ pub fn Colony.breed(edit self, water: Film, edit rng: Rng) {
   // Each parent has one egg for as long as there's room, and nothing else is added.
   claim @bears.size == min(before.size + parents.size, most_bears)
   claim every k, egg in @bears[before.size..] { egg.is_new_egg_of(parents[k]) }
+  claim every k, egg in @bears[before.size..] { egg.id == old @next_id + k }
+  claim @next_id - old @next_id == @bears.size - before.size
 
   // The parents pay for them, and no other bear does.
   claim every egg in @bears[before.size..] {
@@ -167,6 +178,11 @@ pub fn Colony.breed(edit self, water: Film, edit rng: Rng) {
 
   for at in 0..@bears.size {
     invariant @bears.size == before.size + ready_to_lay(before[..at], water).size
+    invariant @next_id - old @next_id == @bears.size - before.size
+    invariant every k, one in @bears {
+      one.id == (if k < before.size { before[k].id } else { old @next_id + k - before.size })
+    }
+
     invariant every later in at..before.size { identical(@bears[later], before[later]) }
     invariant every k, egg in @bears[before.size..] {
       egg.is_new_egg_of(ready_to_lay(before[..at], water)[k])
@@ -218,6 +234,11 @@ pub fn Colony.nearest_living(self, at: Vec2) -> Bear? {
 }
 
 pub fn Colony.find(self, id: Int) -> Bear? {
+  claim (result is none) == @bears.all(bear => bear.id != id)
+  claim every bear in @bears {
+    if bear.id == id { identical(result, some(bear)) }
+  }
+
   bear = try @bears.get(@bears.partition_point(bear => bear.id < id))
   if bear.id == id { bear } else { none }
 }

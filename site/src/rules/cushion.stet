@@ -67,6 +67,9 @@ pub fn Cushion.tick(edit self) {
     }
   }
 
+  claim every egg in @colony.bears[kept.size..] { old @colony.next_id <= egg.id }
+  claim @colony.next_id - old @colony.next_id == @colony.bears.size - kept.size
+
   // And there's an egg for each one that was paid for.
   claim @colony.bears.size - kept.size
     == eggs_laid_by(@colony.bears[..kept.size]) - eggs_laid_by(kept)
