@@ -20,6 +20,66 @@ test "leaves are green within seconds of a drop, and brown again after it has dr
   expect state.green_at(at) < 0.05
 }
 
+// What one use of a tool did for a founder that was under it. `gain` counts what it gave to eggs.
+data Outcome { delay: Int, has_woken: Bool, gain: Int }
+
+// Holds a tool over a crevice of a fresh cushion, and waits until all is dry again.
+fn outcomes(tool: Tool, crevice: land.Crevice, seed: Int, seconds: Int = 0) -> List<Outcome> {
+  var state = World { ..World.new(seed), watering: habit.drought() }
+  founders = state.moss.colony.bears.filter(one => (one.body.at - crevice.middle).length() < 14)
+  state.look_at(crevice.middle)
+  expect state.press(tool, crevice.middle)
+  state.run(seconds)
+  state.release()
+  while state.moss.water.depths.sum() > 0 or state.moss.census().whole.awake > 0 { state.tick() }
+
+  founders.map(was => {
+    now = state.moss.colony.find(was.id) else panic("bear {was.id} has died")
+    Outcome {
+      delay: was.life.delay,
+      has_woken: now.life != was.life,
+      gain: now.life.energy + now.eggs_laid * 10 - was.life.energy,
+    }
+  })
+}
+
+fn mean_gain(all: [Outcome], delays_from: Int, to: Int) -> F64 {
+  chosen = all.filter(one => delays_from <= one.delay <= to)
+  expect chosen.size >= 5
+  F64(chosen.sum(one => one.gain)) / F64(chosen.size)
+}
+
+test "a puff of mist in the sun earns no bear anything, and the patient sleep through it" {
+  crevice = each(land.Crevice.nick, land.Crevice.scratch, land.Crevice.furrow)
+  all = outcomes(:mist, crevice, seed: each(1, 2, 3))
+  for one in all {
+    // It lasts half a second longer outside Sunny Nick, which lets the very quickest break even.
+    may_break_even = one.delay < 10 and crevice != :nick
+    if one.has_woken or one.delay <= 40 {
+      expect one.gain <= (if may_break_even { 0 } else { -1 })
+    }
+
+    if one.delay > 55 { expect not one.has_woken }
+  }
+
+  expect mean_gain(all, 5, 25) < -1.5 and mean_gain(all, 60, 100) == 0.0
+}
+
+test "the same puff lasts in a deep crevice, where it pays quick risers and costs the patient" {
+  all = outcomes(:mist, each(land.Crevice.fold, land.Crevice.well), seed: each(1, 2, 3))
+  expect mean_gain(all, 5, 25) > 2.0 and mean_gain(all, 70, 100) < -2.0
+}
+
+test "one drop from the dropper lasts long enough to pay quick risers, even in the sun" {
+  all = outcomes(:drip, :nick, seed: each(1, 2, 3))
+  expect mean_gain(all, 5, 25) > 2.0 and mean_gain(all, 70, 100) < 0.0
+}
+
+test "a pool that's kept up pays the patient too, but quick risers best" {
+  all = outcomes(:drip, each(land.Crevice.nick, land.Crevice.well), seed: each(1, 2, 3), seconds: 8)
+  expect mean_gain(all, 5, 25) > mean_gain(all, 35, 60) > mean_gain(all, 70, 100) > 0.0
+}
+
 test "a drop that's aimed through the glass lands on what's seen there" {
   var state = World.new(1)
   expect state.press(:drip, state.lens.at + vec2(-36, 0))

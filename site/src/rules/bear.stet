@@ -129,3 +129,49 @@ fn Body.smell(self, turn: F32, food: Algae, water: Film) -> Int {
 fn Body.feel(self, turn: F32, others: Crowd) -> Int {
   others.others_at(@at + direction(@heading + turn) * 1.6, @at) * 5
 }
+
+// ## Why a bear should wait
+
+// What a bear has, together with what it has given to its eggs.
+spec fn Bear.means(self) -> Int { @life.energy + @eggs_laid * life.endowment }
+
+// One bear from tick to tick, through a wet spell that finds it asleep.
+spec fn is_wet_spell(story: [Bear]) -> Bool {
+  story.size > 0
+    and (story[0].life.stage, story[0].life.ticks) == (:dormant, 0)
+    and every at in 1..story.size { story[at].is_a_tick_after(story[at - 1], :wet) }
+}
+
+// If the film turns thin within 4.5 seconds of its waking, a bear curls up poorer than it was,
+// however much food there is. Or else it's too weak to curl at all, or has died of old age.
+pub proof fn a_passing_splash_never_pays(story: [Bear], after: Bear) {
+  require is_wet_spell(story)
+  require 0 <= story.size - 1 - story[0].life.delay < 45
+  require after.is_a_tick_after(story[story.size - 1], :thin)
+
+  claim if after.life.stage == :curling {
+    after.means() < story[0].means()
+  } else {
+    after.life.energy < life.curling_cost + life.waking_cost or after.life.stage == :spent
+  }
+
+  each_mouthful_takes_time(story)
+}
+
+// Once a bear has woken, its time goes on stretching out and then on chewing.
+proof fn each_mouthful_takes_time(story: [Bear]) {
+  require is_wet_spell(story)
+
+  spec now = story[story.size - 1]
+  spec awake_for = story.size - 1 - story[0].life.delay
+  spec mouthfuls = now.means() - story[0].means() + life.waking_cost
+  claim now.life.delay == story[0].life.delay
+  claim match now.life.stage {
+    :dormant => awake_for < 0 and now.life.ticks == story.size - 1 and now.means() == story[0].means()
+    :waking => now.life.ticks == awake_for and mouthfuls == 0
+    :active | :spent => life.waking_time + mouthfuls * life.chewing_time + (if now.life.stage == :active { now.life.ticks } else { 0 }) <= awake_for
+    :curling | :dried => false
+  }
+
+  if story.size > 1 { each_mouthful_takes_time(story[..story.size - 1]) }
+}

@@ -35,6 +35,11 @@ test "waking for a passing drop costs more than it earns, and a long soak pays" 
   expect energy_after_spell(delay: 40, spell: 120) == 15
 }
 
+test "a bear that's never short of food breaks even 4.5 seconds after it wakes" (delay: Delay) {
+  expect energy_after_spell(delay, spell: delay + 44) == 9
+  expect energy_after_spell(delay, spell: delay + 45) == 10
+}
+
 // What a bear that starts with ten units has left, if there's always food.
 fn energy_after_spell(delay: Delay, spell: Int) -> Int {
   var bear = Life.new(delay, 10)
