@@ -167,9 +167,13 @@ proof fn each_mouthful_takes_time(story: [Bear]) {
   spec mouthfuls = now.means() - story[0].means() + life.waking_cost
   claim now.life.delay == story[0].life.delay
   claim match now.life.stage {
-    :dormant => awake_for < 0 and now.life.ticks == story.size - 1 and now.means() == story[0].means()
+    :dormant =>
+      awake_for < 0 and now.life.ticks == story.size - 1 and now.means() == story[0].means()
     :waking => now.life.ticks == awake_for and mouthfuls == 0
-    :active | :spent => life.waking_time + mouthfuls * life.chewing_time + (if now.life.stage == :active { now.life.ticks } else { 0 }) <= awake_for
+    :active | :spent => life.waking_time
+        + mouthfuls * life.chewing_time
+        + (if now.life.stage == :active { now.life.ticks } else { 0 })
+      <= awake_for
     :curling | :dried => false
   }
 

@@ -68,3 +68,23 @@ test "the 6,000th bear is the last, and a parent that finds no room keeps its en
   colony.breed(flooded(), edit rng)
   expect colony.bears == before
 }
+
+test "in a colony, a bear steers round a row of sleepers" {
+  var rng = random.new(each(0..10))
+  barren = land.survey().map(ground => land.Ground { ..ground, fertility: 0.0 })
+  water = flooded()
+  row = List.filled_by(12, x => Bear {
+    id: 0,
+    life: Life.new(50, 10),
+    body: Body.new(vec2(F32(x), 0.7), 0),
+  })
+
+  var colony = colony_of([adult(50, 10, vec2(0, -0.8), 0.2)] + row)
+  for _ in 0..50 {
+    colony.forage(barren, water, edit rng)
+    at = colony.bears[0].body.at
+    expect not (0 <= at.x < 12 and 0 <= at.y < 1.5)
+  }
+
+  expect colony.bears[0].body.distance_crawled > 4
+}

@@ -1,4 +1,5 @@
 import shading { Vec2, vec2 }
+import ./crowd
 
 fn Cushion.run(edit self, ticks: Int) {
   for _ in 0..ticks { @tick() }
@@ -52,6 +53,33 @@ test "an egg that's laid in the wet wakes after just its own delay" {
   }
 
   expect hatched.size > 50
+}
+
+test "in a crowded crevice, most of the bears that are out keep clear of the others" {
+  var overlapping = 0, out = 0
+  for seed in 1..=3 {
+    var cushion = Cushion.new(seed)
+    cushion.soak(vec2(60, 0), 400)
+    bears = cushion.colony.bears
+    for bear in bears.filter(one => one.life.stage == :active) {
+      out += 1
+      if bears.count(other => (other.body.at - bear.body.at).length() < 0.8) > 1 {
+        overlapping += 1
+      }
+    }
+  }
+
+  // About 36% overlap another bear or an egg. If they take no notice of each other, 59% do.
+  expect out > 1000 and overlapping * 100 < out * 45
+}
+
+test "the founders are on the moss, and no two begin on one spot" {
+  cushion = Cushion.new(each(1, 2))
+  var others = crowd.Crowd.new()
+  for bear in cushion.colony.bears {
+    expect cushion.ground[bear.body.cell].is_moss and others.count_at(bear.body.at) == 0
+    others.add(bear.body.at)
+  }
 }
 
 test "a bear is found by its id, until it has died and faded" {
