@@ -120,6 +120,19 @@ test "the keys choose tools and the pace, and open the help" {
   expect tab.has_text(css("dialog"), "waking costs 3 units of energy and curling up costs 2")
 }
 
+test "Hurry runs time at five times its pace, and Pause stops it" {
+  set_time_limit(12m)
+  viewer = Viewer.new()
+  (tab, clock) = (viewer.tab, css("footer span"))
+  tab.click("None")
+  expect becomes_true(3s, () => tab.texts(clock) == ["0:02 under the glass"])
+  for (button, time) in [("Hurry", "0:52"), ("Pause", "0:52"), ("Pause", "1:02")] {
+    tab.click(button)
+    viewer.wait(10s)
+    expect tab.texts(clock) == ["{time} under the glass"]
+  }
+}
+
 test "the viewer's own watering can be made a habit, and with no habit the moss stays dry" {
   set_time_limit(12m)
   viewer = Viewer.new()

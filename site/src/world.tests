@@ -109,6 +109,24 @@ test "a held dropper drips three times a second, and a held mister sprays where 
   expect state.moss.water.moisture(land.cell_at(vec2(20, -70))) == :wet
 }
 
+test "the diary has all that the viewer's hand pours, and none of the habit's water" {
+  var state = World { ..World.new(1), watering: habit.faithful() }
+  state.run(2)
+  expect state.take_diary() is none
+
+  at = vec2(-50, -20)
+  expect state.press(:drip, at)
+  state.run(1)
+  state.release()
+  state.run(1)
+  var own = state.take_diary() else panic("there are drops in it")
+  for tick in 0..21 {
+    expect own.next() == (if tick is 0 | 2 | 5 | 8 { [Pour { kind: :drop, at }] } else { [] })
+  }
+
+  expect state.take_diary() is none
+}
+
 test "looking at a place brings the magnifier there" {
   var state = World.new(1)
   expect not state.press(:look, vec2(-50, -20))

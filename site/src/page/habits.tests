@@ -1,0 +1,91 @@
+import test_tabs { BrowserTab, becomes_true, css, wait }
+import ../looking { Viewer }
+import ../rules/habit { Habit }
+import ../world { World }
+
+with test_tabs
+
+// What each button promises. This is written out again, so that a slip in the page's list shows.
+fn promised_by(label: Str) -> (Habit, Str) {
+  match label {
+    "Changeable" => (habit.changeable(), "Mists that pass in the sun")
+    "Teasing" => (habit.teasing(), "Spritz after spritz")
+    "Faithful" => (habit.faithful(), "Short rains")
+    else => (habit.drought(), "No water but what you give")
+  }
+}
+
+// The page after one second, when no water has fallen yet.
+fn page_at_one_second() -> BrowserTab {
+  tab = Viewer.new().tab
+  expect becomes_true(2s, () => tab.has_text(css("footer"), "0:01 under"))
+  tab
+}
+
+// How many bears are awake at 5, 10 and 15 seconds, which tells any two habits apart.
+fn awake_under(watering: Habit, from_second: Int = 0) -> List<Int> {
+  var model = World.new(1)
+  model.advance(F32(from_second))
+  model.watering = watering
+  [50, 100, 150].map(tick => {
+    while model.moss.ticks < tick { model.advance(0.5) }
+    model.count.whole.awake
+  })
+}
+
+fn awake_on_page(tab: BrowserTab) -> List<Int> {
+  ["0:05", "0:10", "0:15"].map(time => {
+    expect becomes_true(6s, () => tab.has_text(css("footer"), "{time} under"))
+    tab.texts(css(".numbers dd"))[1].replace(",", "").to_int() else panic("it isn't a number")
+  })
+}
+
+// A new cushion has other founders than the model's, so its numbers are only much the same.
+fn expect_much_the_same(seen: [Int], modeled: [Int]) {
+  for at, awake in modeled {
+    expect (seen[at] - awake).abs() <= awake / 3 + min(awake, 20)
+  }
+}
+
+test "each button waters as it says, and New cushion keeps to it" {
+  set_time_limit(12m)
+  label = each("Changeable", "Teasing", "Faithful", "None")
+  (watering, note) = promised_by(label)
+  tab = page_at_one_second()
+  tab.click(if label == "None" { "Faithful" } else { "None" })
+  tab.click(label)
+  expect awake_on_page(tab) == awake_under(watering, from_second: 1)
+
+  tab.click("New cushion")
+  expect tab.texts(css(".habits [aria-pressed=true]")) == [label]
+  expect tab.has_text(css(".habit-note"), note)
+  expect_much_the_same(awake_on_page(tab), awake_under(watering))
+}
+
+test "New cushion keeps the viewer's own habit, and has new founders" {
+  set_time_limit(12m)
+  tab = Viewer.new().tab
+  first_founders = tab.texts(css(".crevice b"))
+  tab.press("u")
+  wait(2.5s)
+  tab.click("Mine")
+  tab.click("New cushion")
+  expect tab.texts(css(".crevice b")) != first_founders
+  expect tab.texts(css(".habits [aria-pressed=true]")) == ["Mine"]
+
+  var model = World.new(1)
+  expect model.press(:drip, model.lens.at)
+  model.release()
+  model.advance(2)
+  own = model.take_diary() else panic("there's a drop in it")
+  expect_much_the_same(awake_on_page(tab), awake_under(own))
+}
+
+test "with nothing to repeat, Mine leaves the habit as it was" {
+  set_time_limit(12m)
+  tab = page_at_one_second()
+  tab.click("Teasing")
+  tab.click("Mine")
+  expect tab.texts(css(".habits [aria-pressed=true]")) == ["Teasing"]
+  expect awake_on_page(tab) == awake_under(habit.teasing(), from_second: 1)
+}
