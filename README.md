@@ -46,9 +46,7 @@ These are **proved**, however the moss is watered:
 These are **only tested**:
 
 - A passing splash costs a quick riser more than it earns, and a long soak pays it best.
-- Changeable watering favors quick risers in the deep crevices and patient sleepers in the sunny
-  ones. Teasing favors patience everywhere, and Faithful favors quick risers where it dries soonest.
-  Each is run for some minutes, from one or two seeds.
+- Who inherits each crevice, which the next section describes.
 - Algae grow only on wet moss. Bears turn toward them, steer around each other, stay on the moss,
   and die of old age after 70 active seconds. The proofs go by the cell that a bear is counted in,
   and it's only tested that this is the cell under it.
@@ -59,6 +57,27 @@ These are **only tested**:
 
 Nothing keeps the colony from dying out, and **New cushion** starts again. The frame rate on a real
 GPU hasn't been measured.
+
+## Who inherits each crevice
+
+The founders' mean delay is about 5.25 seconds everywhere. Under a steady habit, it settles within
+half an hour. These are its averages in seconds over the half hour after that:
+
+| Habit      | Sunny Nick | The Scratch | Dry Furrow | Middle Seam | Shady Fold | The Well |
+|------------|-----------:|------------:|-----------:|------------:|-----------:|---------:|
+| Changeable |        6.9 |         6.4 |        5.9 |         6.3 |        2.3 |      2.8 |
+| Teasing    |        5.0 |         5.4 |        5.6 |         5.8 |        7.2 |      7.2 |
+| Faithful   |        1.3 |         2.0 |        2.5 |         2.7 |        5.3 |      4.7 |
+
+- **Changeable** gives the two deep crevices to quick risers and the rest to patient sleepers, within
+  ten minutes, and they keep them.
+- **Teasing** favors patience everywhere for the first five minutes, but that only lasts in the two
+  deep crevices. The others fall back to about where they began, and Sunny Nick to just below.
+- **Faithful** gives the four shallow crevices to quick risers, most of all where it dries soonest.
+  The two deep ones favor neither kind, and drift by up to a second either way.
+
+All of this is only tested. Each habit is run for an hour from two seeds, and each average has to be
+within 0.4 seconds of the table, or 0.8 for the two that drift.
 
 ## The code
 

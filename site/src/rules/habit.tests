@@ -30,19 +30,47 @@ test "changeable weather favors quick risers in deep crevices, and patience in s
   expect delay_in(count, :nick) > 6.0 and delay_in(count, :furrow) > 5.8
 }
 
-test "teasing favors patience everywhere" {
+test "in its first five minutes, teasing favors patience everywhere" {
   set_time_limit(2m)
   count = census_after(5, teasing(), 1)
   for crevice in Crevice.all { expect delay_in(count, crevice) > 6.2 }
 }
 
-test "faithful rain favors quick risers, most of all where it dries soonest" {
+test "in its first five minutes, faithful rain favors quick risers most where it dries soonest" {
   set_time_limit(2m)
   count = census_after(5, faithful(), 1)
   expect delay_in(count, :nick) < 3.0
   for crevice in Crevice.all {
     expect delay_in(count, :nick) <= delay_in(count, crevice) < 5.0
   }
+}
+
+// How many founders the first seconds of a habit leave richer, counting their eggs, and how many
+// poorer or dead.
+fn winners_and_losers(take habit: Habit, seconds: Int) -> (Int, Int) {
+  var moss = Cushion.new(1)
+  founders = copy moss.colony.bears
+  for tick in 0..(seconds + 30) * ticks_per_second {
+    if tick < seconds * ticks_per_second {
+      for poured in habit.next() { moss.receive(poured) }
+    }
+
+    moss.tick()
+  }
+
+  gains = founders.map(was => {
+    (moss.colony.find(was.id).map(now => now.life.energy + now.eggs_laid * 10) else 0)
+      - was.life.energy
+  })
+
+  (gains.count(gain => gain > 0), gains.count(gain => gain < 0))
+}
+
+test "teasing's spritzes are hardly ever worth waking for, and a faithful rain mostly is" {
+  (teased_winners, teased_losers) = winners_and_losers(teasing(), 67)
+  expect teased_losers > 1000 and teased_winners < 50
+  (rained_winners, rained_losers) = winners_and_losers(faithful(), 25)
+  expect rained_winners > 2000 and rained_losers < 300
 }
 
 test "a habit comes round again" {
