@@ -85,6 +85,7 @@ pub spec fn Bear.has_laid(self, was: Bear) -> Bool {
 // A new egg lies where its parent is, with nearly its delay, and has all of that delay to wait.
 pub spec fn Bear.is_new_egg_of(self, parent: Bear) -> Bool {
   (@life.stage, @life.ticks, @life.age, @life.energy) == (:dormant, 0, 0, life.endowment)
+    and @life.is_egg()
     and (@life.delay - parent.life.delay).abs() <= life.largest_mutation
     and identical(@body.at, parent.body.at)
     and @generation == parent.generation + 1

@@ -41,15 +41,17 @@ pub type Life {
   pub readonly stage: Stage = :dormant,
   pub readonly ticks: Size = 0,
   pub readonly age: Age = 0,
+  has_hatched: Bool = true,
 }
   // No bear goes to sleep without the means to wake again, or sleeps past its delay.
   claim if @stage is :dormant | :curling { @energy >= waking_cost }
   claim if @stage is :dormant { @ticks < @delay }
+  claim @has_hatched or @stage == :dormant
 
 pub fn Life.new(delay: Delay, energy: Energy, age: Age = 0) -> Life {
   require energy >= waking_cost
 
-  Life { delay, energy, age }
+  Life { delay, energy, age, has_hatched: age > 0 }
 }
 
 // A bear that's out needs water.
@@ -57,7 +59,7 @@ pub fn Life.is_out(self) -> Bool { @stage is :waking | :active }
 
 pub fn Life.is_dead(self) -> Bool { @stage is :dried | :spent }
 
-pub fn Life.is_egg(self) -> Bool { @stage == :dormant and @age == 0 }
+pub fn Life.is_egg(self) -> Bool { not @has_hatched }
 
 pub fn Life.has_faded(self) -> Bool {
   // Bears that have faded are swept away, and that must never befall a living one.
@@ -97,6 +99,9 @@ pub fn Life.tick(edit self, moisture: Moisture) {
   claim if @is_out() and not wakes { was.is_out() }
   claim if was.is_dead() { @stage == was.stage }
   claim @delay == was.delay
+
+  // An egg hatches when it first wakes, and is never an egg again.
+  claim @is_egg() == (was.is_egg() and not wakes)
 
   // Waking and curling each take their whole time, and no longer.
   spec stays_out = was.is_out() and moisture != :dry and not curls
@@ -156,7 +161,7 @@ fn Life.stay_out(edit self, moisture: Moisture) {
 fn Life.begin(edit self, stage: Stage, cost: Energy) {
   proved require @energy >= cost + (if stage is :dormant | :curling { waking_cost } else { 0 })
 
-  self = Life { ..self, stage, ticks: 0, energy: @energy - cost }
+  self = Life { ..self, stage, ticks: 0, energy: @energy - cost, has_hatched: true }
 }
 
 pub fn Life.is_hungry(self) -> Bool {

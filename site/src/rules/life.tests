@@ -74,6 +74,15 @@ test "a bear dies of age after seventy active seconds, and then fades" {
   expect bear.has_faded()
 }
 
+test "a bear that hatches into a passing splash curls up as a bear, and not as an egg again" {
+  var young = Life.new(20, 10)
+  young.spend(:wet, 19)
+  expect young.is_egg()
+  young.spend(:wet, 3)
+  young.spend(:thin, 11)
+  expect (young.stage, young.age) == (:dormant, 0) and not young.is_egg()
+}
+
 test "an egg's reserves come out of its parent's" {
   var parent = active_bear(full)
   egg = parent.lay(-3)
