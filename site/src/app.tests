@@ -237,7 +237,10 @@ test "the magnifier shows an egg, a dead bear and a bead of algae where the rule
   viewer = Viewer.new()
   model = pause_in_the_rain(viewer.tab)
   viewer.zoom_in()
-  loners = apart(model.moss.colony.bears, 1.6).filter(one => one.body.at.length() < 55)
+
+  // Few eggs or husks lie clear of other bears, so this takes the most central on the whole
+  // cushion.
+  loners = apart(model.moss.colony.bears, 1.6).sorted_by(one => one.body.at.length())
 
   egg = loners.first_where(one => one.life.is_egg() and one.life.delay > one.life.ticks + 8)
     else panic("there's no such egg")
