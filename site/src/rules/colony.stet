@@ -109,6 +109,15 @@ pub fn Colony.react(edit self, water: Film) {
   }
 }
 
+// A hungry bear in the wet only goes without if its cell is bare.
+spec fn has_fed_if_it_could(now: Bear, was: Bear, food: Algae, water: Film) -> Bool {
+  if was.life.is_hungry() and water.moisture(was.body.cell) == :wet {
+    now.life.energy > was.life.energy or food.beads[now.body.cell] == 0
+  } else {
+    true
+  }
+}
+
 // The algae grow, and the active bears that are in the wet crawl and eat.
 pub fn Colony.forage(edit self, ground: Land, water: Film, edit rng: Rng) {
   claim @bears.size == old @bears.size
@@ -129,17 +138,17 @@ pub fn Colony.forage(edit self, ground: Land, water: Film, edit rng: Rng) {
     }
   }
 
-  // A hungry bear in the wet only goes without if its cell is bare.
-  claim every at, was in before {
-    if was.life.is_hungry() and water.moisture(was.body.cell) == :wet {
-      @bears[at].life.energy > was.life.energy or @food.beads[@bears[at].body.cell] == 0
-    }
-  }
+  claim every at, was in before { has_fed_if_it_could(@bears[at], was, @food, water) }
 
   @ledger.supplied += @food.grow(ground, water, edit rng)
   var others = Crowd.new()
   for bear in @bears { others.add(bear.body.at) }
   for at in 0..@bears.size {
+    invariant every later in at..before.size { identical(@bears[later], before[later]) }
+    invariant every done in 0..at {
+      has_fed_if_it_could(@bears[done], before[done], @food, water)
+    }
+
     edit bear = @bears[at]
     bear.body.stand()
     if bear.life.stage != :active or water.moisture(bear.body.cell) != :wet { continue }

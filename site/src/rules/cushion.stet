@@ -67,12 +67,11 @@ pub fn Cushion.tick(edit self) {
     }
   }
 
-  claim every egg in @colony.bears[kept.size..] { old @colony.next_id <= egg.id }
-  claim @colony.next_id - old @colony.next_id == @colony.bears.size - kept.size
-
-  // And there's an egg for each one that was paid for.
+  // There's one egg for each that was paid for, and none is given an id that has been used.
   claim @colony.bears.size - kept.size
     == eggs_laid_by(@colony.bears[..kept.size]) - eggs_laid_by(kept)
+  claim @colony.bears.size - kept.size == @colony.next_id - old @colony.next_id
+  claim every egg in @colony.bears[kept.size..] { egg.id >= old @colony.next_id }
 
   // Only wet cells grow algae.
   claim every cell in 0..land.cell_count {
