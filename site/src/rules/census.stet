@@ -34,6 +34,18 @@ fn Tally.add(edit self, bear: Bear) {
   @bands[band_of(bear.life.delay)] += 1
 }
 
+// Each living bear is counted once. One that's waking or curling counts as awake.
+spec fn Tally.is_of(self, bears: [Bear]) -> Bool {
+  @asleep == bears.count(bear => bear.life.stage == :dormant)
+    and @awake == bears.count(bear => bear.life.stage is :waking | :active | :curling)
+    and @total_delay
+      == bears.sum(bear => if bear.life.stage is :dried | :spent { 0 } else { bear.life.delay })
+}
+
+spec fn dwellers(bears: [Bear], ground: Land, crevice: Crevice) -> [Bear] {
+  bears.filter(bear => ground[bear.body.cell].crevice == crevice)
+}
+
 // Each bear is counted with the crevice that's nearest to it. The eggs and the deaths are all
 // that there have been.
 pub type Census {
@@ -44,8 +56,24 @@ pub type Census {
 }
 
 pub fn Census.new(bears: [Bear], ground: Land, eggs_laid: Int = 0, dried_out: Int = 0) -> Census {
+  claim result.whole.is_of(bears)
+  claim every crevice: Crevice { result.of(crevice).is_of(dwellers(bears, ground, crevice)) }
+
   var whole = Tally {}, by_crevice = List.filled(Crevice.all.size, Tally {})
-  for bear in bears {
+  for at, bear in bears {
+    invariant by_crevice.size == Crevice.all.size
+    invariant every crevice: Crevice {
+      by_crevice[Int(crevice)].is_of(dwellers(bears[..at], ground, crevice))
+    }
+
+    prove every crevice: Crevice {
+      identical(
+        dwellers(bears[..at + 1], ground, crevice),
+        dwellers(bears[..at], ground, crevice)
+          + (if ground[bear.body.cell].crevice == crevice { [bear] } else { [] }),
+      )
+    }
+
     if bear.life.is_dead() { continue }
     whole.add(bear)
     by_crevice[Int(ground[bear.body.cell].crevice)].add(bear)

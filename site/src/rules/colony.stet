@@ -239,6 +239,12 @@ pub fn Colony.sweep(edit self) {
 pub fn Colony.eggs_laid(self) -> Int { @next_id - founder_count }
 
 pub fn Colony.nearest_living(self, at: Vec2) -> Bear? {
+  claim if result is some(bear) {
+    not bear.life.is_dead()
+  } else {
+    @bears.all(bear => bear.life.is_dead())
+  }
+
   @bears.filter(bear => not bear.life.is_dead()).min_by(bear => (bear.body.at - at).length())
 }
 
