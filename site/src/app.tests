@@ -116,6 +116,17 @@ test "the keys choose tools and the pace, and open the help" {
   expect tab.has_text(css(".hint"), "Sweep over the moss")
   tab.press("u")
   expect tab.texts(pressed) == ["Mist"]
+  for (key, buttons) in [
+    ("l", "Look"),
+    ("h", "Look Hurry"),
+    ("f", "Look Follow Hurry"),
+    ("d", "Drip Follow Hurry"),
+    ("f", "Drip Hurry"),
+  ] {
+    tab.press(key)
+    expect tab.texts(pressed).join(" ") == buttons
+  }
+
   tab.press("?")
   expect tab.has_text(css("dialog"), "waking costs 3 units of energy and curling up costs 2")
 }

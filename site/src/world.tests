@@ -159,3 +159,21 @@ test "the glass can be dragged by a place where there's a bear" {
   state.move(vec2(30, 0))
   expect state.followed is none and state.lens.at == vec2(30, 0)
 }
+
+test "the picture has every bear, on its way from where it was a tick ago to where it is" {
+  var state = World { ..World.new(1), watering: habit.faithful() }
+  state.run(8)
+  before = copy state.moss.colony
+  state.advance(0.125)
+  poses = state.poses()
+  expect poses.size == state.moss.colony.bears.size and state.progress == 0.25
+
+  var moved = 0
+  for at, one in state.moss.colony.bears {
+    from = (before.find(one.id) else one).body.at
+    expect (poses[at].at - (from * 0.75 + one.body.at * 0.25)).length() < 0.001
+    if from != one.body.at { moved += 1 }
+  }
+
+  expect moved > 500
+}
