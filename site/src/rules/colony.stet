@@ -188,11 +188,18 @@ pub fn Colony.breed(edit self, water: Film, edit rng: Rng) {
   for at in 0..@bears.size {
     invariant @bears.size == before.size + ready_to_lay(before[..at], water).size
     invariant @next_id - old @next_id == @bears.size - before.size
+    invariant eggs_laid_by(@bears[..before.size]) - eggs_laid_by(before)
+      == @bears.size - before.size
     invariant every k, one in @bears {
       one.id == (if k < before.size { before[k].id } else { old @next_id + k - before.size })
     }
 
     invariant every later in at..before.size { identical(@bears[later], before[later]) }
+    invariant every done in 0..at {
+      identical(@bears[done], before[done])
+        or (before[done].is_ready_to_lay(water) and @bears[done].has_laid(before[done]))
+    }
+
     invariant every k, egg in @bears[before.size..] {
       egg.is_new_egg_of(ready_to_lay(before[..at], water)[k])
     }
