@@ -14,7 +14,7 @@ pub table Pace | times: F32 {
 pub table Routine | label: Str   | note: Str {
   changeable      | "Changeable" | "Mists that pass in the sun and last in the shade, and now and then a rain."
   teasing         | "Teasing"    | "Spritz after spritz that isn't worth waking for, and at last a rain."
-  faithful        | "Faithful"   | "Short rains that are always worth waking for."
+  faithful        | "Faithful"   | "Short rains that most bears do well to wake for."
   mine            | "Mine"       | "Your own watering, over and over."
   by_hand         | "None"       | "No water but what you give. Sleepers can wait forever."
 }

@@ -64,7 +64,7 @@ pub fn teasing() -> Habit {
   habit
 }
 
-// Short rains, each of which is worth waking for.
+// Short rains, each of which pays most of the bears that wake for it.
 pub fn faithful() -> Habit {
   var habit = Habit.lasting(26)
   habit.add_rain(0, 3)
