@@ -10,6 +10,12 @@ sleepers take over others.
     stet test    # runs the tests, which need Chromium
     stet prove   # proves the claims
 
+## An open question
+
+SPEC.md says that waking for "a passing drop" costs more than it earns. Here that's true of a puff of
+mist in the sun. One drop from the dropper lasts 12 seconds even in Sunny Nick, which pays a quick
+riser, so it isn't taken to be a passing one. Should it be?
+
 ## What you can do
 
 - **Drip** to make a pool that lasts, or **mist** for a wide film that soon dries in the sun.
@@ -26,37 +32,64 @@ Help lists the keys. Nothing is saved, so a reload brings back the first cushion
 
 Time goes in ticks of a tenth of a second. Each cell of the moss is wet, has a thin film, or is dry.
 
-These are **proved**, however the moss is watered:
+These are **proved** of the cushion, however it's watered:
 
 - A sleeper wakes on the tick when it has been wet for its own delay without a break, and never
-  sooner. A thin film or a dry tick starts its wait again.
-- Waking costs 3 whole units of energy, and curling costs 2. Dormancy costs nothing, and no sleeper
-  ever dies, moves or is left with too little to wake.
+  sooner. A thin film or a dry tick starts its wait again. That goes for eggs too.
+- Waking costs 3 whole units of energy, and curling costs 2. Each takes a second. Dormancy costs
+  nothing, and no sleeper ever dies, moves or is left with too little to wake.
 - A bear has to begin curling while its film is thin, and dies if it's still out when that dries.
   It curls just when it can pay for that and still afford to wake again.
 - A wet film always turns thin before it dries, and no bear crawls out of the wet. So the only bears
-  that ever dry out are those that were too weak to curl.
-- An egg's 10 units come out of its parent's reserves, and the parent can still afford to curl. The
-  egg's delay is within 0.8 seconds of the parent's, and it starts as a sleeper.
+  that ever dry out are those that were too weak to curl. The only other death is of old age, after
+  70 active seconds, and no living bear is ever removed.
+- A passing splash never pays. If its film turns thin less than 4.5 seconds after it wakes, a bear
+  curls up poorer than it was, counting any egg, or is too weak to curl or has died of age.
+- The only bears that are ever added are eggs. Each lies where its parent is, asleep, with all of its
+  delay still to wait, and that delay is within 0.8 seconds of the parent's. Its 10 units come out of
+  the parent's reserves, and the parent can still afford to curl. Once hatched, it's no egg again.
+- A bear's energy only rises by eating, a unit at a time, while it's active and wet. Algae grow only
+  in wet cells, by a bead a tick at most.
 - The energy in the bears and the algae, with what has been spent on waking and curling and lost
   with the dead, always equals what there was at the start plus what the algae have grown.
-- There are never more than 6,000 bears. Water that runs between cells is conserved, and a tick
-  never adds any.
+- There are never more than 6,000 bears. Each stays inside the cushion's edge, is counted in the cell
+  that's under it, and has an id that no other is ever given.
+- Watering changes nothing but the water. Water that runs between cells is conserved, and every tick
+  takes some away until there's none.
+
+These are proved of one step of a tick, or of the census. That each step is taken is only tested:
+
+- Foraging feeds a hungry bear in the wet unless its cell is bare, and with a bead from that cell.
+- Breeding gives every full bear in the wet an egg, for as long as there's room.
+- The census has the right numbers asleep and awake, and the right sum of their delays, in the whole
+  colony and in each crevice.
+
+**Where the proofs stop.** They're about the files in rules/, and about calls that return. They say
+nothing of the clock, the tools, the habits, the page or the picture, or of how random numbers fall.
+They share the code's constants, its depths for wet and thin, and its map of the cushion. So tests
+pin the figures above, and check the depths and the map. Indexes and sums that the compiler can't
+show to be safe are **checked as the page runs**, and so are the ranges of the types.
 
 These are **only tested**:
 
-- A passing splash costs a quick riser more than it earns, and a long soak pays it best.
+- Eggs do differ from their parents: each step from 0.8 seconds quicker to 0.8 slower is about as
+  likely, and delays stay between half a second and ten.
+- What the viewer's tools earn a bear, on three fresh cushions. A puff of mist in the three sunniest
+  crevices pays no bear and costs nearly all that wake, while the patient sleep through it. In the two
+  deep ones it pays quick risers and costs the patient. A pool pays both, and quick risers best.
 - Who inherits each crevice, which the next section describes.
-- Algae grow only on wet moss. Bears turn toward them, steer around each other, stay on the moss,
-  and die of old age after 70 active seconds. The proofs go by the cell that a bear is counted in,
-  and it's only tested that this is the cell under it.
+- Algae do grow, and not on the stone. Bears turn toward them and steer around each other, though in
+  a crowded crevice about a third still overlap another bear or an egg.
 - Where drops and mist land, how long they last, and that the leaves green within seconds.
+- Each habit's button waters as it says, and New cushion keeps that habit. Mine repeats just what the
+  viewer poured. Hurry, Pause and the keys work.
 - The picture and the page. Tests draw it on a software GPU and look for the moss, the stone, the
   capsules, water, mist, sleepers, their rings, woken bears, eggs, the dead, algae and the magnifier.
-  They also read the notebook and the followed bear's card.
+  They also read the notebook, with its charts and its counts of eggs and deaths, and the followed
+  bear's card.
 
-Nothing keeps the colony from dying out, and **New cushion** starts again. The frame rate on a real
-GPU hasn't been measured.
+Nothing keeps the colony from dying out, and **New cushion** starts again. No test sees the page after
+the last bear is gone, and the frame rate on a real GPU hasn't been measured.
 
 ## Who inherits each crevice
 
