@@ -76,13 +76,14 @@ These are **only tested**:
   likely, and delays stay between half a second and ten.
 - What the viewer's tools earn a bear, on three fresh cushions. A puff of mist in the three sunniest
   crevices pays no bear and costs nearly all that wake, while the patient sleep through it. In the two
-  deep ones it pays quick risers and costs the patient. A pool pays both, and quick risers best.
+  deep ones it pays quick risers and costs the patient, on average. A pool pays both, and quick
+  risers best.
 - Who inherits each crevice, which the next section describes.
 - Algae do grow, and not on the stone. Bears turn toward them and steer around each other, though in
   a crowded crevice about a third still overlap another bear or an egg.
 - Where drops and mist land, how long they last, and that the leaves green within seconds.
 - Each habit's button waters as it says, and New cushion keeps that habit. Mine repeats just what the
-  viewer poured. Hurry, Pause and the keys work.
+  viewer poured. Hurry, Pause and the letter keys work.
 - The picture and the page. Tests draw it on a software GPU and look for the moss, the stone, the
   capsules, water, mist, sleepers, their rings, woken bears, eggs, the dead, algae and the magnifier.
   They also read the notebook, with its charts and its counts of eggs and deaths, and the followed
@@ -107,7 +108,7 @@ half an hour. These are its averages in seconds over the half hour after that:
 - **Teasing** favors patience everywhere for the first five minutes, but that only lasts in the two
   deep crevices. The others fall back to about where they began, and Sunny Nick to just below.
 - **Faithful** gives the four shallow crevices to quick risers, most of all where it dries soonest.
-  The two deep ones favor neither kind, and drift by up to a second either way.
+  The two deep ones favor neither kind, and drift by about a second either way.
 
 All of this is only tested. Each habit is run for an hour from two seeds, and each average has to be
 within 0.4 seconds of the table, or 0.8 for the two that drift.
