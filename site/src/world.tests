@@ -177,3 +177,11 @@ test "the picture has every bear, on its way from where it was a tick ago to whe
 
   expect moved > 500
 }
+
+test "a pool at the cushion's right edge leaves its left edge dry" {
+  var state = World { ..World.new(1), watering: habit.drought() }
+  expect state.press(:drip, vec2(112, -20))
+  state.run(5)
+  expect state.moss.water.moisture(land.cell_at(vec2(124, -20))) == :wet
+  expect state.moss.water.moisture(land.cell_at(vec2(-124, -20))) == :dry
+}
