@@ -60,6 +60,9 @@ fn Film.run(edit self, ground: Land) {
 }
 
 fn Film.level_out(edit self, a: Cell, b: Cell, ground: Land) {
+  // Water only runs between cells that touch.
+  proved require land.share_a_side(a, b)
+
   if @depths[a] <= held_depth and @depths[b] <= held_depth { return }
 
   drop = @depths[a] + ground[a].level - @depths[b] - ground[b].level

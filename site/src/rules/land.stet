@@ -25,6 +25,10 @@ pub fn center_of(cell: Cell) -> Vec2 {
   vec2(F32(cell % columns) + 0.5, F32(cell / columns) + 0.5) * cell_size - extent / 2
 }
 
+pub spec fn share_a_side(a: Cell, b: Cell) -> Bool {
+  (a % columns - b % columns).abs() + (a / columns - b / columns).abs() == 1
+}
+
 // The cells of the square that reaches this far each way from a place.
 pub fn cells_around(at: Vec2, reach: F32) -> List<Cell> {
   (first, last) = (cell_at(at - vec2(reach, reach)), cell_at(at + vec2(reach, reach)))
