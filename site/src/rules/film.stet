@@ -47,14 +47,13 @@ pub fn Film.tick(edit self, ground: Land) {
   @dry(ground)
 }
 
-// Each cell trades with the one on its right and the one below. The last column trades with the
-// first, which does no harm, since both are bare stone.
+// Each cell trades with the one on its right and the one below.
 fn Film.run(edit self, ground: Land) {
   claim @depths.sum() == old @depths.sum()
   claim every cell in 0..cell_count { @depths[cell] >= min((old @depths)[cell], held_depth) }
 
   for cell in 0..cell_count - columns {
-    @level_out(cell, cell + 1, ground)
+    if cell % columns < columns - 1 { @level_out(cell, cell + 1, ground) }
     @level_out(cell, cell + columns, ground)
   }
 }
