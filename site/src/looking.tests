@@ -110,10 +110,17 @@ pub fn is_golden(color: TestColor) -> Bool {
   color.r > 150 and (color.r - color.g).abs() < 30 and color.b < color.r - 50
 }
 
-// Holds one finger on a place, and moves another to this many times its distance.
-pub fn Viewer.pinch(self, at: Vec2, times: F64) {
+pub fn Viewer.put_finger(self, at: Vec2) {
   pixel = @pixel_of(at).to_f64()
   @tab.finger_down(css("canvas"), pixel.x, pixel.y)
+}
+
+// Holds one finger on a place. Another lands a moment later, and moves to this many times its
+// distance.
+pub fn Viewer.pinch(self, at: Vec2, times: F64) {
+  pixel = @pixel_of(at).to_f64()
+  @put_finger(at)
+  wait(100ms)
   @tab.finger_down(css("canvas"), pixel.x + 40.0, pixel.y, finger: 2)
   @tab.finger_move(css("canvas"), pixel.x + 40.0 * times, pixel.y, finger: 2)
   @tab.finger_up(finger: 2)
