@@ -10,9 +10,14 @@ import ../rules/land { Crevice }
 import ../world
 import ./session
 
+const wait_for_second_finger = 150ms
+
 var screen: HTMLCanvasElement? = none
 var has_gpu: Bool? = none
 var pointers = gestures.Pointers.new()
+
+// Where a finger has just landed that may yet be the first of a pinch.
+var undecided_touch: Vec2? = none
 
 // A browser may take its GPU away, as after a long sleep, and then have none for a while. The
 // bears live on the CPU, so they carry on once it's back.
@@ -53,16 +58,44 @@ fn point_of(event: PointerEvent) -> Vec2 {
 fn press(event: PointerEvent) {
   if event.button != 0 { return }
   @pointers.press(event)
-  if @pointers.count() == 1 { session.press(point_of(event)) } else { session.release() }
+  if @pointers.count() > 1 { return let_go() }
+  if event.touch { begin_touch(point_of(event)) } else { session.press(point_of(event)) }
+}
+
+// Water can't be taken back, so a finger only presses once it has moved, lifted or stayed alone.
+action begin_touch(point: Vec2) {
+  restart if running
+
+  @undecided_touch = point
+  await sleep(wait_for_second_finger)
+  settle_touch()
+}
+
+fn settle_touch() {
+  if @undecided_touch.take() is some(point) { session.press(point) }
 }
 
 fn move(event: PointerEvent) {
-  if @pointers.move(event) is some(motion) { session.zoom(motion.scale) }
+  if @pointers.move(event) is some(motion) {
+    settle_touch()
+    session.zoom(motion.scale)
+  }
+
   session.move(point_of(event))
 }
 
 fn lift(event: PointerEvent) {
+  settle_touch()
+  cancel(event)
+}
+
+fn cancel(event: PointerEvent) {
   @pointers.cancel(event)
+  let_go()
+}
+
+fn let_go() {
+  @undecided_touch = none
   session.release()
 }
 
@@ -84,7 +117,7 @@ pub view Stage() {
     on.pointerdown={press(event)}
     on.pointermove={move(event)}
     on.pointerup={lift(event)}
-    on.pointercancel={lift(event)}
+    on.pointercancel={cancel(event)}
     on.wheel.prevent={session.zoom(gestures.wheel(event, always_zooms: true).scale)}
     on.keydown={steer(event)}
   ></canvas>
