@@ -24,7 +24,10 @@ var shows_help = false
 live is_following = session.state.followed is not none
 
 pub fn hear(event: KeyEvent) {
-  if @listener.press(event, commands) is some(chosen) { perform(chosen) }
+  chosen = @listener.press(event, commands) else return
+
+  // A held key goes on pouring, but mustn't flip a switch back and forth.
+  if not event.repeat or chosen == :use_tool { perform(chosen) }
 }
 
 fn perform(chosen: Action) {
