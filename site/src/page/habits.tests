@@ -1,4 +1,4 @@
-import test_tabs { BrowserTab, becomes_true, css, wait }
+import test_tabs { BrowserTab, becomes_true, css, open_tab, wait }
 import ../looking { Viewer }
 import ../rules/habit { Habit }
 import ../world { World }
@@ -88,4 +88,12 @@ test "with nothing to repeat, Mine leaves the habit as it was" {
   tab.click("Mine")
   expect tab.texts(css(".habits [aria-pressed=true]")) == ["Teasing"]
   expect awake_on_page(tab) == awake_under(habit.teasing(), from_second: 1)
+}
+
+test "watering that's done just before New cushion can still be made a habit" {
+  tab = open_tab("/")
+  tab.press("u")
+  tab.click("New cushion")
+  tab.click("Mine")
+  expect tab.texts(css(".habits [aria-pressed=true]")) == ["Mine"]
 }
