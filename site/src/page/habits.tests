@@ -97,3 +97,15 @@ test "watering that's done just before New cushion can still be made a habit" {
   tab.click("Mine")
   expect tab.texts(css(".habits [aria-pressed=true]")) == ["Mine"]
 }
+
+test "no other button loses the viewer's watering, before it's made a habit or after" {
+  tab = open_tab("/")
+  tab.press("u")
+  if each(false, true) { tab.click("Mine") }
+  others = tab.texts(css("button:not(.crevice)")).filter(label => label != "Mine")
+  expect others.size == 12
+  tab.click(others[each(0..12)])
+  tab.press("escape")
+  tab.click("Mine")
+  expect tab.texts(css(".habits [aria-pressed=true]")) == ["Mine"]
+}
