@@ -48,6 +48,9 @@ pub fn World.new(seed: Int) -> World {
   }
 }
 
+// The diary is the viewer's own, so it outlasts the cushion.
+pub fn World.start_again(edit self, seed: Int) { self = World { ..World.new(seed), diary: @diary } }
+
 // ## Time
 
 pub fn World.advance(edit self, seconds: F32) {

@@ -61,7 +61,7 @@ pub fn visit(crevice: Crevice) { @state.look_at(crevice.middle) }
 
 // A fresh cushion, under the same habit.
 pub fn start_again() {
-  @state = World.new(Random.below(1_000_000))
+  @state.start_again(Random.below(1_000_000))
   @state.watering = habit_of(@routine) else habit.drought()
 }
 
