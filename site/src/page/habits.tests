@@ -109,3 +109,16 @@ test "no other button loses the viewer's watering, before it's made a habit or a
   tab.click("Mine")
   expect tab.texts(css(".habits [aria-pressed=true]")) == ["Mine"]
 }
+
+test "Mine's advice says how long the viewer has to choose it" {
+  set_time_limit(12m)
+  (waited, habit_after) = each((11.5s, "Mine"), (12.5s, "None"))
+  tab = Viewer.new().tab
+  for button in ["None", "Hurry", "Mine"] { tab.click(button) }
+  expect tab.has_text(css(".toast"), "within a minute, or 12 seconds if Hurry is on")
+
+  tab.press("u")
+  wait(waited)
+  tab.click("Mine")
+  expect tab.texts(css(".habits [aria-pressed=true]")) == [habit_after]
+}
