@@ -4,7 +4,9 @@ import ./session { Routine }
 
 fn choose(routine: Routine) {
   if not session.choose_routine(routine) {
-    toasts.show("Water the moss by hand first, wait as long as you like, and then choose Mine.")
+    toasts.show(
+      "Water the moss by hand first. Then choose Mine within a minute, or 12 seconds if Hurry is on."
+    )
   }
 }
 
