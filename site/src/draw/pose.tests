@@ -16,3 +16,8 @@ test "a bear stays curled while it soaks, stretches as it wakes, and curls again
 }
 
 test "the dead fade" { expect pose_after(60, [Moisture.dry; 26]).faded == 0.5 }
+
+test "a bear that has to curl as it wakes curls from as far as it had stretched" {
+  expect pose_after(42).out < 0.2
+  expect pose_after(42, [:thin]).out < 0.3
+}
