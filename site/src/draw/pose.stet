@@ -28,7 +28,7 @@ pub fn Pose.new(bear: Bear, progress: F32, is_followed: Bool = false) -> Pose {
   ticks = F32(state.ticks) + progress
   is_soaking = state.stage == :dormant and state.ticks > 0
   grown = if bear.generation == 0 { 1 } else { saturate(F32(state.age) / 150) }
-  paddling = if state.is_out() { (F32(state.age) + progress) * 0.3 } else { 0 }
+  paddling = (F32(state.age) + (if state.stage == :active { progress } else { 0 })) * 0.3
   Pose {
     at: body.place_at(progress),
     heading: mix(body.last_heading, body.heading, progress),
@@ -47,11 +47,12 @@ pub fn Pose.new(bear: Bear, progress: F32, is_followed: Bool = false) -> Pose {
 }
 
 fn stretch(state: Life, ticks: F32) -> F32 {
+  reached = smoothstep(0, F32(life.waking_time), F32(state.ticks_stretched))
   match state.stage {
     :dormant => 0
     :waking => smoothstep(0, F32(life.waking_time), ticks)
     :active => 1
-    :curling => smoothstep(F32(life.curling_time), 0, ticks)
-    :dried | :spent => 1 - smoothstep(0, 20, ticks) * 0.3
+    :curling => reached * smoothstep(F32(life.curling_time), 0, ticks)
+    :dried | :spent => reached * (1 - smoothstep(0, 20, ticks) * 0.3)
   }
 }

@@ -35,12 +35,14 @@ pub type Stage = dormant | waking | active | curling | dried | spent
 
 // While a bear is dormant, `ticks` is the length of the wet spell so far. While it's active, it's
 // how long it has chewed its last mouthful, and otherwise it's the time since the stage began.
+// `ticks_stretched` is for the picture. It's under `waking_time` if this stage cut a waking short.
 pub type Life {
   pub readonly delay: Delay,
   pub readonly energy: Energy,
   pub readonly stage: Stage = :dormant,
   pub readonly ticks: Size = 0,
   pub readonly age: Age = 0,
+  pub readonly ticks_stretched: Int = waking_time,
   has_hatched: Bool = true,
 }
   // No bear goes to sleep without the means to wake again, or sleeps past its delay.
@@ -161,7 +163,15 @@ fn Life.stay_out(edit self, moisture: Moisture) {
 fn Life.begin(edit self, stage: Stage, cost: Energy) {
   proved require @energy >= cost + (if stage is :dormant | :curling { waking_cost } else { 0 })
 
-  self = Life { ..self, stage, ticks: 0, energy: @energy - cost, has_hatched: true }
+  ticks_stretched = if @stage == :waking { @ticks + 1 } else { waking_time }
+  self = Life {
+    ..self,
+    stage,
+    ticks: 0,
+    ticks_stretched,
+    energy: @energy - cost,
+    has_hatched: true,
+  }
 }
 
 pub fn Life.is_hungry(self) -> Bool {
