@@ -1,3 +1,8 @@
+import shading { Vec2 }
+import test_tabs { BoundingBox, css }
+import ../looking { Viewer }
+import ../rules/land
+
 test "the card tells a bear's story as it happens" {
   var state = Life.new(20, 7, age: 1), story: List<Text> = [doing(state)]
   for (moisture, ticks) in [(life.Moisture.wet, 15), (:wet, 5), (:wet, 10), (:dry, 1)] {
@@ -13,4 +18,19 @@ test "the card tells a bear's story as it happens" {
     "Dried out, too weak to curl.",
   ]
   expect doing(Life.new(20, 10)) == "An egg, waiting for water."
+}
+
+// Whether the card covers any of a bear that's in the middle of the glass, at this place.
+fn hides_bear_at(viewer: Viewer, at: Vec2) -> Bool {
+  pixel = viewer.pixel_of(at).to_f64()
+  bear = BoundingBox { x: pixel.x - 10.0, y: pixel.y - 10.0, width: 20.0, height: 20.0 }
+  viewer.tab.bounding_box(css(".portrait")).overlaps(bear)
+}
+
+test "on a phone on its side, the card doesn't hide a bear in The Scratch" with test_tabs {
+  set_time_limit(12m)
+  viewer = Viewer.new(844, 390)
+  viewer.tab.click(css(".crevice span", text: "The Scratch"))
+  viewer.tab.click("Follow")
+  expect not hides_bear_at(viewer, land.Crevice.scratch.middle)
 }
