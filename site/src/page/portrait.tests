@@ -1,4 +1,4 @@
-import shading { Vec2 }
+import shading { Vec2, vec2 }
 import test_tabs { BoundingBox, css }
 import ../looking { Viewer }
 import ../rules/land
@@ -33,4 +33,25 @@ test "on a phone on its side, the card doesn't hide a bear in The Scratch" with 
   viewer.tab.click(css(".crevice span", text: "The Scratch"))
   viewer.tab.click("Follow")
   expect not hides_bear_at(viewer, land.Crevice.scratch.middle)
+}
+
+test "the card never hides its bear, the tools or the hint, in a window of any shape"
+    with test_tabs {
+  set_time_limit(12m)
+  (width, height) = each((1280, 720), (844, 390), (768, 560), (768, 1024), (390, 800))
+  viewer = Viewer.new(width, height)
+  rim = vec2(29, 39)
+  var from = land.mouth_of_well
+  for at in [
+    vec2(75, -65), vec2(-75, 65), vec2(75, -1), vec2(-75, -65), vec2(75, 1), vec2(75, 65),
+  ] {
+    viewer.drag(from + rim, at + rim)
+    from = at
+    viewer.tab.click("Follow")
+    expect not hides_bear_at(viewer, at)
+    card = viewer.tab.bounding_box(css(".portrait"))
+    expect not viewer.tab.bounding_boxes(css(".toolbar, .hint")).any(box => box.overlaps(card))
+    viewer.tab.click("Stop following")
+    expect not viewer.tab.is_visible(css(".portrait"))
+  }
 }
