@@ -38,6 +38,7 @@ canvas:focus-visible { outline: 2px solid var(--ring); outline-offset: -2px; }
 .hint { position: absolute; bottom: 1rem; left: 1rem; max-width: 14rem; margin: 0; color: #d8ded6; text-shadow: 0 1px 4px black; pointer-events: none; }
 
 .portrait { position: absolute; top: 1rem; right: 1rem; width: 15.5rem; padding: 0.5rem 0.9rem 0.9rem; border: 1px solid var(--rule); border-radius: 14px; background: var(--smoke); }
+.portrait.low { top: auto; bottom: 5rem; }
 .portrait header { display: flex; align-items: center; justify-content: space-between; }
 .portrait h2 { margin: 0; font: 1.2rem var(--font-heading); }
 .portrait dl { display: grid; gap: 0; margin: 0.4rem 0; }
@@ -98,4 +99,6 @@ aside footer { display: flex; align-items: center; justify-content: space-betwee
   .toolbar { top: 0.4rem; left: 0.4rem; gap: 0.3rem; }
   .toolbar button { flex-direction: row; justify-content: start; min-height: 0; padding: 0.4rem 0.5rem; }
   .hint { display: none; }
+  .portrait { top: 0.4rem; }
+  .portrait.low { bottom: 0.4rem; }
 }

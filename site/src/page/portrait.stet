@@ -5,9 +5,12 @@ import ./session
 
 live followed = session.state.followed
 
+// The card keeps to the half of the picture that its bear isn't in.
+live is_low = session.state.lens.at.y < 0
+
 pub view Portrait() {
   if @followed is some(one) {
-    <section class="portrait" aria-label="The bear that you're following">
+    <section class="portrait" class.low={@is_low} aria-label="The bear that you're following">
       <header>
         <h2>"Bear {one.id + 1}"</h2>
         <button
