@@ -48,6 +48,10 @@ pub type Colony {
 
 pub fn stored_in(bears: [Bear]) -> Int { bears.sum(bear => bear.life.energy) }
 
+pub spec fn held_by_faded(bears: [Bear]) -> Int {
+  bears.filter(bear => bear.life.has_faded()).sum(bear => bear.life.energy)
+}
+
 pub spec fn eggs_laid_by(bears: [Bear]) -> Int { bears.sum(bear => bear.eggs_laid) }
 
 pub spec fn Colony.heeds(self, water: Film) -> Bool {
@@ -98,6 +102,10 @@ pub fn Colony.react(edit self, water: Film) {
     })
   }
 
+  // What the bears pay is booked as spent, and as nothing else.
+  claim identical(@food, old @food)
+  claim @ledger.supplied == old @ledger.supplied and @ledger.lost == old @ledger.lost
+
   for at in 0..@bears.size {
     edit bear = @bears[at]
     before = bear.life.stage
@@ -139,6 +147,14 @@ pub fn Colony.forage(edit self, ground: Land, water: Film, edit rng: Rng) {
   }
 
   claim every at, was in before { has_fed_if_it_could(@bears[at], was, @food, water) }
+
+  // Algae keep while they aren't wet, and the books only record their growth.
+  claim every cell in 0..land.cell_count {
+    water.moisture(cell) == :wet or @food.beads[cell] == beads[cell]
+  }
+
+  claim identical(@ledger, Ledger { ..old @ledger, supplied: @ledger.supplied })
+  claim @ledger.supplied >= old @ledger.supplied
 
   @ledger.supplied += @food.grow(ground, water, edit rng)
   var others = Crowd.new()
@@ -183,6 +199,7 @@ pub fn Colony.breed(edit self, water: Film, edit rng: Rng) {
 
   claim eggs_laid_by(@bears[..before.size]) - eggs_laid_by(before) == @bears.size - before.size
   claim stored_in(@bears) == old stored_in(@bears)
+  claim identical(@food, old @food) and identical(@ledger, old @ledger)
   claim if old @heeds(water) { @heeds(water) }
 
   for at in 0..@bears.size {
@@ -238,6 +255,8 @@ fn lay_egg(edit parent: Bear, id: Int, edit rng: Rng) -> Bear {
 // Removes the dead, once they've faded from sight.
 pub fn Colony.sweep(edit self) {
   claim identical(@bears, (old @bears).filter(bear => not bear.life.has_faded()))
+  claim identical(@ledger, Ledger { ..old @ledger, lost: @ledger.lost })
+  claim @ledger.lost == old @ledger.lost + held_by_faded(old @bears)
 
   @ledger.lost += stored_in(@bears.filter(bear => bear.life.has_faded()))
   @bears.retain(bear => not bear.life.has_faded())

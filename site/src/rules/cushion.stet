@@ -3,7 +3,7 @@ import random { Rng }
 import ./algae
 import ./bear { Bear }
 import ./census { Census }
-import ./colony { Colony, eggs_laid_by }
+import ./colony { Colony, eggs_laid_by, held_by_faded }
 import ./film { Film }
 import ./land { Land }
 import ./life
@@ -77,6 +77,15 @@ pub fn Cushion.tick(edit self) {
   claim every cell in 0..land.cell_count {
     @colony.food.beads[cell] <= (old @colony.food.beads)[cell] + algae.most_growth(cell, @water)
   }
+
+  // Algae keep while they aren't wet, so there's food for the bears to wake to.
+  claim every cell in 0..land.cell_count {
+    @water.moisture(cell) == :wet or @colony.food.beads[cell] == (old @colony.food.beads)[cell]
+  }
+
+  // The books can't be balanced by writing energy off. Only what the faded dead held is lost.
+  claim @colony.ledger.lost == old @colony.ledger.lost + held_by_faded(old @colony.bears)
+  claim @colony.ledger.supplied >= old @colony.ledger.supplied
 
   // Every tick takes some water from the moss, if there's any to take.
   claim @water.depths.sum() < old @water.depths.sum() or @water.depths.sum() == 0
