@@ -40,6 +40,7 @@ test "the card never hides its bear, the tools or the hint, in a window of any s
   set_time_limit(12m)
   (width, height) = each((1280, 720), (844, 390), (768, 560), (768, 1024), (390, 800))
   viewer = Viewer.new(width, height)
+  viewer.tab.press("p")
   rim = vec2(29, 39)
   var from = land.mouth_of_well
   for at in [
@@ -47,11 +48,14 @@ test "the card never hides its bear, the tools or the hint, in a window of any s
   ] {
     viewer.drag(from + rim, at + rim)
     from = at
-    viewer.tab.click("Follow")
+    viewer.tab.press("f")
     expect not hides_bear_at(viewer, at)
     card = viewer.tab.bounding_box(css(".portrait"))
     expect not viewer.tab.bounding_boxes(css(".toolbar, .hint")).any(box => box.overlaps(card))
-    viewer.tab.click("Stop following")
-    expect not viewer.tab.is_visible(css(".portrait"))
+    viewer.tab.press("f")
   }
+
+  viewer.tab.press("f")
+  viewer.tab.click("Stop following")
+  expect not viewer.tab.is_visible(css(".portrait"))
 }
