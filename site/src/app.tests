@@ -73,6 +73,11 @@ test "the magnifier is dragged by its rim, and shows a sleeper many times its si
   brass = viewer.color_at(at + vec2(0, -48.5))
   expect brass.r > 130 and brass.r > brass.g > brass.b + 30
   expect is_brown(viewer.color_around(at + magnifier.handle_way * 92))
+
+  // Three notches of the wheel make it larger still.
+  for _ in 0..3 { viewer.tab.scroll_by(css("canvas"), 0.0, -100.0) }
+  viewer.draw()
+  expect is_blue(viewer.color_at(at + side * 6))
 }
 
 // The brightest of some points along a line, by its blue, which neither moss nor stone has much of.

@@ -20,6 +20,15 @@ test "the card tells a bear's story as it happens" {
   expect doing(Life.new(20, 10)) == "An egg, waiting for water."
 }
 
+test "the card tells of curling, and of old age" {
+  var state = Life.new(20, 10, age: 1)
+  for _ in 0..40 { state.tick(:wet) }
+  state.tick(:thin)
+  expect doing(state) == "Curling, which cost 2 units."
+  for _ in 0..800 { state.tick(:wet) }
+  expect doing(state) == "Died of old age."
+}
+
 // Whether the card covers any of a bear that's in the middle of the glass, at this place.
 fn hides_bear_at(viewer: Viewer, at: Vec2) -> Bool {
   pixel = viewer.pixel_of(at).to_f64()

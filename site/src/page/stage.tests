@@ -62,3 +62,18 @@ test "one finger still taps, holds and drags" {
   tab.finger_up()
   expect settings(viewer).first() == "Sunny Nick"
 }
+
+test "each arrow moves the magnifier its own way" {
+  set_time_limit(12m)
+  tab = Viewer.new().tab
+  tab.click(css(".crevice span", text: "Middle Seam"))
+  for (key, presses, covered) in [
+    ("up", 32, "The Scratch"),
+    ("left", 20, "Sunny Nick"),
+    ("down", 44, "Dry Furrow"),
+    ("right", 50, "The Well"),
+  ] {
+    for _ in 0..presses { tab.press_in(css("canvas"), key) }
+    expect tab.texts(css(".covered")) == [covered]
+  }
+}
