@@ -32,16 +32,23 @@ test "changeable weather favors quick risers in deep crevices, and patience in s
 
 test "in its first five minutes, teasing favors patience everywhere" {
   set_time_limit(2m)
-  count = census_after(5, teasing(), 1)
+  count = census_after(5, teasing(), each(1, 3, 12))
   for crevice in Crevice.all { expect delay_in(count, crevice) > 6.2 }
 }
 
 test "in its first five minutes, faithful rain favors quick risers most where it dries soonest" {
   set_time_limit(2m)
-  count = census_after(5, faithful(), 1)
+  count = census_after(5, faithful(), each(1, 3, 12))
   expect delay_in(count, :nick) < 3.0
   for crevice in Crevice.all {
-    expect delay_in(count, :nick) <= delay_in(count, crevice) < 5.0
+    // Shady Fold favors neither kind, and may stay about where it began.
+    limit = match crevice {
+      :fold => 5.5
+      :well => 5.0
+      else => 3.5
+    }
+
+    expect delay_in(count, :nick) <= delay_in(count, crevice) < limit
   }
 }
 
