@@ -10,11 +10,19 @@ sleepers take over others.
     stet test    # runs the tests, which need Chromium
     stet prove   # proves the claims
 
-## An open question
+## Open questions
 
-SPEC.md says that waking for "a passing drop" costs more than it earns. Here that's true of a puff of
-mist in the sun. One drop from the dropper lasts 12 seconds even in Sunny Nick, which pays a quick
-riser, so it isn't taken to be a passing one. Should it be?
+1. **Is one drop from the dropper "a passing drop"?** SPEC.md says that waking for one costs more than
+   it earns. Here that's true of a puff of mist in the sun. A drop lasts 12 seconds even in Sunny Nick,
+   where on the first cushion it leaves 31 bears richer and 50 poorer. It could be made as shallow as
+   mist, so that only a held dropper pays.
+2. **Should a bear with 2 to 4 units curl?** It could pay the 2, but could never wake again, so here it
+   stays out and dies. That's three in four of those that dry out under Teasing, and more under
+   Faithful. They could sleep for good instead, but would then fill the colony's 6,000 places.
+3. **Should a crevice's figures count only the bears inside it?** Each bear is counted with its nearest
+   crevice, and over half of them live on the open moss.
+4. **Should choosing Mine again add to the habit?** If you've poured anything since, it replaces the
+   habit with just that, and the old one is gone.
 
 ## What you can do
 
@@ -25,6 +33,9 @@ riser, so it isn't taken to be a passing one. Should it be?
 - **Choose a habit** that waters for you. The page starts with Changeable. **Mine** repeats your own
   watering of the last minute, with the same waits, and **None** leaves it all to you.
 - **Hurry** time to five times its pace, and watch in the notebook who inherits each crevice.
+
+A finger that stays still waits 0.15 seconds before it uses the tool, in case a second one makes it a
+pinch. Mine's minute is the moss's, so under Hurry it's 12 seconds.
 
 Help lists the keys. Nothing is saved, so a reload brings back the first cushion.
 
@@ -49,20 +60,20 @@ These are **proved** of the cushion, however it's watered:
   delay still to wait, and that delay is within 0.8 seconds of the parent's. Its 10 units come out of
   the parent's reserves, and the parent can still afford to curl. Once hatched, it's no egg again.
 - A bear's energy only rises by eating, a unit at a time, while it's active and wet. Algae grow only
-  in wet cells, by a bead a tick at most.
+  in wet cells, by a bead a tick at most, and any other cell keeps what it has.
 - The energy in the bears and the algae, with what has been spent on waking and curling and lost
   with the dead, always equals what there was at the start plus what the algae have grown.
 - There are never more than 6,000 bears. Each stays inside the cushion's edge, is counted in the cell
   that's under it, and has an id that no other is ever given.
-- Watering changes nothing but the water. Water that runs between cells is conserved, and every tick
-  takes some away until there's none.
+- Watering changes nothing but the water. Water runs only between cells that touch, and none is lost
+  on the way. Every tick dries some, until there's none.
 
 These are proved of one step of a tick, or of the census. That each step is taken is only tested:
 
 - Foraging feeds a hungry bear in the wet unless its cell is bare, and with a bead from that cell.
 - Breeding gives every full bear in the wet an egg, for as long as there's room.
 - The census has the right numbers asleep and awake, and the right sum of their delays, in the whole
-  colony and in each crevice.
+  colony and among the bears that are nearest to each crevice.
 
 **Where the proofs stop.** They're about the files in rules/, and about calls that return. They say
 nothing of the clock, the tools, the habits, the page or the picture, or of how random numbers fall.
@@ -83,14 +94,16 @@ These are **only tested**:
   a crowded crevice about a third still overlap another bear or an egg.
 - Where drops and mist land, how long they last, and that the leaves green within seconds.
 - Each habit's button waters as it says, and New cushion keeps that habit. Mine repeats just what the
-  viewer poured. Hurry, Pause and the letter keys work.
+  viewer poured, even on an earlier cushion. Hurry, Pause, the letter keys, the arrows and the wheel
+  work, and a pinch does nothing but zoom.
 - The picture and the page. Tests draw it on a software GPU and look for the moss, the stone, the
   capsules, water, mist, sleepers, their rings, woken bears, eggs, the dead, algae and the magnifier.
   They also read the notebook, with its charts and its counts of eggs and deaths, and the followed
-  bear's card.
+  bear's card, which keeps clear of its bear. A bear stretches and curls with no jump between ticks.
 
 Nothing keeps the colony from dying out, and **New cushion** starts again. No test sees the page after
-the last bear is gone, and the frame rate on a real GPU hasn't been measured.
+the last bear is gone, since no watering is known that kills them all. The frame rate on a real GPU
+hasn't been measured, and pinching hasn't been tried on a real phone.
 
 ## Who inherits each crevice
 
