@@ -38,7 +38,7 @@ test "in its first five minutes, teasing favors patience everywhere" {
 
 test "in its first five minutes, faithful rain favors quick risers most where it dries soonest" {
   set_time_limit(2m)
-  count = census_after(5, faithful(), each(1, 3, 12))
+  count = census_after(5, faithful(), each(1, 3, 12, 22))
   expect delay_in(count, :nick) < 3.0
   for crevice in Crevice.all {
     // Shady Fold favors neither kind, and may stay about where it began.
