@@ -10,23 +10,10 @@ sleepers take over others.
     stet test    # runs the tests, which need Chromium
     stet prove   # proves the claims
 
-## Open questions
-
-1. **Is one drop from the dropper "a passing drop"?** SPEC.md says that waking for one costs more than
-   it earns. Here that's true of a puff of mist in the sun. A drop lasts 12 seconds even in Sunny Nick,
-   where on the first cushion it leaves 31 bears richer and 50 poorer. It could be made as shallow as
-   mist, so that only a held dropper pays.
-2. **Should a bear with 2 to 4 units curl?** It could pay the 2, but could never wake again, so here it
-   stays out and dies. That's three in four of those that dry out under Teasing, and more under
-   Faithful. They could sleep for good instead, but would then fill the colony's 6,000 places.
-3. **Should a crevice's figures count only the bears inside it?** Each bear is counted with its nearest
-   crevice, and over half of them live on the open moss.
-4. **Should choosing Mine again add to the habit?** If you've poured anything since, it replaces the
-   habit with just that, and the old one is gone.
-
 ## What you can do
 
-- **Drip** to make a pool that lasts, or **mist** for a wide film that soon dries in the sun.
+- **Drip** one drop, which soon passes in the sun, or hold the dropper to make a pool that lasts.
+  **Mist** leaves a wider film, which soon passes too.
 - **Drag the magnifier** by its rim or handle, and scroll or pinch to zoom. Under the glass, a ring
   closes around each sleeper as it soaks. **Look** moves the glass anywhere, and picks out a bear.
 - **Follow** one bear, and read its delay, its reserves and what it's doing.
@@ -42,6 +29,21 @@ Help lists the keys. Nothing is saved, so a reload brings back the first cushion
 ## The rules
 
 Time goes in ticks of a tenth of a second. Each cell of the moss is wet, has a thin film, or is dry.
+
+- **One drop from the dropper is a passing drop.** It's as shallow as a puff of mist, and as wide as
+  a raindrop. Drops add to the water that's there, so a held dropper makes a pool. The drops of
+  Changeable, Teasing and Faithful are over three times as deep, and Mine repeats the light ones.
+- **A click or a tap of 0.15 seconds or less lets just one drop fall,** and so does one press of U.
+  That's by the viewer's clock, even under Hurry. Held for longer, the dropper drips on every third
+  tick.
+- **A bear with 2 to 4 units doesn't curl.** It could pay the 2, but no bear goes to sleep without
+  the means to wake.
+- **Each bear counts with its nearest crevice,** even on the open moss, so that the notebook's six
+  rows cover the whole colony.
+- **Choosing Mine after pouring anything new replaces the old habit,** since Mine repeats your latest
+  watering. That loses your work, so the note under the habits says so while Mine is chosen.
+- **When no bear is alive,** the notebook says "The last bear is gone.", every crevice reads "empty",
+  and New cushion starts again.
 
 These are **proved** of the cushion, however it's watered:
 
