@@ -1,5 +1,5 @@
 import shading { Vec2, vec2 }
-import test_tabs { BrowserTab, becomes_true, css, open_tab }
+import test_tabs { BrowserTab, becomes_true, css, open_tab, wait }
 import ./draw/beads
 import ./draw/stalks
 import ./looking {
@@ -205,6 +205,19 @@ test "the notebook shows the colony's real numbers as they change" {
 
   tab.click("New cushion")
   expect tab.texts(css(".numbers dd")) == ["2,600", "0", "0", "0"]
+}
+
+test "left alone, the page has 2,709 bears at five minutes" {
+  set_time_limit(12m)
+  tab = Viewer.new().tab
+  tab.click("Hurry")
+  wait(59s)
+  tab.click("Hurry")
+  expect becomes_true(10s, () => tab.has_text(css("footer"), "5:00 under"))
+  living = tab.texts(css(".numbers dd"))[..2]
+  expect living.sum(figure => figure.replace(",", "").to_int() else panic("no number")) == 2709
+  expect tab.texts(css(".crevice", showing: "Sunny Nick")) == ["Sunny Nick 7.0 s"]
+  expect tab.texts(css(".crevice", showing: "Shady Fold")) == ["Shady Fold 2.5 s"]
 }
 
 test "a followed bear has a card and a halo, and is seen to wait and then to stretch out" {

@@ -185,3 +185,20 @@ test "a pool at the cushion's right edge leaves its left edge dry" {
   expect state.moss.water.moisture(land.cell_at(vec2(124, -20))) == :wet
   expect state.moss.water.moisture(land.cell_at(vec2(-124, -20))) == :dry
 }
+
+// Any change to a habit's water shows in these figures, which are from before the dropper had
+// drops of its own.
+test "if the viewer pours nothing, each habit's first five minutes are what they always were" {
+  set_time_limit(2m)
+  (watering, figures) = each(
+    (habit.changeable(), [2709, 136394, 30107, 2245485]),
+    (habit.teasing(), [4610, 318406, 19746, 15059651]),
+    (habit.faithful(), [3498, 131253, 39966, 5107837]),
+  )
+
+  var state = World { ..World.new(1), watering }
+  state.advance(300)
+  (whole, moss) = (state.count.whole, state.moss)
+  expect [whole.living(), whole.total_delay, moss.colony.ledger.wakings, moss.water.depths.sum()]
+    == figures
+}
