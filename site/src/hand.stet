@@ -23,7 +23,7 @@ pub fn Hand.press(edit self, tool: Tool, point: Vec2, edit lens: Magnifier) -> P
   is_gripped = lens.is_gripped_at(point)
   if tool == :look and not is_gripped and not lens.covers(point) { lens.move_to(point) }
   grip: Grip = match tool {
-    :drip if not is_gripped => :pouring(:drop)
+    :drip if not is_gripped => :pouring(:droplet)
     :mist if not is_gripped => :pouring(:mist)
     else => :holding(point - lens.at)
   }
@@ -54,6 +54,6 @@ pub fn Hand.tick(edit self, lens: Magnifier) -> Pour? {
 
 fn Hand.pour(self, lens: Magnifier) -> Pour? {
   :pouring(kind) = @grip else return none
-  if kind == :drop and @ticks_held % ticks_between_drops != 0 { return none }
+  if kind.is_drop and @ticks_held % ticks_between_drops != 0 { return none }
   Pour { kind, at: lens.place_seen_at(@point) }
 }

@@ -13,35 +13,49 @@ test "the rules take ten ticks a second" {
 test "leaves are green within seconds of a drop, and brown again after it has dried" {
   var state = World { ..World.new(1), watering: habit.drought() }
   at = vec2(-30, -40)
-  state.water(Pour { kind: :drop, at })
+  state.water(Pour { kind: each(:drop, :droplet), at })
   state.run(3)
   expect state.green_at(at) > 0.9 and state.green_at(vec2(30, -40)) == 0
   state.run(25)
   expect state.green_at(at) < 0.05
 }
 
-// What one use of a tool did for a founder that was under it. `gain` counts what it gave to eggs.
-data Outcome { delay: Int, has_woken: Bool, gain: Int }
+// What one use of a tool did for a founder. `gain` counts what it gave to eggs.
+data Outcome { delay: Int, has_woken: Bool, gain: Int, was_near: Bool }
+
+// `wet_ticks` and `greenest` are for the place where the water fell.
+data Trial { outcomes: List<Outcome>, wet_ticks: Int, greenest: F32 }
 
 // Holds a tool over a crevice of a fresh cushion, and waits until all is dry again.
-fn outcomes(tool: Tool, crevice: land.Crevice, seed: Int, seconds: Int = 0) -> List<Outcome> {
+fn trial(tool: Tool, crevice: land.Crevice, seed: Int, seconds: Int = 0) -> Trial {
   var state = World { ..World.new(seed), watering: habit.drought() }
-  founders = state.moss.colony.bears.filter(one => (one.body.at - crevice.middle).length() < 14)
+  var wet_ticks = 0, greenest: F32 = 0
+  founders = copy state.moss.colony.bears
   state.look_at(crevice.middle)
   expect state.press(tool, crevice.middle)
-  state.run(seconds)
-  state.release()
-  while state.moss.water.depths.sum() > 0 or state.moss.census().whole.awake > 0 { state.tick() }
+  while state.moss.water.depths.sum() > 0 or state.moss.census().whole.awake > 0 {
+    if state.moss.ticks == seconds * 10 { state.release() }
+    state.advance(0.1)
+    if state.moss.water.moisture(land.cell_at(crevice.middle)) == :wet { wet_ticks += 1 }
+    greenest = max(greenest, state.green_at(crevice.middle))
+  }
 
-  founders.map(was => {
+  outcomes = founders.map(was => {
     now = state.moss.colony.find(was.id) else panic("bear {was.id} has died")
     Outcome {
       delay: was.life.delay,
       has_woken: now.life != was.life,
       gain: now.life.energy + now.eggs_laid * 10 - was.life.energy,
+      was_near: (was.body.at - crevice.middle).length() < 14,
     }
   })
+
+  Trial { outcomes, wet_ticks, greenest }
 }
+
+fn Trial.near(self) -> List<Outcome> { @outcomes.filter(one => one.was_near) }
+
+fn Trial.woken(self) -> List<Outcome> { @outcomes.filter(one => one.has_woken) }
 
 fn mean_gain(all: [Outcome], delays_from: Int, to: Int) -> F64 {
   chosen = all.filter(one => delays_from <= one.delay <= to)
@@ -51,7 +65,7 @@ fn mean_gain(all: [Outcome], delays_from: Int, to: Int) -> F64 {
 
 test "a puff of mist in the sun earns no bear anything, and the patient sleep through it" {
   crevice = each(land.Crevice.nick, land.Crevice.scratch, land.Crevice.furrow)
-  all = outcomes(:mist, crevice, seed: each(1, 2, 3))
+  all = trial(:mist, crevice, seed: each(1, 2, 3)).near()
   for one in all {
     // It lasts half a second longer outside Sunny Nick, which lets the very quickest break even.
     may_break_even = one.delay < 10 and crevice != :nick
@@ -66,18 +80,43 @@ test "a puff of mist in the sun earns no bear anything, and the patient sleep th
 }
 
 test "the same puff lasts in a deep crevice, where it pays quick risers and costs the patient" {
-  all = outcomes(:mist, each(land.Crevice.fold, land.Crevice.well), seed: each(1, 2, 3))
+  all = trial(:mist, each(land.Crevice.fold, land.Crevice.well), seed: each(1, 2, 3)).near()
   expect mean_gain(all, 5, 25) > 2.0 and mean_gain(all, 70, 100) < -2.0
 }
 
-test "one drop from the dropper lasts long enough to pay quick risers, even in the sun" {
-  all = outcomes(:drip, :nick, seed: each(1, 2, 3))
-  expect mean_gain(all, 5, 25) > 2.0 and mean_gain(all, 70, 100) < 0.0
+test "one drop in the sun greens the leaves and passes, and leaves no bear richer" {
+  crevice = each(land.Crevice.nick, land.Crevice.scratch, land.Crevice.furrow)
+  drop = trial(:drip, crevice, seed: each(1, 2, 3))
+  expect 40 <= drop.wet_ticks <= 55 and drop.greenest > 0.9
+  expect drop.woken().size >= 10
+  for one in drop.woken() { expect one.gain <= 0 and one.delay <= 55 }
+}
+
+test "one drop lasts in The Well, where it pays some quick risers and costs the patient" {
+  drop = trial(:drip, :well, seed: each(1, 2, 3))
+  expect 90 <= drop.wet_ticks <= 120
+  expect drop.woken().count(one => one.delay <= 30 and one.gain > 0) >= 5
+  expect mean_gain(drop.woken(), 61, 100) <= -3.0
+}
+
+test "two seconds of the dropper make a pool that pays quick risers, even in the sun" {
+  pool = trial(:drip, :nick, seed: each(1, 2, 3), seconds: 2)
+  expect pool.wet_ticks >= 150
+  expect mean_gain(pool.woken(), 5, 30) >= 4.0 and mean_gain(pool.woken(), 5, 100) > 0.0
 }
 
 test "a pool that's kept up pays the patient too, but quick risers best" {
-  all = outcomes(:drip, each(land.Crevice.nick, land.Crevice.well), seed: each(1, 2, 3), seconds: 8)
+  pool = trial(:drip, each(land.Crevice.nick, land.Crevice.well), seed: each(1, 2, 3), seconds: 8)
+  all = pool.near()
   expect mean_gain(all, 5, 25) > mean_gain(all, 35, 60) > mean_gain(all, 70, 100) > 0.0
+
+  // It's the same with the notebook's three bands, and for all that wake, even at the shore.
+  for some_bears in [all, pool.woken()] {
+    expect mean_gain(some_bears, 5, 30)
+      > mean_gain(some_bears, 31, 60)
+      > mean_gain(some_bears, 61, 100)
+      > 0.0
+  }
 }
 
 test "a drop that's aimed through the glass lands on what's seen there" {
@@ -121,7 +160,7 @@ test "the diary has all that the viewer's hand pours, and none of the habit's wa
   state.run(1)
   var own = state.take_diary() else panic("there are drops in it")
   for tick in 0..21 {
-    expect own.next() == (if tick is 0 | 2 | 5 | 8 { [Pour { kind: :drop, at }] } else { [] })
+    expect own.next() == (if tick is 0 | 2 | 5 | 8 { [Pour { kind: :droplet, at }] } else { [] })
   }
 
   expect state.take_diary() is none

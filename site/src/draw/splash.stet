@@ -16,7 +16,7 @@ pub fn Splash.new(poured: Pour) -> Splash {
   Splash {
     at: poured.at,
     radius: poured.kind.radius,
-    is_drop: poured.kind == :drop,
+    is_drop: poured.kind.is_drop,
     strength: poured.kind.depth / Kind.mist.depth,
   }
 }

@@ -4,11 +4,13 @@ import ./film { Film }
 import ./land
 
 // A drop adds to the film, so drops in one place make a pool. Mist only clings, and tops the film
-// up to its own depth, however long it's sprayed. A spritz is a lighter mist.
-pub table Kind | radius: F32 | depth: F32 {
-  drop         | 20          | 3600
-  mist         | 34          | 1110
-  spritz       | 34          | 680
+// up to its own depth, however long it's sprayed. A droplet is the dropper's lighter drop, and a
+// spritz is a lighter mist.
+pub table Kind | is_drop: Bool | radius: F32 | depth: F32 {
+  drop         | true          | 20          | 3600
+  droplet      | true          | 20          | 1110
+  mist         | false         | 34          | 1110
+  spritz       | false         | 34          | 680
 }
 
 pub data Pour { kind: Kind, at: Vec2 }
@@ -18,12 +20,12 @@ pub fn Pour.wet(self, edit water: Film) {
 
   for cell in land.cells_around(@at, @kind.radius) {
     depth = @kind.depth_at((land.center_of(cell) - @at).length())
-    total = if @kind == :drop { water.depths[cell] + depth } else { depth }
+    total = if @kind.is_drop { water.depths[cell] + depth } else { depth }
     water.fill(cell, min(total, film.greatest_depth))
   }
 }
 
 fn Kind.depth_at(self, distance: F32) -> film.Depth {
-  core = @radius * (if self == :drop { 0.3 } else { 0.65 })
+  core = @radius * (if @is_drop { 0.3 } else { 0.65 })
   (@depth * smoothstep(@radius, core, distance)).to_int_clamped(0, film.greatest_depth)
 }

@@ -17,7 +17,7 @@ fn spell_after(kind: Kind, times: Int, crevice: Crevice) -> Int {
 test "a drop wets the moss all round where it lands, and nowhere else" {
   var water = Film.new()
   at = vec2(30, -20)
-  Pour { kind: :drop, at }.wet(edit water)
+  Pour { kind: each(:drop, :droplet), at }.wet(edit water)
   for cell in 0..land.cell_count {
     distance = (land.center_of(cell) - at).length()
     if distance < 16 { expect water.moisture(cell) == :wet }
@@ -30,8 +30,14 @@ test "the same mist passes in a sunny crevice, and lasts in a deep one" {
   expect spell_after(:mist, 1, :well) == 102
 }
 
+test "the dropper's drop lasts just as long as a puff of mist" {
+  crevice = each(Crevice.all)
+  expect spell_after(:droplet, 1, crevice) == spell_after(:mist, 1, crevice)
+}
+
 test "drops add up, but mist doesn't" {
   expect spell_after(:drop, 2, :nick) > spell_after(:drop, 1, :nick) + 20
+  expect spell_after(:droplet, 2, :nick) > spell_after(:droplet, 1, :nick) + 20
   expect spell_after(:mist, 5, :nick) == spell_after(:mist, 1, :nick)
 }
 
