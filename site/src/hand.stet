@@ -14,7 +14,14 @@ const slack: F32 = 2
 // The magnifier is held, and then carried, by a point that's `offset` from its middle.
 type Grip = open | holding(offset: Vec2) | carrying(offset: Vec2) | pouring(kind: Kind)
 
-pub type Hand { grip: Grip = :open, point: Vec2 = Vec2.zero(), ticks_held: Int = 0 }
+// Ticks are the moss's time, so they can't tell a click from a hold. A press is taken for a click
+// until `hold` is called.
+pub type Hand {
+  grip: Grip = :open,
+  point: Vec2 = Vec2.zero(),
+  ticks_held: Int = 0,
+  is_click: Bool = true,
+}
 
 pub fn Hand.new() -> Hand { Hand {} }
 
@@ -44,11 +51,14 @@ pub fn Hand.move(edit self, point: Vec2, edit lens: Magnifier) {
 
 pub fn Hand.is_carrying(self) -> Bool { @grip is :carrying(_) }
 
+pub fn Hand.hold(edit self) { @is_click = false }
+
 pub fn Hand.release(edit self) { @grip = :open }
 
 // Returns the water that falls in one more tick.
 pub fn Hand.tick(edit self, lens: Magnifier) -> Pour? {
   @ticks_held += 1
+  if @is_click and @grip == :pouring(:droplet) { return none }
   @pour(lens)
 }
 

@@ -104,6 +104,9 @@ pub fn World.move(edit self, point: Vec2) {
   if @pointer.is_carrying() { @followed = none }
 }
 
+// The press has lasted too long to be a click.
+pub fn World.hold(edit self) { @pointer.hold() }
+
 pub fn World.release(edit self) { @pointer.release() }
 
 // Bears can only be picked out under the glass.

@@ -33,6 +33,7 @@ fn trial(tool: Tool, crevice: land.Crevice, seed: Int, seconds: Int = 0) -> Tria
   founders = copy state.moss.colony.bears
   state.look_at(crevice.middle)
   expect state.press(tool, crevice.middle)
+  state.hold()
   while state.moss.water.depths.sum() > 0 or state.moss.census().whole.awake > 0 {
     if state.moss.ticks == seconds * 10 { state.release() }
     state.advance(0.1)
@@ -139,6 +140,7 @@ test "carrying the magnifier spills nothing, and ends when it's let go" {
 test "a held dropper drips three times a second, and a held mister sprays where it's moved" {
   var state = World.new(1)
   expect state.press(:drip, vec2(-50, -20))
+  state.hold()
   state.run(1)
   expect state.splashes.map(one => one.is_drop) == [true, true, true, true]
 
@@ -148,6 +150,16 @@ test "a held dropper drips three times a second, and a held mister sprays where 
   expect state.moss.water.moisture(land.cell_at(vec2(20, -70))) == :wet
 }
 
+test "a click is one drop however many ticks it lasts, even just after a hold" {
+  var state = World.new(1)
+  expect state.press(:drip, vec2(-50, -20))
+  state.hold()
+  state.release()
+  expect state.press(:drip, vec2(0, -70))
+  state.run(1)
+  expect state.splashes.map(one => one.at) == [vec2(-50, -20), vec2(0, -70)]
+}
+
 test "the diary has all that the viewer's hand pours, and none of the habit's water" {
   var state = World { ..World.new(1), watering: habit.faithful() }
   state.run(2)
@@ -155,6 +167,7 @@ test "the diary has all that the viewer's hand pours, and none of the habit's wa
 
   at = vec2(-50, -20)
   expect state.press(:drip, at)
+  state.hold()
   state.run(1)
   state.release()
   state.run(1)
@@ -220,6 +233,7 @@ test "the picture has every bear, on its way from where it was a tick ago to whe
 test "a pool at the cushion's right edge leaves its left edge dry" {
   var state = World { ..World.new(1), watering: habit.drought() }
   expect state.press(:drip, vec2(112, -20))
+  state.hold()
   state.run(5)
   expect state.moss.water.moisture(land.cell_at(vec2(124, -20))) == :wet
   expect state.moss.water.moisture(land.cell_at(vec2(-124, -20))) == :dry

@@ -46,6 +46,8 @@ pub fn press(point: Vec2) {
 
 pub fn move(point: Vec2) { @state.move(point) }
 
+pub fn hold() { @state.hold() }
+
 pub fn release() { @state.release() }
 
 pub fn use_tool_under_magnifier() {

@@ -11,10 +11,14 @@ import ../world
 import ./session
 
 const wait_for_second_finger = 150ms
+const longest_click = 150ms
 
 var screen: HTMLCanvasElement? = none
 var has_gpu: Bool? = none
 var pointers = gestures.Pointers.new()
+
+// When the button last went down, or a finger landed, by the viewer's clock.
+var pressed_at = Clock.monotonic()
 
 // Where a finger has just landed that may yet be the first of a pinch.
 var undecided_touch: Vec2? = none
@@ -40,6 +44,7 @@ task play {
   var last_frame = await Window.next_frame()
   loop {
     now = await Window.next_frame()
+    if Clock.monotonic() - @pressed_at > longest_click { session.hold() }
 
     // A hidden tab gets no frames, so the gap is limited.
     session.advance(F32(min(now - last_frame, 250.0) / 1000.0))
@@ -59,6 +64,7 @@ fn press(event: PointerEvent) {
   if event.button != 0 { return }
   @pointers.press(event)
   if @pointers.count() > 1 { return let_go() }
+  @pressed_at = Clock.monotonic()
   if event.touch { begin_touch(point_of(event)) } else { session.press(point_of(event)) }
 }
 

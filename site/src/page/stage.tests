@@ -63,6 +63,63 @@ test "one finger still taps, holds and drags" {
   expect settings(viewer).first() == "Sunny Nick"
 }
 
+// The page under None and Hurry, at a real screen's frame rate or a struggling one's.
+fn hurried_page(frames_per_second: Int) -> Viewer {
+  viewer = Viewer.new(390, 800, has_touch: true)
+  for button in ["None", "Hurry"] { viewer.tab.click(button) }
+  viewer.tab.set_frame_rate(frames_per_second)
+
+  // This stops just short of a slow page's next frame.
+  viewer.wait(240ms)
+  viewer
+}
+
+fn press_for(viewer: Viewer, time: Duration, is_finger: Bool) {
+  if is_finger {
+    viewer.put_finger(land.Crevice.nick.middle)
+    viewer.wait(time)
+    viewer.tab.finger_up()
+  } else {
+    viewer.point_at(land.Crevice.nick.middle)
+    viewer.tab.pointer_down()
+    viewer.wait(time)
+    viewer.tab.pointer_up()
+  }
+}
+
+// Whether any bear is awake at about 3 and 8 of the moss's seconds. One drop in Sunny Nick is over
+// between the two, and any more would outlast both.
+fn is_awake_early_and_late(viewer: Viewer) -> List<Bool> {
+  viewer.tab.set_frame_rate(10)
+  [500ms, 1s].map(time => {
+    viewer.wait(time)
+    viewer.tab.texts(css(".numbers dd"))[1] != "0"
+  })
+}
+
+test "under Hurry, a click or a tap of 0.15 seconds lets one drop fall" {
+  set_time_limit(12m)
+  viewer = hurried_page(each(60, 4))
+  is_finger = each(false, true)
+  press_for(viewer, 150ms, is_finger)
+  expect is_awake_early_and_late(viewer) == [true, false]
+}
+
+test "under Hurry, a press that's a little longer makes a pool" {
+  set_time_limit(12m)
+  viewer = hurried_page(60)
+  press_for(viewer, 240ms, is_finger: each(false, true))
+  expect is_awake_early_and_late(viewer) == [true, true]
+}
+
+test "under Hurry, one press of U lets one drop fall, however long the key is down" {
+  set_time_limit(12m)
+  viewer = hurried_page(10)
+  viewer.tab.click(css(".crevice span", text: "Sunny Nick"))
+  viewer.tab.key_down("u")
+  expect is_awake_early_and_late(viewer) == [true, false]
+}
+
 test "each arrow moves the magnifier its own way" {
   set_time_limit(12m)
   tab = Viewer.new().tab
