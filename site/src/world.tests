@@ -173,10 +173,35 @@ test "the diary has all that the viewer's hand pours, and none of the habit's wa
   state.run(1)
   var own = state.take_diary() else panic("there are drops in it")
   for tick in 0..21 {
-    expect own.next() == (if tick is 0 | 2 | 5 | 8 { [Pour { kind: :droplet, at }] } else { [] })
+    expect own.next()
+      == (if tick is 0 | 2 | 5 | 8 | 20 { [Pour { kind: :droplet, at }] } else { [] })
   }
 
   expect state.take_diary() is none
+}
+
+test "one click and a wait of 20 seconds make a habit of the same drop every 20 seconds" {
+  var state = World { ..World.new(1), watering: habit.drought() }
+  at = land.Crevice.nick.middle
+  expect state.press(:drip, at)
+  state.release()
+  first = state.wet_ticks_of_round(at)
+  expect first == List.filled_by(45, tick => tick)
+
+  state.watering = state.take_diary() else panic("there's a drop in it")
+  for _ in 0..3 { expect state.wet_ticks_of_round(at) == first }
+  expect state.watering.seconds() == 20
+}
+
+// Runs for 20 seconds, and returns the ticks after which a place was wet.
+fn World.wet_ticks_of_round(edit self, at: Vec2) -> List<Int> {
+  var wet_ticks = List<Int>()
+  for tick in 0..200 {
+    @tick()
+    if @moss.water.moisture(land.cell_at(at)) == :wet { wet_ticks.push(tick) }
+  }
+
+  wet_ticks
 }
 
 test "looking at a place brings the magnifier there" {

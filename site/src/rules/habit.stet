@@ -32,7 +32,8 @@ pub fn Diary.tick(edit self) {
 
 // A habit that repeats everything from the first pour until now, including the wait at the end.
 pub fn Diary.habit(self) -> Habit? {
-  beats = @beats + [@current]
+  // The tick that's under way is the habit's first, so it isn't part of the wait as well.
+  beats = if @current.is_empty() { @beats } else { @beats + [@current] }
   first = try beats.find_where(pours => not pours.is_empty())
   Habit { beats: beats[first..] }
 }

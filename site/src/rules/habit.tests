@@ -96,6 +96,10 @@ test "a diary repeats what was poured, with the waits between and after" {
   diary.tick()
   diary.tick()
   diary.note(mist)
+  var at_once = diary.habit() else panic("there's a drop in it")
+  expect List.filled_by(4, _ => at_once.next()) == [[drop], [], [mist], [drop]]
+
+  diary.tick()
   diary.tick()
   var habit = diary.habit() else panic("there's a drop in it")
   expect List.filled_by(5, _ => habit.next()) == [[drop], [], [mist], [], [drop]]
