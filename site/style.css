@@ -51,6 +51,7 @@ canvas:focus-visible { outline: 2px solid var(--ring); outline-offset: -2px; }
 .units .held { background: #dcd44a; }
 
 .help p, .help dl { margin-block: 0.75rem; }
+.help h2 { outline: none; }
 .help h2 + p { color: inherit; }
 
 /* The notebook */

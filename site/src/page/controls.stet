@@ -42,7 +42,7 @@ fn perform(chosen: Action) {
 }
 
 table hint(tool: Tool) -> Str {
-  :drip => "Touch the moss to drip. Hold for a pool that lasts."
+  :drip => "Touch for one drop, which soon passes in the sun. Hold to make a pool."
   :mist => "Sweep over the moss to mist it. It won't last long in the sun."
   :look => "Drag the glass, scroll or pinch to zoom, and touch a bear to follow it."
 }
@@ -77,7 +77,8 @@ view ToolButton(tool: Tool, children: view()) {
 
 view Help() {
   <dialog.Dialog class="help" aria-label="How the moss works" on.close={@shows_help = false}>
-    <h2>"How the moss works"</h2>
+    // Without the focus here, a window that's too short for it all would open at the Close button.
+    <h2 tabindex="-1" autofocus>"How the moss works"</h2>
     <p>
       "Each water bear inherits a delay, and wakes only once it has been wet for that long without a break. "
       "Under the glass, a ring closes around it as it waits."
@@ -88,8 +89,12 @@ view Help() {
       "A bear that wakes for too many passing splashes grows too weak to curl, and dries out."
     </p>
     <p>
+      "One drop from the dropper soon passes in the sun. Hold the dropper to make a pool that lasts."
+    </p>
+    <p>
       "A bear that saves {life.full} units lays an egg and gives it {life.endowment}. "
-      "So the way that you water decides who inherits each crevice."
+      "So the way that you water decides who inherits each crevice. "
+      "Each bear counts with its nearest crevice, so the notebook's six rows cover the whole colony."
     </p>
     <shortcuts.Sheet commands={commands}/>
     <p class="muted">

@@ -29,3 +29,27 @@ test "a U that's held down goes on pouring, as a held pointer does" {
   tab.key_repeat("u")
   expect tab.texts(css(".toolbar [aria-pressed=true]")) == ["Drip"]
 }
+
+test "the dropper's hint and Help tell a drop from a pool, and Help says how bears are counted" {
+  tab = open_tab("/")
+  expect tab.texts(css(".hint"))
+    == ["Touch for one drop, which soon passes in the sun. Hold to make a pool."]
+  tab.click("Help")
+  for words in [
+    "One drop from the dropper soon passes in the sun.",
+    "Hold the dropper to make a pool",
+    "Each bear counts with its nearest crevice, so the notebook's six rows cover the whole colony.",
+  ] {
+    expect tab.has_text(css("dialog"), words)
+  }
+}
+
+test "Help opens at its top, even in a window that's too short for it" {
+  set_time_limit(12m)
+  tab = open_tab("/")
+  tab.resize(844, 390)
+  tab.click("Help")
+  expect tab.bounding_box(css("dialog h2")).y > 0.0
+  tab.click("Close")
+  expect not tab.is_visible(css("dialog"))
+}

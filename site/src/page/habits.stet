@@ -24,6 +24,7 @@ pub view Habits() {
       {session.routine.note}
       if session.routine == :mine and session.own_habit is some(own) {
         " It comes round every {own.seconds().with_noun("second", "seconds")}."
+        " Choosing Mine after new watering replaces this habit."
       }
     </p>
   </section>

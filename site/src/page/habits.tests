@@ -1,6 +1,7 @@
 import test_tabs { BrowserTab, becomes_true, css, open_tab, wait }
 import ../looking { Viewer }
 import ../rules/habit { Habit }
+import ../rules/land
 import ../world { World }
 
 with test_tabs
@@ -121,4 +122,39 @@ test "Mine's advice says how long the viewer has to choose it" {
   wait(waited)
   tab.click("Mine")
   expect tab.texts(css(".habits [aria-pressed=true]")) == [habit_after]
+}
+
+// Whether any bear is awake after each of four waits of five seconds.
+fn is_awake_through_a_round(tab: BrowserTab) -> List<Bool> {
+  List.filled_by(4, _ => {
+    wait(5s)
+    tab.texts(css(".numbers dd"))[1] != "0"
+  })
+}
+
+test "Mine repeats one click every 20 seconds, and warns that new watering would replace it" {
+  set_time_limit(12m)
+  viewer = Viewer.new()
+  (tab, note) = (viewer.tab, css(".habit-note"))
+  tab.click("None")
+  viewer.touch(land.Crevice.nick.middle)
+  expect is_awake_through_a_round(tab) == [true, false, false, false]
+  expect not tab.has_text(note, "replaces")
+
+  tab.click("Mine")
+  expect tab.texts(note) == [
+    "Your own watering, over and over. It comes round every 20 seconds. "
+      + "Choosing Mine after new watering replaces this habit.",
+  ]
+  for _ in 0..2 {
+    expect is_awake_through_a_round(tab) == [true, false, false, false]
+  }
+
+  // With nothing new, choosing it again keeps the habit.
+  tab.click("Mine")
+  expect tab.has_text(note, "every 20 seconds")
+  tab.press("u")
+  wait(3s)
+  tab.click("Mine")
+  expect tab.has_text(note, "every 3 seconds")
 }
