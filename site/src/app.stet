@@ -4,9 +4,11 @@ import ./page/controls { Toolbar }
 import ./page/habits { Habits }
 import ./page/notebook { Crevices, Numbers }
 import ./page/portrait { Portrait }
-import ./page/session
+import ./page/session { Opening, UsualOpening }
 import ./page/stage { Stage }
 import ./rules/life
+
+with Opening = UsualOpening {}
 
 live seconds = session.state.moss.ticks / life.ticks_per_second
 

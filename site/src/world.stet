@@ -7,6 +7,7 @@ import ./hand { Hand, Tool }
 import ./magnifier { Magnifier }
 import ./rules/bear { Bear }
 import ./rules/census { Census, History }
+import ./rules/colony { Founder }
 import ./rules/cushion { Cushion }
 import ./rules/habit { Diary, Habit }
 import ./rules/land
@@ -31,8 +32,8 @@ pub type World {
   pointer: Hand,
 }
 
-pub fn World.new(seed: Int) -> World {
-  moss = Cushion.new(seed)
+pub fn World.new(seed: Int, founders: List<Founder>? = none) -> World {
+  moss = Cushion.new(seed, founders)
   count = moss.census()
   var history = History.new()
   history.record(0, count)

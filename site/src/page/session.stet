@@ -1,6 +1,7 @@
 // The page's state, and every way in which the viewer can change it.
 import shading { Vec2, vec2 }
 import ../hand { Tool }
+import ../rules/colony { Founder }
 import ../rules/habit { Habit }
 import ../rules/land { Crevice }
 import ../world { World }
@@ -19,7 +20,19 @@ pub table Routine | label: Str   | note: Str {
   by_hand         | "None"       | "No water but what you give. Sleepers can wait forever."
 }
 
-pub var state = World.new(1)
+// Who lives on the first cushion, if not the usual founders. It's a port so that a test can open the
+// page with a colony that's about to die out.
+pub port Opening {
+  founders() -> List<Founder>?
+}
+
+pub data UsualOpening {}
+
+pub UsualOpening is Opening {
+  fn founders(self) -> List<Founder>? { none }
+}
+
+pub var state = World.new(1, Opening.founders())
 pub var tool = Tool.drip
 pub var pace = Pace.normal
 pub var routine = Routine.changeable

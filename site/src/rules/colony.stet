@@ -74,6 +74,28 @@ pub fn Colony.new(ground: Land, edit rng: Rng) -> Colony {
   Colony { bears, food, ledger, next_id: founder_count }
 }
 
+// A founder that's chosen, and not left to chance.
+pub data Founder { at: Vec2, delay: life.Delay, energy: life.Energy }
+  where land.outwardness(at) < 1 and energy >= waking_cost
+
+// The eggs' ids start where they always do, since that's how they're counted.
+pub fn Colony.of(founders: [Founder], take food: Algae) -> Colony {
+  require founders.size <= founder_count
+  claim every bear in result.bears { bear.life.stage == :dormant and bear.life.ticks == 0 }
+
+  var bears = List<Bear>()
+  for id, one in founders {
+    bears.push(Bear {
+      id,
+      life: Life.new(one.delay, one.energy, age: 1),
+      body: Body.new(one.at, 0),
+    })
+  }
+
+  ledger = Ledger { supplied: stored_in(bears) + food.beads.sum() }
+  Colony { bears, food, ledger, next_id: founder_count }
+}
+
 fn founder(id: Int, at: Vec2, edit rng: Rng) -> Bear {
   delay = rng.between(life.shortest_delay, life.longest_delay)
   Bear {

@@ -1,9 +1,9 @@
 // The whole world of the rules: the land, the water on it and the colony that lives there.
 import random { Rng }
-import ./algae
+import ./algae { Algae }
 import ./bear { Bear }
 import ./census { Census }
-import ./colony { Colony, eggs_laid_by, held_by_faded }
+import ./colony { Colony, Founder, eggs_laid_by, held_by_faded }
 import ./film { Film }
 import ./land { Land }
 import ./life
@@ -19,13 +19,18 @@ pub type Cushion {
   // However it's watered, the only bears that dry out are those that were too weak to curl.
   claim @colony.heeds(@water)
 
-pub fn Cushion.new(seed: Int) -> Cushion {
+// The seed chooses the founders, unless they're given.
+pub fn Cushion.new(seed: Int, chosen: List<Founder>? = none) -> Cushion {
   claim every bear in result.colony.bears { bear.life.stage == :dormant and bear.life.ticks == 0 }
   claim every cell in 0..land.cell_count { result.water.moisture(cell) == :dry }
 
   var rng = random.new(seed)
   ground = land.survey()
-  founders = Colony.new(ground, edit rng)
+  founders = match chosen {
+    some(few) => Colony.of(few, Algae.new(ground, edit rng))
+    none => Colony.new(ground, edit rng)
+  }
+
   Cushion { ground, water: Film.new(), colony: founders, rng }
 }
 
