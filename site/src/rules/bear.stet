@@ -159,6 +159,22 @@ pub proof fn a_passing_splash_never_pays(story: [Bear], after: Bear) {
   each_mouthful_takes_time(story)
 }
 
+// However quick a bear is, and however much food there is, a spell of 5.6 seconds or less leaves
+// it no richer. Or else it's too weak to curl, or has died of old age.
+pub proof fn a_short_spell_leaves_no_bear_richer(story: [Bear], after: Bear) {
+  require is_wet_spell(story)
+  require story.size - 1 <= 56
+  require after.is_a_tick_after(story[story.size - 1], :thin)
+
+  claim if after.life.stage is :dormant | :curling {
+    after.means() <= story[0].means()
+  } else {
+    after.life.energy < life.curling_cost + life.waking_cost or after.life.stage == :spent
+  }
+
+  each_mouthful_takes_time(story)
+}
+
 // Once a bear has woken, its time goes on stretching out and then on chewing.
 proof fn each_mouthful_takes_time(story: [Bear]) {
   require is_wet_spell(story)

@@ -35,6 +35,22 @@ test "the dropper's drop lasts just as long as a puff of mist" {
   expect spell_after(:droplet, 1, crevice) == spell_after(:mist, 1, crevice)
 }
 
+// A bear may crawl to wherever stays wet longest. With `a_short_spell_leaves_no_bear_richer`, this
+// covers any bears and any algae that the drop might find.
+test "one drop in the middle of a sunny crevice keeps no cell wet for over 5.6 seconds" {
+  ground = land.survey()
+  middle = each(Crevice.nick, Crevice.scratch, Crevice.furrow).middle
+
+  // The viewer's aim may be off by as much as two cells.
+  for k in 0..=36 {
+    var water = Film.new()
+    miss = shading.direction(F32(k) * 2.4) * F32(k).sqrt()
+    Pour { kind: :droplet, at: middle + miss }.wet(edit water)
+    for _ in 0..57 { water.tick(ground) }
+    for cell in 0..land.cell_count { expect water.moisture(cell) != :wet }
+  }
+}
+
 test "drops add up, but mist doesn't" {
   expect spell_after(:drop, 2, :nick) > spell_after(:drop, 1, :nick) + 20
   expect spell_after(:droplet, 2, :nick) > spell_after(:droplet, 1, :nick) + 20
