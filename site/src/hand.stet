@@ -22,11 +22,17 @@ pub type Hand {
   ticks_held: Int = 0,
   is_click: Bool = true,
 }
+  // The viewer never pours the habits' heavy drops.
+  claim @grip != :pouring(:drop)
 
 pub fn Hand.new() -> Hand { Hand {} }
 
 // Any tool can carry the magnifier by its frame. Returns the water that falls at once.
 pub fn Hand.press(edit self, tool: Tool, point: Vec2, edit lens: Magnifier) -> Pour? {
+  claim @is_click and @ticks_held == 0
+  claim (result is some(poured) and poured.kind == :droplet)
+    == (tool == :drip and not (old lens).is_gripped_at(point))
+
   is_gripped = lens.is_gripped_at(point)
   if tool == :look and not is_gripped and not lens.covers(point) { lens.move_to(point) }
   grip: Grip = match tool {
@@ -57,6 +63,11 @@ pub fn Hand.release(edit self) { @grip = :open }
 
 // Returns the water that falls in one more tick.
 pub fn Hand.tick(edit self, lens: Magnifier) -> Pour? {
+  // A click lets no drop fall but its first, and a held dropper drips on every third tick.
+  claim (result is some(poured) and poured.kind.is_drop)
+    == (@grip == :pouring(:droplet) and not @is_click and @ticks_held % 3 == 0)
+  claim identical(self, Hand { ..old self, ticks_held: old @ticks_held + 1 })
+
   @ticks_held += 1
   if @is_click and @grip == :pouring(:droplet) { return none }
   @pour(lens)

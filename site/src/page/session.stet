@@ -20,8 +20,8 @@ pub table Routine | label: Str   | note: Str {
   by_hand         | "None"       | "No water but what you give. Sleepers can wait forever."
 }
 
-// Who lives on the first cushion, if not the usual founders. It's a port so that a test can open the
-// page with a colony that's about to die out.
+// Who lives on the first cushion, if not the usual founders. It's a port so that a test can open
+// the page with a colony that's about to die out.
 pub port Opening {
   founders() -> List<Founder>?
 }
