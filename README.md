@@ -30,9 +30,10 @@ Help lists the keys. Nothing is saved, so a reload brings back the first cushion
 
 Time goes in ticks of a tenth of a second. Each cell of the moss is wet, has a thin film, or is dry.
 
-- **One drop from the dropper is a passing drop.** It's as shallow as a puff of mist, and as wide as
-  a raindrop. Drops add to the water that's there, so a held dropper makes a pool. The drops of
-  Changeable, Teasing and Faithful are over three times as deep, and Mine repeats the light ones.
+- **One drop from the dropper is a passing drop.** It's as shallow as a puff of mist, and reaches as
+  far as a raindrop, though more of its rim is too thin to count as wet. Drops add to the water
+  that's there, so a held dropper makes a pool. The drops of Changeable, Teasing and Faithful are
+  over three times as deep, and Mine repeats the light ones.
 - **A click or a tap of 0.15 seconds or less lets just one drop fall,** and so does one press of U.
   That's by the viewer's clock, even under Hurry. Held for longer, the dropper drips on every third
   tick.
@@ -58,6 +59,8 @@ These are **proved** of the cushion, however it's watered:
   70 active seconds, and no living bear is ever removed.
 - A passing splash never pays. If its film turns thin less than 4.5 seconds after it wakes, a bear
   curls up poorer than it was, counting any egg, or is too weak to curl or has died of age.
+- However quick it is, a sleeper that's wet for 5.6 seconds or less goes back to sleep no richer,
+  unless it's too weak to curl or has died of age.
 - The only bears that are ever added are eggs. Each lies where its parent is, asleep, with all of its
   delay still to wait, and that delay is within 0.8 seconds of the parent's. Its 10 units come out of
   the parent's reserves, and the parent can still afford to curl. Once hatched, it's no egg again.
@@ -77,11 +80,15 @@ These are proved of one step of a tick, or of the census. That each step is take
 - The census has the right numbers asleep and awake, and the right sum of their delays, in the whole
   colony and among the bears that are nearest to each crevice.
 
-**Where the proofs stop.** They're about the files in rules/, and about calls that return. They say
-nothing of the clock, the tools, the habits, the page or the picture, or of how random numbers fall.
-They share the code's constants, its depths for wet and thin, and its map of the cushion. So tests
-pin the figures above, and check the depths and the map. Indexes and sums that the compiler can't
-show to be safe are **checked as the page runs**, and so are the ranges of the types.
+The dropper is proved to let one light drop fall when it's pressed, none more until it's told that
+it's being held, and then one on every third tick. Timing the 0.15 seconds is only tested.
+
+**Where the proofs stop.** They're about hand.stet and the files in rules/, and about calls that
+return. They say nothing of the clock, the other tools, the habits, the page or the picture, or of
+how random numbers fall. They share the code's constants, its depths for wet and thin, and its map
+of the cushion. So tests pin the figures above, and check the depths and the map. Indexes and sums
+that the compiler can't show to be safe are **checked as the page runs**, and so are the ranges of
+the types.
 
 These are **only tested**:
 
@@ -89,23 +96,29 @@ These are **only tested**:
   likely, and delays stay between half a second and ten.
 - What the viewer's tools earn a bear, on three fresh cushions. A puff of mist in the three sunniest
   crevices pays no bear and costs nearly all that wake, while the patient sleep through it. In the two
-  deep ones it pays quick risers and costs the patient, on average. A pool pays both, and quick
-  risers best.
+  deep ones it pays quick risers and costs the patient, on average. One drop leaves no bear richer
+  in those three, while in The Well it pays some quick risers and costs the patient. Two seconds of
+  the dropper pay quick risers even in Sunny Nick. Eight pay the patient too, and quick risers best.
+- One drop in the middle of one of the three sunniest crevices, give or take two cells, keeps nothing
+  wet for over 5.6 seconds. So by the rule above, no sleeper on any cushion gains by it and lives.
+- If the viewer pours nothing, each habit's first five minutes on the first cushion end with exactly
+  the figures that they had before the dropper's drop was made lighter.
 - Who inherits each crevice, which the next section describes.
 - Algae do grow, and not on the stone. Bears turn toward them and steer around each other, though in
   a crowded crevice about a third still overlap another bear or an egg.
 - Where drops and mist land, how long they last, and that the leaves green within seconds.
 - Each habit's button waters as it says, and New cushion keeps that habit. Mine repeats just what the
   viewer poured, even on an earlier cushion. Hurry, Pause, the letter keys, the arrows and the wheel
-  work, and a pinch does nothing but zoom.
+  work, and a pinch does nothing but zoom. Under Hurry, a click, a tap or U lets one drop fall.
 - The picture and the page. Tests draw it on a software GPU and look for the moss, the stone, the
   capsules, water, mist, sleepers, their rings, woken bears, eggs, the dead, algae and the magnifier.
   They also read the notebook, with its charts and its counts of eggs and deaths, and the followed
   bear's card, which keeps clear of its bear. A bear stretches and curls with no jump between ticks.
 
-Nothing keeps the colony from dying out, and **New cushion** starts again. No test sees the page after
-the last bear is gone, since no watering is known that kills them all. The frame rate on a real GPU
-hasn't been measured, and pinching hasn't been tried on a real phone.
+Nothing keeps the colony from dying out, though no watering is known that kills all 2,600. To see the
+page after the last bear is gone, a test opens it with three weak founders, through the port `Opening`
+in page/session.stet. The frame rate on a real GPU hasn't been measured, and pinching and tapping
+haven't been tried on a real phone.
 
 ## Who inherits each crevice
 
