@@ -99,8 +99,9 @@ These are **only tested**:
   deep ones it pays quick risers and costs the patient, on average. One drop leaves no bear richer
   in those three, while in The Well it pays some quick risers and costs the patient. Two seconds of
   the dropper pay quick risers even in Sunny Nick. Eight pay the patient too, and quick risers best.
-- One drop in the middle of one of the three sunniest crevices, give or take two cells, keeps nothing
-  wet for over 5.6 seconds. So by the rule above, no sleeper on any cushion gains by it and lives.
+- One drop on dry moss in the middle of one of the three sunniest crevices, give or take two cells,
+  keeps nothing wet for over 5.6 seconds. So by the rule above, on any cushion, no bear gains by it
+  and lives.
 - If the viewer pours nothing, each habit's first five minutes on the first cushion end with exactly
   the figures that they had before the dropper's drop was made lighter.
 - Who inherits each crevice, which the next section describes.

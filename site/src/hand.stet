@@ -46,6 +46,10 @@ pub fn Hand.press(edit self, tool: Tool, point: Vec2, edit lens: Magnifier) -> P
 }
 
 pub fn Hand.move(edit self, point: Vec2, edit lens: Magnifier) {
+  // Moving neither turns a click into a hold, nor upsets the dripping.
+  claim @is_click == old @is_click and @ticks_held == old @ticks_held
+  claim (@grip == :pouring(:droplet)) == (old @grip == :pouring(:droplet))
+
   if @grip is :holding(offset) {
     if (point - @point).length() <= slack { return }
     @grip = :carrying(offset)
@@ -57,7 +61,11 @@ pub fn Hand.move(edit self, point: Vec2, edit lens: Magnifier) {
 
 pub fn Hand.is_carrying(self) -> Bool { @grip is :carrying(_) }
 
-pub fn Hand.hold(edit self) { @is_click = false }
+pub fn Hand.hold(edit self) {
+  claim identical(self, Hand { ..old self, is_click: false })
+
+  @is_click = false
+}
 
 pub fn Hand.release(edit self) { @grip = :open }
 
