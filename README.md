@@ -20,6 +20,8 @@ sleepers take over others.
 - **Choose a habit** that waters for you. The page starts with Changeable. **Mine** repeats your own
   watering of the last minute, with the same waits, and **None** leaves it all to you.
 - **Hurry** time to five times its pace, and watch in the notebook who inherits each crevice.
+- **Open a crevice's sheet** by choosing its row. It says what waking earns there, and lets you
+  **shelter** the crevice from the habit and water it by two timers of its own.
 
 A finger that stays still waits 0.15 seconds before it uses the tool, in case a second one makes it a
 pinch. Mine's minute is the moss's, so under Hurry it's 12 seconds.
@@ -45,6 +47,36 @@ Time goes in ticks of a tenth of a second. Each cell of the moss is wet, has a t
   watering. That loses your work, so the note under the habits says so while Mine is chosen.
 - **When no bear is alive,** the notebook says "The last bear is gone.", every crevice reads "empty",
   and New cushion starts again.
+
+### Shelter
+
+- **A crevice's ground is the moss that's nearest to it,** and none of the stone. It's outlined while
+  its sheet is open or it's sheltered.
+- **No habit's water falls on sheltered ground,** even Mine's. The rest of the same drop or mist still
+  lands outside, pools may run in, and the viewer's hand waters it as ever. Until something is
+  sheltered, the moss runs just as it would with no sheets.
+- **Two timers water all of a sheltered ground, and nothing else,** under any habit. Spritz is off, or
+  comes every 5 to 60 seconds and tops the film up to the depth of Teasing's spritz. Soak is off, or
+  comes every 20 to 180 seconds, from one start to the next, and keeps the film at the depth of mist
+  for 1 to 20. They start with Spritz off and Soak every 30, lasting 5. Mine never records their water.
+- **Switching Shelter or changing a setting** neither pours nor removes water. It ends any soak there,
+  and both timers begin a full wait. So does New cushion, which keeps the switches and settings.
+
+### What waking earns
+
+- **A waking lasts until the bear begins to curl or dies.** Its gain is the algae eaten, less what was
+  paid to wake and curl, so an egg isn't a loss. It's counted once, when it ends, with the crevice
+  where the bear woke. The followed bear's card shows its current or last one.
+- **A sheet has a line each** for quick risers (delays up to 3 seconds), the middling and the patient
+  (over 6). It's brought up to date with the colony's numbers, every half second of the moss's time.
+  A mean that rounds to 0.0 has no sign.
+- **A crevice's counts start afresh when its watering changes:** Shelter is switched, a setting changes
+  while it's on, or a habit is chosen while it's off. Its chart then gets a mark, even at 0:00.
+  Choosing the same habit again counts, since that starts its round again. A Mine that's refused
+  doesn't, and nor does watering by hand. New cushion clears all counts and marks.
+- **The last wet spell** at a crevice's middle isn't one of its counts, so only New cushion clears it.
+
+### What's proved and what's tested
 
 These are **proved** of the cushion, however it's watered:
 
