@@ -299,7 +299,7 @@ test "a crevice's name is written beside it, and its row brings the magnifier th
   box = viewer.tab.bounding_box(css(".label", text: "Sunny Nick"))
   middle = vec2(F32(box.x + box.width / 2.0), F32(box.y + box.height / 2.0))
   expect (middle - viewer.pixel_of(Crevice.nick.middle - vec2(0, 11))).length() < 2
-  expect viewer.tab.texts(css(".covered")) == ["Shady Fold", "The Well"]
+  expect viewer.tab.count(css(".covered")) == 0
   viewer.tab.click(css(".crevice span", text: "Sunny Nick"))
   expect viewer.tab.texts(css(".covered")).first() == "Sunny Nick"
 }

@@ -133,9 +133,16 @@ pub view Stage() {
   if @has_gpu == false { <p class="no-gpu" role="alert">"This page needs WebGPU."</p> }
 }
 
+// Where a name is, from its crevice's middle. Two would otherwise start under the magnifier.
+table label_offset(crevice: Crevice) -> Vec2 {
+  :fold => vec2(-13, 11)
+  :well => vec2(2, -28)
+  else  => vec2(0, -11)
+}
+
 // A crevice's name, which gives way to the magnifier. `--unit` is one of the world's units.
 view Label(crevice: Crevice) {
-  live at = crevice.floor_at(0.0) - vec2(0, 11)
+  live at = crevice.middle + label_offset(crevice)
   live is_covered = (@at - session.state.lens.at).length() < magnifier.radius + 16
 
   <span

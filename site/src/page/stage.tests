@@ -4,6 +4,21 @@ import ../looking { Viewer }
 
 with test_tabs
 
+test "all six names show at the start, and none touches the magnifier" {
+  set_time_limit(12m)
+  (width, height) = each((1280, 720), (390, 800))
+  viewer = Viewer.new(width, height)
+  expect viewer.tab.texts(css(".label:not(.covered)")) == Crevice.all.map(one => "{one.label}")
+
+  middle = viewer.pixel_of(land.mouth_of_well).to_f64()
+  rim = viewer.pixel_of(land.mouth_of_well + vec2(magnifier.radius + magnifier.rim_width, 0))
+  for box in viewer.tab.bounding_boxes(css(".label")) {
+    across = middle.x - middle.x.clamp(box.x, box.x + box.width)
+    down = middle.y - middle.y.clamp(box.y, box.y + box.height)
+    expect (across * across + down * down).sqrt() > F64(rim.x) - middle.x
+  }
+}
+
 test "a pinch with the dropper in hand spills nothing" {
   set_time_limit(12m)
   viewer = Viewer.new(390, 800, has_touch: true)
@@ -47,12 +62,12 @@ test "one finger still taps, holds and drags" {
   tab.click("Pause")
   viewer.put_finger(nick)
   tab.finger_up()
-  expect settings(viewer) == ["Shady Fold", "The Well", "Drip"]
+  expect settings(viewer) == ["Drip"]
 
   tab.click("Pause")
   viewer.put_finger(nick)
   viewer.wait(200ms)
-  expect settings(viewer) == ["Shady Fold", "The Well", "Drip"]
+  expect settings(viewer) == ["Drip"]
   tab.finger_up()
 
   rim = vec2(48, 0)
