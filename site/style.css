@@ -49,6 +49,7 @@ canvas:focus-visible { outline: 2px solid var(--ring); outline-offset: -2px; }
 .units { display: flex; justify-content: space-between; }
 .units i { width: 7px; height: 7px; border-radius: 50%; background: var(--rule); }
 .units .held { background: #dcd44a; }
+.waking { margin: 0.5rem 0 0; font-size: 0.75rem; font-variant-numeric: tabular-nums; }
 
 .help p, .help dl { margin-block: 0.75rem; }
 .help h2 { outline: none; }
@@ -92,6 +93,11 @@ aside footer { display: flex; align-items: center; justify-content: space-betwee
   .hint { position: static; max-width: none; padding: 0 1.25rem; background: var(--paper); }
   .portrait { position: static; width: auto; margin: 0.75rem 1.25rem 0; }
   aside { border: 0; }
+}
+
+/* The card has to fit in half of the picture. */
+@media (min-width: 761px) and (max-height: 640px) {
+  .portrait dl { grid-template-columns: 1fr 1fr; column-gap: 0.8rem; font-size: 0.75rem; }
 }
 
 /* A phone on its side is too short for one column of buttons. */

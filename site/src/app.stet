@@ -1,18 +1,16 @@
 // The page: the moss and its tools, with a notebook beside them.
 import widgets/toasts
 import ./page/controls { Toolbar }
+import ./page/figures
 import ./page/habits { Habits }
 import ./page/notebook { Crevices, Numbers }
 import ./page/portrait { Portrait }
 import ./page/session { Opening, UsualOpening }
 import ./page/stage { Stage }
-import ./rules/life
 
 with Opening = UsualOpening {}
 
-live seconds = session.state.moss.ticks / life.ticks_per_second
-
-fn clock_text(seconds: Int) -> Text { "{seconds / 60}:{(seconds % 60).zero_pad(2)}" }
+live elapsed = figures.clock(session.state.moss.ticks)
 
 view Page() {
   <main class="dark" on.keydown={controls.hear(event)}>
@@ -32,7 +30,7 @@ view Page() {
       <Numbers/>
       <Crevices/>
       <footer>
-        <span>"{clock_text(@seconds)} under the glass"</span>
+        <span>"{@elapsed} under the glass"</span>
         <button class="ghost small" on.click={session.start_again()}>"New cushion"</button>
       </footer>
     </aside>

@@ -1,6 +1,7 @@
 // A card about the bear that the magnifier is following.
 import icons { Icon }
 import ../rules/life { Life }
+import ./figures { seconds }
 import ./session
 
 live followed = session.state.followed
@@ -31,11 +32,16 @@ pub view Portrait() {
       <div class="units" aria-hidden="true">
         for unit in 0..life.full key unit { <i class.held={unit < one.life.energy}></i> }
       </div>
+      <p class="waking">{account(one.life)}</p>
     </section>
   }
 }
 
-fn seconds(ticks: Int) -> Text { (F64(ticks) / F64(life.ticks_per_second)).to_fixed(1) }
+fn account(state: Life) -> Text {
+  if not state.has_woken() { return "No waking yet." }
+  (which, waking) = (if state.is_out() { "This" } else { "Last" }, state.waking)
+  "{which} waking: ate {waking.eaten}, paid {waking.paid}, gained {figures.signed(waking.gain())}."
+}
 
 fn doing(state: Life) -> Text {
   match state.stage {

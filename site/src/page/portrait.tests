@@ -1,7 +1,9 @@
 import shading { Vec2, vec2 }
 import test_tabs { BoundingBox, css }
 import ../looking { Viewer }
+import ../rules/colony { Founder }
 import ../rules/land
+import ./session { Opening }
 
 test "the card tells a bear's story as it happens" {
   var state = Life.new(20, 7, age: 1), story: List<Text> = [doing(state)]
@@ -27,6 +29,45 @@ test "the card tells of curling, and of old age" {
   expect doing(state) == "Curling, which cost 2 units."
   for _ in 0..800 { state.tick(:wet) }
   expect doing(state) == "Died of old age."
+}
+
+test "an egg is no loss to a waking, and a bear that dries out has paid only to wake" {
+  var parent = Life.new(20, 15, age: 1), weak = Life.new(20, 3, age: 1)
+  expect account(parent) == "No waking yet."
+  while parent.waking.eaten < 14 {
+    parent.tick(:wet)
+    if parent.is_hungry() { parent.eat() }
+    if parent.can_lay() { _ = parent.lay(0) }
+  }
+
+  expect account(parent) == "This waking: ate 14, paid 3, gained +11."
+  parent.tick(:thin)
+  expect parent.energy == 14 and account(parent) == "Last waking: ate 14, paid 5, gained +9."
+
+  while not weak.is_hungry() { weak.tick(:wet) }
+  weak.eat()
+  weak.tick(:dry)
+  expect weak.stage == :dried and account(weak) == "Last waking: ate 1, paid 3, gained -2."
+}
+
+// One bear in Sunny Nick, which wakes too late to eat before a drop has passed.
+data LateRiser {}
+
+LateRiser is Opening {
+  fn founders(self) -> List<Founder>? {
+    [Founder { at: land.Crevice.nick.middle, delay: 40, energy: 10 }]
+  }
+}
+
+test "the card shows a waking from before its bear was followed"
+    with test_tabs, Opening = LateRiser {} {
+  set_time_limit(12m)
+  viewer = Viewer.new()
+  viewer.tab.click("None")
+  viewer.touch(land.Crevice.nick.middle)
+  viewer.wait(8s)
+  viewer.tab.click("Follow")
+  expect viewer.tab.texts(css(".waking")) == ["Last waking: ate 0, paid 5, gained -5."]
 }
 
 // Whether the card covers any of a bear that's in the middle of the glass, at this place.

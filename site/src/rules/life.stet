@@ -33,9 +33,15 @@ pub type Moisture = dry | thin | wet
 // A dried bear was caught in the open when its film went, and a spent one died of old age.
 pub type Stage = dormant | waking | active | curling | dried | spent
 
+// A waking lasts until the bear begins to curl or dies. An egg is no part of it.
+pub data Waking { eaten: Int = 0, paid: Int = 0 }
+
+pub fn Waking.gain(self) -> Int { @eaten - @paid }
+
 // While a bear is dormant, `ticks` is the length of the wet spell so far. While it's active, it's
 // how long it has chewed its last mouthful, and otherwise it's the time since the stage began.
 // `ticks_stretched` is for the picture. It's under `waking_time` if this stage cut a waking short.
+// `waking` is the one that's under way, or else the last.
 pub type Life {
   pub readonly delay: Delay,
   pub readonly energy: Energy,
@@ -43,6 +49,7 @@ pub type Life {
   pub readonly ticks: Size = 0,
   pub readonly age: Age = 0,
   pub readonly ticks_stretched: Int = waking_time,
+  pub readonly waking: Waking = Waking {},
   has_hatched: Bool = true,
 }
   // No bear goes to sleep without the means to wake again, or sleeps past its delay.
@@ -62,6 +69,8 @@ pub fn Life.is_out(self) -> Bool { @stage is :waking | :active }
 pub fn Life.is_dead(self) -> Bool { @stage is :dried | :spent }
 
 pub fn Life.is_egg(self) -> Bool { not @has_hatched }
+
+pub fn Life.has_woken(self) -> Bool { @waking.paid > 0 }
 
 pub fn Life.has_faded(self) -> Bool {
   // Bears that have faded are swept away, and that must never befall a living one.
@@ -164,12 +173,14 @@ fn Life.begin(edit self, stage: Stage, cost: Energy) {
   proved require @energy >= cost + (if stage is :dormant | :curling { waking_cost } else { 0 })
 
   ticks_stretched = if @stage == :waking { @ticks + 1 } else { waking_time }
+  so_far = if stage == :waking { Waking {} } else { @waking }
   self = Life {
     ..self,
     stage,
     ticks: 0,
     ticks_stretched,
     energy: @energy - cost,
+    waking: Waking { ..so_far, paid: so_far.paid + cost },
     has_hatched: true,
   }
 }
@@ -181,9 +192,11 @@ pub fn Life.is_hungry(self) -> Bool {
 // Swallows one unit of food.
 pub fn Life.eat(edit self) {
   proved require @is_hungry()
-  claim self == Life { ..old self, energy: old @energy + 1, ticks: 0 }
+  claim self == Life { ..old self, energy: old @energy + 1, ticks: 0, waking: @waking }
+  claim @waking == Waking { ..old @waking, eaten: old @waking.eaten + 1 }
 
   @energy += 1
+  @waking.eaten += 1
   @ticks = 0
 }
 
@@ -212,7 +225,9 @@ pub spec fn after_tick(before: Life, moisture: Moisture) -> Life {
 }
 
 pub spec fn after_meal(before: Life) -> Life {
-  if before.is_hungry() { Life { ..before, energy: before.energy + 1, ticks: 0 } } else { before }
+  if not before.is_hungry() { return before }
+  waking = Waking { ..before.waking, eaten: before.waking.eaten + 1 }
+  Life { ..before, energy: before.energy + 1, ticks: 0, waking }
 }
 
 pub spec fn after_laying(before: Life) -> Life {

@@ -88,3 +88,17 @@ test "an egg's reserves come out of its parent's" {
   egg = parent.lay(-3)
   expect (parent.energy, egg.energy, egg.delay) == (12, 10, 17)
 }
+
+test "a waking keeps what was eaten and paid until the next begins" {
+  var bear = Life.new(20, 10)
+  bear.spend(:wet, 19)
+  expect not bear.has_woken()
+  bear.spend(:wet, 18)
+  bear.eat()
+  expect bear.has_woken() and bear.waking == Waking { eaten: 1, paid: 3 }
+  bear.spend(:thin, 30)
+  bear.spend(:wet, 19)
+  expect bear.waking == Waking { eaten: 1, paid: 5 } and bear.waking.gain() == -4
+  bear.tick(:wet)
+  expect bear.waking == Waking { eaten: 0, paid: 3 }
+}
