@@ -12,7 +12,7 @@ const stride: F32 = 0.17
 const reach: F32 = 3.5
 
 // `came_from` and `last_heading` are from the tick before, so that the picture can glide between
-// ticks.
+// ticks. `woke_in` is where its latest waking began, if it has had one.
 pub type Body {
   pub readonly at: Vec2,
   pub readonly heading: F32,
@@ -20,12 +20,14 @@ pub type Body {
   pub readonly came_from: Vec2,
   pub readonly last_heading: F32,
   pub readonly distance_crawled: F32 = 0,
+  pub readonly woke_in: Cell,
 }
   // The rules go by the cell, and the picture by the place, so the two have to agree.
   claim @cell == land.cell_at(@at)
 
 pub fn Body.new(at: Vec2, heading: F32) -> Body {
-  Body { at, heading, cell: land.cell_at(at), came_from: at, last_heading: heading }
+  cell = land.cell_at(at)
+  Body { at, heading, cell, came_from: at, last_heading: heading, woke_in: cell }
 }
 
 pub data Bear { id: Int, life: Life, body: Body, generation: Int = 0, eggs_laid: Int = 0 }
@@ -96,6 +98,8 @@ pub spec fn Bear.is_new_egg_of(self, parent: Bear) -> Bool {
 pub fn Body.place_at(self, progress: F32) -> Vec2 { @came_from.mix(@at, progress) }
 
 pub fn Body.stand(edit self) { (@came_from, @last_heading) = (@at, @heading) }
+
+pub fn Body.wake(edit self) { @woke_in = @cell }
 
 // Takes one step toward food and away from other bears, or turns back from the water's edge.
 pub fn Body.crawl(edit self, food: Algae, water: Film, others: Crowd, edit rng: Rng) {

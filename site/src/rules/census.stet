@@ -1,5 +1,6 @@
 // Counts of the living bears, for the page to show.
 import ./bear { Bear }
+import ./earnings { Earnings }
 import ./land { Crevice, Land }
 import ./life { Delay, ticks_per_second }
 
@@ -53,9 +54,16 @@ pub type Census {
   by_crevice: List<Tally>,
   pub readonly eggs_laid: Int,
   pub readonly dried_out: Int,
+  pub readonly earned: Earnings,
 }
 
-pub fn Census.new(bears: [Bear], ground: Land, eggs_laid: Int = 0, dried_out: Int = 0) -> Census {
+pub fn Census.new(
+  bears: [Bear],
+  ground: Land,
+  eggs_laid: Int = 0,
+  dried_out: Int = 0,
+  take earned: Earnings = Earnings.new(),
+) -> Census {
   claim result.whole.is_of(bears)
   claim every crevice: Crevice { result.of(crevice).is_of(dwellers(bears, ground, crevice)) }
 
@@ -79,7 +87,7 @@ pub fn Census.new(bears: [Bear], ground: Land, eggs_laid: Int = 0, dried_out: In
     by_crevice[Int(ground[bear.body.cell].crevice)].add(bear)
   }
 
-  Census { whole, by_crevice, eggs_laid, dried_out }
+  Census { whole, by_crevice, eggs_laid, dried_out, earned }
 }
 
 pub fn Census.of(self, crevice: Crevice) -> Tally { @by_crevice[Int(crevice)] }

@@ -133,7 +133,11 @@ pub fn Colony.react(edit self, water: Film) {
     before = bear.life.stage
     bear.life.tick(water.moisture(bear.body.cell))
     if bear.life.stage == before { continue }
-    if bear.life.stage == :waking { @ledger.wakings += 1 }
+    if bear.life.stage == :waking {
+      bear.body.wake()
+      @ledger.wakings += 1
+    }
+
     if bear.life.stage == :curling { @ledger.curlings += 1 }
     if bear.life.stage == :dried { @ledger.dried_out += 1 }
   }

@@ -4,6 +4,7 @@ import ./algae { Algae }
 import ./bear { Bear }
 import ./census { Census }
 import ./colony { Colony, Founder, eggs_laid_by, held_by_faded }
+import ./earnings { Earnings }
 import ./film { Film }
 import ./land { Land }
 import ./life
@@ -13,6 +14,7 @@ pub type Cushion {
   pub readonly ground: Land,
   pub readonly water: Film,
   pub readonly colony: Colony,
+  pub readonly earned: Earnings = Earnings.new(),
   pub readonly ticks: Int = 0,
   rng: Rng,
 }
@@ -40,6 +42,7 @@ pub fn Cushion.census(self) -> Census {
     @ground,
     eggs_laid: @colony.eggs_laid(),
     dried_out: @colony.ledger.dried_out,
+    earned: @earned,
   )
 }
 
@@ -102,6 +105,7 @@ pub fn Cushion.tick(edit self) {
   @colony.react(@water)
   @colony.forage(@ground, @water, edit @rng)
   @colony.breed(@water, edit @rng)
+  @earned.count(@colony.bears, @ground)
   @ticks += 1
 }
 

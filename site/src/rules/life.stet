@@ -72,6 +72,10 @@ pub fn Life.is_egg(self) -> Bool { not @has_hatched }
 
 pub fn Life.has_woken(self) -> Bool { @waking.paid > 0 }
 
+pub fn Life.has_just_ended_waking(self) -> Bool {
+  @stage is :curling | :dried | :spent and @ticks == 0
+}
+
 pub fn Life.has_faded(self) -> Bool {
   // Bears that have faded are swept away, and that must never befall a living one.
   claim if result { @stage is :dried | :spent }

@@ -1,0 +1,43 @@
+// What waking has earned in each crevice, for each kind of bear.
+import ./bear { Bear }
+import ./land { Crevice, Land }
+import ./life { Delay, ticks_per_second }
+
+pub type Temper = quick | middling | patient
+
+// These are the longest delays of the first two kinds, in seconds.
+pub const longest_quick = 3
+pub const longest_middling = 6
+
+fn temper_of(delay: Delay) -> Temper {
+  if delay <= longest_quick * ticks_per_second { return :quick }
+  if delay <= longest_middling * ticks_per_second { :middling } else { :patient }
+}
+
+// One line of a sheet. `gain` is that of all its wakings together.
+pub data Line { wakings: Int = 0, gain: Int = 0, dried_out: Int = 0 }
+
+const line_count = Crevice.all.size * Temper.all.size
+
+pub type Earnings { lines: List<Line> } where lines.size == line_count
+
+pub fn Earnings.new() -> Earnings { Earnings { lines: List.filled(line_count, Line {}) } }
+
+fn line_for(crevice: Crevice, temper: Temper) -> Int {
+  Int(crevice) * Temper.all.size + Int(temper)
+}
+
+pub fn Earnings.of(self, crevice: Crevice, temper: Temper) -> Line {
+  @lines[line_for(crevice, temper)]
+}
+
+// Counts the wakings that the latest tick has ended.
+pub fn Earnings.count(edit self, bears: [Bear], ground: Land) {
+  for bear in bears {
+    if not bear.life.has_just_ended_waking() { continue }
+    edit line = @lines[line_for(ground[bear.body.woke_in].crevice, temper_of(bear.life.delay))]
+    line.wakings += 1
+    line.gain += bear.life.waking.gain()
+    if bear.life.stage == :dried { line.dried_out += 1 }
+  }
+}
