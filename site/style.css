@@ -78,9 +78,18 @@ aside h2 { margin: 0 0 0.5rem; font-size: 1.05rem; font-weight: 500; }
 h2 + .scale { margin: -0.4rem 0 0.3rem; }
 
 .crevice { display: grid; grid-template-columns: 6rem 1fr 2.8rem; align-items: center; gap: 0.4rem; width: 100%; padding: 0.12rem 0; text-align: start; }
-.crevice:hover span { color: #b5d977; }
+.crevice:hover span, .crevice[aria-expanded="true"] span { color: #b5d977; }
 .crevice svg { width: 100%; height: 1.35rem; opacity: 0.88; background: #ffffff0a; shape-rendering: crispEdges; }
 .crevice b { font-weight: 400; font-variant-numeric: tabular-nums; text-align: end; }
+
+#sheet { padding: 0.4rem 0.75rem 0.7rem; margin-inline: -0.75rem; border: 1px solid var(--rule); border-radius: 14px; background: #ffffff08; scroll-margin-bottom: 3.5rem; font-variant-numeric: tabular-nums; }
+#sheet header { display: flex; align-items: center; justify-content: space-between; }
+#sheet h2 { margin: 0; font-size: 1.2rem; outline: none; }
+#sheet p { font-size: 0.8rem; }
+.lines, .lines :is(table, thead, tr, th, td) { background: none; }
+.lines :is(th, td) { height: auto; padding: 0.15rem 0 0.15rem 0.3rem; border: 0; font-size: 0.8rem; }
+.lines :is(th, td):first-child { padding-left: 0; }
+.lines th { font-size: 0.75rem; }
 
 aside footer { display: flex; align-items: center; justify-content: space-between; margin-top: auto; color: var(--muted-foreground); }
 
@@ -93,6 +102,16 @@ aside footer { display: flex; align-items: center; justify-content: space-betwee
   .hint { position: static; max-width: none; padding: 0 1.25rem; background: var(--paper); }
   .portrait { position: static; width: auto; margin: 0.75rem 1.25rem 0; }
   aside { border: 0; }
+
+  /* While a sheet is open, the moss stays at the top, and the rest scrolls under it. */
+  :root:has(#sheet) { scroll-padding-top: var(--pinned); --moss: min(104vw, 42dvh); --pinned: var(--moss); }
+  main:has(#sheet) .bench { display: contents; }
+  main:has(#sheet) .stage { position: sticky; top: 0; z-index: 5; height: var(--moss); }
+}
+
+@media (max-width: 760px) and (min-height: 640px) {
+  :root:has(#sheet) { --pinned: calc(var(--moss) + 5rem); }
+  main:has(#sheet) .toolbar { position: sticky; top: var(--moss); z-index: 5; }
 }
 
 /* The card has to fit in half of the picture. */

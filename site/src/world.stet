@@ -10,8 +10,9 @@ import ./rules/census { Census, History }
 import ./rules/colony { Founder }
 import ./rules/cushion { Cushion }
 import ./rules/habit { Diary, Habit }
-import ./rules/land
+import ./rules/land { Crevice }
 import ./rules/life { ticks_per_second }
+import ./rules/logbook { Logbook }
 import ./rules/pour { Pour }
 
 const ticks_between_counts = 5
@@ -28,6 +29,7 @@ pub type World {
   pub readonly lens: Magnifier,
   pub readonly followed: Bear? = none,
   pub watering: Habit,
+  logbooks: List<Logbook> = List.filled(Crevice.all.size, Logbook.new()),
   diary: Diary,
   pointer: Hand,
 }
@@ -70,6 +72,10 @@ fn World.tick(edit self) {
   if @pointer.tick(@lens) is some(poured) { @water_by_hand(poured) }
   @diary.tick()
   @moss.tick()
+  for crevice in Crevice.all {
+    @logbooks[Int(crevice)].tick(@moss.water.moisture(land.cell_at(crevice.middle)))
+  }
+
   if @followed is some(one) and @moss.colony.find(one.id) is some(latest) { @followed = latest }
   if @moss.ticks % ticks_between_counts == 0 {
     @count = @moss.census()
@@ -81,6 +87,10 @@ fn World.water(edit self, poured: Pour) {
   @moss.receive(poured)
   @splashes.push(Splash.new(poured))
 }
+
+// ## The crevices
+
+pub fn World.logbook(self, crevice: Crevice) -> read Logbook { @logbooks[Int(crevice)] }
 
 // ## The viewer's hand
 

@@ -1,8 +1,10 @@
 // What the watering has done to the colony: its numbers, its delays and each crevice's history.
-import ../draw/coat
 import ../rules/census { Tally }
+import ../rules/earnings { longest_middling, longest_quick }
 import ../rules/land { Crevice }
+import ./inks { typical_delay }
 import ./session
+import ./sheet { Sheet }
 
 live count = session.state.count
 live history = session.state.history.counts
@@ -52,7 +54,12 @@ pub view Crevices() {
     <h2>"Who inherits each crevice"</h2>
     <p class="scale"><span>"From the start until now"</span><span>"Mean delay"</span></p>
     for crevice in Crevice.all {
-      <button class="plain crevice" on.click={session.visit(crevice)}>
+      <button
+        id="row-{crevice.name}"
+        class="plain crevice"
+        aria-expanded={session.open_sheet == crevice}
+        on.click={sheet.open(crevice)}
+      >
         <span>{crevice.label}</span>
         <History crevice={crevice}/>
         <b>
@@ -65,6 +72,7 @@ pub view Crevices() {
       </button>
     }
   </section>
+  if session.open_sheet is some(crevice) { <Sheet key={crevice} crevice={crevice}/> }
 }
 
 // Each column is one census: its quick risers, over the middling, over its patient sleepers.
@@ -76,22 +84,32 @@ view History(crevice: Crevice) {
       tally = past.of(crevice)
       if tally.living() == 0 { continue }
       x = F64(at) * width
-      <Bar x={x} width={width} share={1.0} delay={1.5}/>
-      <Bar x={x} width={width} share={tally.share_waiting_over(3)} delay={4.7}/>
-      <Bar x={x} width={width} share={tally.share_waiting_over(6)} delay={8.0}/>
+      <Bar x={x} width={width} share={1.0} delay={typical_delay(:quick)}/>
+      <Bar
+        x={x}
+        width={width}
+        share={tally.share_waiting_over(longest_quick)}
+        delay={typical_delay(:middling)}
+      />
+      <Bar
+        x={x}
+        width={width}
+        share={tally.share_waiting_over(longest_middling)}
+        delay={typical_delay(:patient)}
+      />
     }
   </svg>
 }
 
 // A bar that rises through a share of a chart that's 20 high, in the color of a delay.
 view Bar(x: F64, width: F64, share: F64, delay: F64) {
-  color = coat.for_delay(F32(delay)).to_srgb() * 255
+  color = inks.for_delay(delay)
 
   <rect
     x={x}
     y={20.0 - share * 20.0}
     width={width}
     height={share * 20.0}
-    fill="rgb({color.r.round()} {color.g.round()} {color.b.round()})"
+    fill="rgb({color.r} {color.g} {color.b})"
   />
 }

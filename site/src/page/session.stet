@@ -37,6 +37,7 @@ pub var tool = Tool.drip
 pub var pace = Pace.normal
 pub var routine = Routine.changeable
 pub var own_habit: Habit? = none
+pub var open_sheet: Crevice? = none
 
 pub fn advance(seconds: F32) {
   @state.advance(seconds * @pace.times)
@@ -72,7 +73,12 @@ pub fn zoom(factor: F64) { @state.zoom(F32(factor)) }
 
 pub fn nudge_magnifier(x: F64, y: F64) { @state.look_at(@state.lens.at + vec2(F32(x), F32(y))) }
 
-pub fn visit(crevice: Crevice) { @state.look_at(crevice.middle) }
+pub fn visit(crevice: Crevice) {
+  @state.look_at(crevice.middle)
+  @open_sheet = crevice
+}
+
+pub fn close_sheet() { @open_sheet = none }
 
 // A fresh cushion, under the same habit.
 pub fn start_again() {

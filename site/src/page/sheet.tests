@@ -1,0 +1,81 @@
+import test_tabs { BrowserTab, becomes_true, css, open_tab, wait }
+import ../looking { Viewer }
+
+with test_tabs
+
+fn row(crevice: Crevice) -> Text { css(".crevice", showing: crevice.label) }
+
+fn lines(tab: BrowserTab) -> List<Text> { tab.texts(css(".lines tbody tr")) }
+
+fn total(numbers: [Text]) -> Int {
+  numbers.sum(number => number.replace(",", "").to_int() else panic("it isn't a number"))
+}
+
+const no_wakings: List<Text> = ["Quick risers 0 – 0", "Middling 0 – 0", "Patient 0 – 0"]
+
+test "a row opens its sheet by the keyboard, and Escape goes back to the row" {
+  tab = open_tab("/")
+  expect not tab.is_visible(css("#sheet"))
+  for crevice in Crevice.all {
+    tab.press_in(row(crevice), "enter")
+    expect tab.texts(css("#sheet h2")) == [crevice.label] and tab.is_focused(css("#sheet h2"))
+    expect tab.texts(css(".crevice[aria-expanded=true] > span")) == [crevice.label]
+    expect lines(tab) == no_wakings
+    expect tab.texts(css(".spell")) == ["No wet spell has finished at its middle yet."]
+  }
+
+  if each(false, true) { tab.press("escape") } else { tab.click("Close the sheet") }
+  expect not tab.is_visible(css("#sheet")) and tab.is_focused(row(:well))
+}
+
+test "each line has the color of its kind in the charts" {
+  tab = open_tab("/")
+  tab.click(row(:nick))
+  for (place, color) in [(1, "rgb(255 138 43)"), (2, "rgb(247 143 184)"), (3, "rgb(92 180 255)")] {
+    expect tab.attribute(css("#row-nick rect:nth-of-type({place})"), "fill") == color
+    style = tab.attribute(css(".lines tbody tr:nth-of-type({place}) td:first-child span"), "style")
+    expect (style else "").replace(",", "").contains(color)
+  }
+}
+
+test "opening the sheets changes nothing, and at five minutes they say what waking has earned" {
+  set_time_limit(12m)
+  tab = Viewer.new().tab
+  tab.click("Hurry")
+  for crevice in Crevice.all {
+    tab.click(row(crevice))
+    wait(9.75s)
+  }
+
+  tab.click("Hurry")
+  expect becomes_true(10s, () => tab.has_text(css("footer"), "5:00 under"))
+  tab.click("Pause")
+  colony = tab.texts(css(".numbers dd"))
+  expect total(colony[..2]) == 2709 and colony[3] == "2,117"
+  expect lines(tab)
+    == ["Quick risers 6,846 +1.7 187", "Middling 1,770 +0.4 151", "Patient 1,260 -0.9 261"]
+  tab.click(row(:nick))
+  expect lines(tab) == ["Quick risers 1,332 0.0 99", "Middling 340 -1.7 109", "Patient 361 +6.3 0"]
+
+  var dried_out = 0
+  for crevice in Crevice.all {
+    tab.click(row(crevice))
+    dried_out += total(tab.texts(css(".lines td:last-child")))
+  }
+
+  expect dried_out == 2117
+}
+
+test "the whole sheet and the whole moss are in view together, in a window of any shape" {
+  set_time_limit(12m)
+  (width, height) = each((1280, 720), (390, 800), (844, 390))
+  tab = Viewer.new(width, height, has_touch: true).tab
+  tab.tap(row(:well))
+  (moss, sheet) = (tab.bounding_box(css("canvas")), tab.bounding_box(css("#sheet")))
+  for box in [moss, sheet] {
+    expect box.y >= 0.0 and box.y + box.height <= F64(height) and box.height > 150.0
+  }
+
+  expect not moss.overlaps(sheet) and not tab.bounding_box(css(".toolbar")).overlaps(sheet)
+  expect not tab.overflows_horizontally(css("html, aside, .lines"))
+}
