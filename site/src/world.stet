@@ -14,6 +14,7 @@ import ./rules/land { Crevice }
 import ./rules/life { ticks_per_second }
 import ./rules/logbook { Logbook }
 import ./rules/pour { Pour }
+import ./rules/shelter { Settings }
 
 const ticks_between_counts = 5
 
@@ -51,8 +52,12 @@ pub fn World.new(seed: Int, founders: List<Founder>? = none) -> World {
   }
 }
 
-// The diary is the viewer's own, so it outlasts the cushion.
-pub fn World.start_again(edit self, seed: Int) { self = World { ..World.new(seed), diary: @diary } }
+// The diary and the shelters' settings are the viewer's own, so they outlast the cushion.
+pub fn World.start_again(edit self, seed: Int) {
+  var fresh = World { ..World.new(seed), diary: @diary }
+  for crevice in Crevice.all { fresh.moss.set_shelter(crevice, @settings(crevice)) }
+  self = fresh
+}
 
 // ## Time
 
@@ -68,7 +73,8 @@ pub fn World.advance(edit self, seconds: F32) {
 }
 
 fn World.tick(edit self) {
-  for poured in @watering.next() { @water(poured) }
+  for poured in @watering.next() { @water_by_habit(poured) }
+  for crevice in Crevice.all { _ = @moss.run_timers(crevice) }
   if @pointer.tick(@lens) is some(poured) { @water_by_hand(poured) }
   @diary.tick()
   @moss.tick()
@@ -88,9 +94,37 @@ fn World.water(edit self, poured: Pour) {
   @splashes.push(Splash.new(poured))
 }
 
+fn World.water_by_habit(edit self, poured: Pour) {
+  @moss.receive_from_habit(poured)
+  @splashes.push(Splash.new(poured))
+}
+
 // ## The crevices
 
 pub fn World.logbook(self, crevice: Crevice) -> read Logbook { @logbooks[Int(crevice)] }
+
+pub fn World.settings(self, crevice: Crevice) -> Settings { @moss.shelter_of(crevice).settings }
+
+pub fn World.adjust(edit self, crevice: Crevice, settings: Settings) {
+  before = @settings(crevice)
+  if settings == before { return }
+  @moss.set_shelter(crevice, settings)
+  if before.is_on or settings.is_on { @count_afresh(crevice) }
+}
+
+pub fn World.choose_habit(edit self, take chosen: Habit) {
+  @watering = chosen
+  for crevice in Crevice.all {
+    if not @moss.is_sheltered(crevice) { @count_afresh(crevice) }
+  }
+}
+
+// The census is taken at once, since the moss may be paused.
+fn World.count_afresh(edit self, crevice: Crevice) {
+  @moss.count_afresh(crevice)
+  @logbooks[Int(crevice)].note_change(@moss.ticks)
+  @count = @moss.census()
+}
 
 // ## The viewer's hand
 

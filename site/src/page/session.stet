@@ -89,7 +89,7 @@ pub fn start_again() {
 // Returns false if there's no watering of the viewer's to repeat.
 pub fn choose_routine(chosen: Routine) -> Bool {
   if chosen == :mine and @state.take_diary() is some(latest) { @own_habit = latest }
-  @state.watering = habit_of(chosen) else return false
+  @state.choose_habit(habit_of(chosen) else return false)
   @routine = chosen
   true
 }

@@ -6,9 +6,10 @@ import ./census { Census }
 import ./colony { Colony, Founder, eggs_laid_by, held_by_faded }
 import ./earnings { Earnings }
 import ./film { Film }
-import ./land { Land }
+import ./land { Cell, Crevice, Land }
 import ./life
-import ./pour { Pour }
+import ./pour { Kind, Pour }
+import ./shelter { Settings, Shelter }
 
 pub type Cushion {
   pub readonly ground: Land,
@@ -16,8 +17,9 @@ pub type Cushion {
   pub readonly colony: Colony,
   pub readonly earned: Earnings = Earnings.new(),
   pub readonly ticks: Int = 0,
+  shelters: List<Shelter> = List.filled(Crevice.all.size, Shelter.new(Settings {})),
   rng: Rng,
-}
+} where shelters.size == Crevice.all.size
   // However it's watered, the only bears that dry out are those that were too weak to curl.
   claim @colony.heeds(@water)
 
@@ -52,6 +54,40 @@ pub fn Cushion.receive(edit self, poured: Pour) {
 
   poured.wet(edit @water)
 }
+
+pub fn Cushion.count_afresh(edit self, crevice: Crevice) { @earned.clear(crevice) }
+
+// ## Shelters
+
+pub fn Cushion.shelter_of(self, crevice: Crevice) -> Shelter { @shelters[Int(crevice)] }
+
+pub fn Cushion.is_sheltered(self, crevice: Crevice) -> Bool { @shelter_of(crevice).settings.is_on }
+
+// This ends any soak there, and both timers begin a full wait.
+pub fn Cushion.set_shelter(edit self, crevice: Crevice, settings: Settings) {
+  @shelters[Int(crevice)] = Shelter.new(settings)
+}
+
+// A habit's water lands just as the viewer's would, except on sheltered ground.
+pub fn Cushion.receive_from_habit(edit self, poured: Pour) {
+  for cell in poured.cells() {
+    place = @ground[cell]
+    if not (place.is_moss and @is_sheltered(place.crevice)) { poured.wet_cell(cell, edit @water) }
+  }
+}
+
+// Runs a crevice's timers for one tick, and returns the water that they pour.
+pub fn Cushion.run_timers(edit self, crevice: Crevice) -> Kind? {
+  kind = try @shelters[Int(crevice)].tick()
+  depth = kind.full_depth()
+  for cell in 0..land.cell_count {
+    if @ground[cell].belongs_to(crevice) { @water.fill(cell, depth) }
+  }
+
+  kind
+}
+
+// ## Time
 
 pub fn Cushion.tick(edit self) {
   // No sleeper is ever lost, moved or charged, except that it wakes at the end of its delay.

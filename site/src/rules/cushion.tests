@@ -1,5 +1,6 @@
 import shading { Vec2, vec2 }
 import ./crowd
+import ./shelter { SoakWait, SpritzWait }
 
 fn Cushion.run(edit self, ticks: Int) {
   for _ in 0..ticks { @tick() }
@@ -114,4 +115,42 @@ test "a cushion that never dries stays within its limit, and doesn't die out" {
   }
 
   expect 3000 < cushion.census().whole.living() <= 6000 and cushion.census().dried_out < 100
+}
+
+// This goes by the map's own formulas, and not by the survey.
+fn is_ground_of(crevice: Crevice, cell: Cell) -> Bool {
+  at = land.center_of(cell)
+  land.outwardness(at) < 1 and land.nearest_crevice(at) == crevice
+}
+
+test "a habit's water misses sheltered ground, and lands as ever everywhere else" {
+  (crevice, kind) = (each(Crevice.all), each(Kind.all))
+  var open = Cushion.new(1, [])
+  var sheltered = copy open
+  sheltered.set_shelter(crevice, Settings { is_on: true })
+  for k in 0..60 {
+    poured = Pour { kind, at: crevice.middle + shading.direction(F32(k) * 2.4) * F32(k) }
+    open.receive(poured)
+    sheltered.receive_from_habit(poured)
+  }
+
+  expect 0 < sheltered.water.depths.sum() < open.water.depths.sum()
+  for cell, depth in sheltered.water.depths {
+    expect depth == (if is_ground_of(crevice, cell) { 0 } else { open.water.depths[cell] })
+  }
+}
+
+test "a timer tops up all of its own ground, leaves a pool as it is, and wets nothing else" {
+  crevice = each(Crevice.all)
+  (spritz_every, depth) = each((some(SpritzWait(20)), 680), (none, 1110))
+  soak_every: SoakWait? = if spritz_every is none { 20 } else { none }
+  var moss = Cushion.new(1, [])
+  moss.set_shelter(crevice, Settings { is_on: true, spritz_every, soak_every })
+  moss.receive(Pour { kind: :drop, at: crevice.middle })
+  pool = copy moss.water.depths
+  for _ in 0..200 { _ = moss.run_timers(crevice) }
+  for cell, before in pool {
+    expect moss.water.depths[cell]
+      == (if is_ground_of(crevice, cell) { max(before, depth) } else { before })
+  }
 }

@@ -41,3 +41,7 @@ pub fn Earnings.count(edit self, bears: [Bear], ground: Land) {
     if bear.life.stage == :dried { line.dried_out += 1 }
   }
 }
+
+pub fn Earnings.clear(edit self, crevice: Crevice) {
+  for temper in Temper.all { @lines[line_for(crevice, temper)] = Line {} }
+}

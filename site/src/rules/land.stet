@@ -105,6 +105,9 @@ pub type Drying = Int where 1 <= it <= fastest_drying
 // and `fertility` is the chance that algae grow there in a wet tick.
 pub data Ground { is_moss: Bool, level: i16, drying: Drying, fertility: F64, crevice: Crevice }
 
+// A crevice's ground is the moss that's nearest to it.
+pub fn Ground.belongs_to(self, crevice: Crevice) -> Bool { @is_moss and @crevice == crevice }
+
 pub type Land = List<Ground> where it.size == cell_count
 
 pub fn survey() -> Land {

@@ -2,7 +2,12 @@
 import ./life { Moisture }
 
 // `last_spell` is the length of the last wet spell at the crevice's middle that has finished.
-pub type Logbook { wet_for: Int = 0, pub readonly last_spell: Int? = none }
+// `changes` has the times at which its watering changed, in order.
+pub type Logbook {
+  wet_for: Int = 0,
+  pub readonly last_spell: Int? = none,
+  pub readonly changes: List<Int> = [],
+}
 
 pub fn Logbook.new() -> Logbook { Logbook {} }
 
@@ -13,6 +18,12 @@ pub fn Logbook.tick(edit self, at_middle: Moisture) {
     @last_spell = replace(edit @wet_for, 0)
   }
 }
+
+pub fn Logbook.note_change(edit self, now: Int) {
+  if @changes.last() != now { @changes.push(now) }
+}
+
+pub fn Logbook.counted_since(self) -> Int { @changes.last() else 0 }
 
 test "a spell is noted once it has finished, and a thin film ends it" {
   var log = Logbook.new(), noted = List<Int?>()
