@@ -77,14 +77,22 @@ aside h2 { margin: 0 0 0.5rem; font-size: 1.05rem; font-weight: 500; }
 
 h2 + .scale { margin: -0.4rem 0 0.3rem; }
 
-.crevice { display: grid; grid-template-columns: 6rem 1fr 2.8rem; align-items: center; gap: 0.4rem; width: 100%; padding: 0.12rem 0; text-align: start; }
+.crevice { display: grid; grid-template-columns: 5.6rem 0.9rem 1fr 2.6rem; align-items: center; gap: 0.25rem; width: 100%; padding: 0.12rem 0; text-align: start; }
 .crevice:hover span, .crevice[aria-expanded="true"] span { color: #b5d977; }
-.crevice svg { width: 100%; height: 1.35rem; opacity: 0.88; background: #ffffff0a; shape-rendering: crispEdges; }
+.crevice > span { white-space: nowrap; }
+.sheltered svg { display: block; width: 0.9rem; height: 0.9rem; color: #7fe9ff; }
+.history line { stroke: white; stroke-width: 2px; vector-effect: non-scaling-stroke; }
+.history { grid-column: 3; overflow: visible; width: 100%; height: 1.35rem; opacity: 0.88; background: #ffffff0a; shape-rendering: crispEdges; }
 .crevice b { font-weight: 400; font-variant-numeric: tabular-nums; text-align: end; }
 
 #sheet { padding: 0.4rem 0.75rem 0.7rem; margin-inline: -0.75rem; border: 1px solid var(--rule); border-radius: 14px; background: #ffffff08; scroll-margin-bottom: 3.5rem; font-variant-numeric: tabular-nums; }
 #sheet header { display: flex; align-items: center; justify-content: space-between; }
 #sheet h2 { margin: 0; font-size: 1.2rem; outline: none; }
+#sheet h3 { margin: 0.6rem 0 0.1rem; padding-top: 0.5rem; border-top: 1px solid var(--rule); font-size: 0.95rem; font-weight: 500; }
+#sheet [role="timer"] { color: #b5d977; }
+.timers { display: grid; grid-template-columns: repeat(3, minmax(0, 1fr)); gap: 0.4rem; margin-top: 0.4rem; }
+.timers label { gap: 0.1rem; font-size: 0.8rem; }
+.timers select { width: 100%; height: 1.9rem; min-height: 0; padding-block: 0; }
 #sheet p { font-size: 0.8rem; }
 .lines, .lines :is(table, thead, tr, th, td) { background: none; }
 .lines :is(th, td) { height: auto; padding: 0.15rem 0 0.15rem 0.3rem; border: 0; font-size: 0.8rem; }
@@ -102,6 +110,7 @@ aside footer { display: flex; align-items: center; justify-content: space-betwee
   .hint { position: static; max-width: none; padding: 0 1.25rem; background: var(--paper); }
   .portrait { position: static; width: auto; margin: 0.75rem 1.25rem 0; }
   aside { border: 0; }
+  .crevice { grid-template-columns: 6.2rem 0.9rem 1fr 2.6rem; }
 
   /* While a sheet is open, the moss stays at the top, and the rest scrolls under it. */
   :root:has(#sheet) { scroll-padding-top: var(--pinned); --moss: min(104vw, 42dvh); --pinned: var(--moss); }

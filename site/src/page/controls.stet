@@ -24,7 +24,8 @@ var shows_help = false
 live is_following = session.state.followed is not none
 
 pub fn hear(event: KeyEvent) {
-  chosen = @listener.press(event, commands) else return
+  // The page's only fields are the timers' lists of numbers, which have no need of these keys.
+  chosen = @listener.press(KeyEvent { ..event, in_text_field: false }, commands) else return
 
   // A held key goes on pouring, but mustn't flip a switch back and forth.
   if not event.repeat or chosen == :use_tool { perform(chosen) }

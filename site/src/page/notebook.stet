@@ -1,4 +1,5 @@
 // What the watering has done to the colony: its numbers, its delays and each crevice's history.
+import icons { Icon }
 import ../rules/census { Tally }
 import ../rules/earnings { longest_middling, longest_quick }
 import ../rules/land { Crevice }
@@ -8,6 +9,7 @@ import ./sheet { Sheet }
 
 live count = session.state.count
 live history = session.state.history.counts
+live ticks_per_column = session.state.history.interval
 
 pub view Numbers() {
   <section>
@@ -61,6 +63,9 @@ pub view Crevices() {
         on.click={sheet.open(crevice)}
       >
         <span>{crevice.label}</span>
+        if session.state.moss.is_sheltered(crevice) {
+          <i class="sheltered" role="img" aria-label="Sheltered"><Icon name={icons.umbrella}/></i>
+        }
         <History crevice={crevice}/>
         <b>
           if @count.of(crevice).mean_delay() is some(delay) {
@@ -75,11 +80,13 @@ pub view Crevices() {
   if session.open_sheet is some(crevice) { <Sheet key={crevice} crevice={crevice}/> }
 }
 
-// Each column is one census: its quick risers, over the middling, over its patient sleepers.
+// Each column is one census: its quick risers, over the middling, over its patient sleepers. Each
+// line marks a change in its watering.
 view History(crevice: Crevice) {
+  live changes = session.state.logbook(crevice).changes
   width = 100.0 / F64(max(@history.size, 12))
 
-  <svg viewBox="0 0 100 20" preserveAspectRatio="none" aria-hidden="true">
+  <svg class="history" viewBox="0 0 100 20" preserveAspectRatio="none" aria-hidden="true">
     for at, past in @history key at {
       tally = past.of(crevice)
       if tally.living() == 0 { continue }
@@ -97,6 +104,10 @@ view History(crevice: Crevice) {
         share={tally.share_waiting_over(longest_middling)}
         delay={typical_delay(:patient)}
       />
+    }
+    for tick in @changes {
+      x = F64(tick) / F64(@ticks_per_column) * width
+      <line x1={x} x2={x} y1="-2" y2="22"/>
     }
   </svg>
 }

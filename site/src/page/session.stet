@@ -4,6 +4,7 @@ import ../hand { Tool }
 import ../rules/colony { Founder }
 import ../rules/habit { Habit }
 import ../rules/land { Crevice }
+import ../rules/shelter { Settings }
 import ../world { World }
 
 pub table Pace | times: F32 {
@@ -80,7 +81,9 @@ pub fn visit(crevice: Crevice) {
 
 pub fn close_sheet() { @open_sheet = none }
 
-// A fresh cushion, under the same habit.
+pub fn adjust(crevice: Crevice, settings: Settings) { @state.adjust(crevice, settings) }
+
+// A fresh cushion, under the same habit and shelters.
 pub fn start_again() {
   @state.start_again(Random.below(1_000_000))
   @state.watering = habit_of(@routine) else habit.drought()

@@ -7,6 +7,7 @@ import ../rules/land { Crevice }
 import ./figures
 import ./inks
 import ./session
+import ./timers { Timers }
 
 pub fn open(crevice: Crevice) {
   session.visit(crevice)
@@ -21,6 +22,7 @@ fn close(crevice: Crevice) {
 
 pub view Sheet(crevice: Crevice) {
   live last_spell = session.state.logbook(crevice).last_spell
+  live since = session.state.logbook(crevice).counted_since()
 
   <section id="sheet" aria-labelledby="sheet-title" on.keydown.escape={close(crevice)}>
     <header>
@@ -29,6 +31,8 @@ pub view Sheet(crevice: Crevice) {
         <Icon name={icons.x}/>
       </button>
     </header>
+    <Timers crevice={crevice}/>
+    <h3>"What waking has earned since {figures.clock(@since)}"</h3>
     <Lines crevice={crevice}/>
     <p class="spell">
       if @last_spell is some(ticks) {

@@ -96,8 +96,10 @@ const longest_history = 60
 
 // Censuses at even times since the start. When there are too many, every other one is dropped, and
 // they're taken half as often.
-pub type History { pub readonly counts: List<Census> = [], interval: Int = 5 * ticks_per_second }
-  where interval >= 1
+pub type History {
+  pub readonly counts: List<Census> = [],
+  pub readonly interval: Int = 5 * ticks_per_second,
+} where interval >= 1
 
 pub fn History.new() -> History { History {} }
 

@@ -3,9 +3,15 @@ import ./life { ticks_per_second }
 import ./pour { Kind }
 
 // These are all in seconds.
-pub type SpritzWait = Int where 5 <= it <= 60
-pub type SoakWait = Int where 20 <= it <= 180
-pub type SoakLength = Int where 1 <= it <= 20
+pub const shortest_spritz_wait = 5
+pub const longest_spritz_wait = 60
+pub const shortest_soak_wait = 20
+pub const longest_soak_wait = 180
+pub const longest_soak = 20
+
+pub type SpritzWait = Int where shortest_spritz_wait <= it <= longest_spritz_wait
+pub type SoakWait = Int where shortest_soak_wait <= it <= longest_soak_wait
+pub type SoakLength = Int where 1 <= it <= longest_soak
 
 // A timer is off if it has no wait.
 pub data Settings {
