@@ -105,6 +105,10 @@ pub fn World.logbook(self, crevice: Crevice) -> read Logbook { @logbooks[Int(cre
 
 pub fn World.settings(self, crevice: Crevice) -> Settings { @moss.shelter_of(crevice).settings }
 
+pub fn World.sheltered(self) -> List<Crevice> {
+  Crevice.all.filter(crevice => @moss.is_sheltered(crevice))
+}
+
 pub fn World.adjust(edit self, crevice: Crevice, settings: Settings) {
   before = @settings(crevice)
   if settings == before { return }

@@ -1,6 +1,6 @@
 // Puts the final picture together from two views of the cushion: a wide one, and the magnifier's.
 import graphics as g
-import shading { Rgb, Vec2, black, exp, vec2 }
+import shading { Rgb, Vec2, exp, vec2 }
 import ../magnifier { Magnifier }
 import ./damp { Field }
 import ./glass
@@ -22,13 +22,11 @@ fn Photo.bare(self, place: Vec2) -> Rgb {
   @texture.sample((place - @view.camera.top_left) / @view.camera.size).rgb()
 }
 
-pub fn show(take frame: g.Frame, wide: Photo, close: Photo, lens: Magnifier, field: Field) {
-  frame.render_to_screen(black, (edit pass) => {
-    pass.camera = wide.view.camera
-    pass.fill(pixel => {
-      vignette = 1.1 - (pixel.uv - vec2(0.45, 0.42)).length_squared() * 1.1
-      develop(compose(pixel.position_2d(), wide, close, lens, field) * vignette)
-    })
+pub fn show(edit pass: g.RenderPass, wide: Photo, close: Photo, lens: Magnifier, field: Field) {
+  pass.camera = wide.view.camera
+  pass.fill(pixel => {
+    vignette = 1.1 - (pixel.uv - vec2(0.45, 0.42)).length_squared() * 1.1
+    develop(compose(pixel.position_2d(), wide, close, lens, field) * vignette)
   })
 }
 

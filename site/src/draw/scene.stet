@@ -2,12 +2,14 @@
 import browser
 import gpu
 import graphics as g
-import shading { transparent }
+import shading { black, transparent }
+import ../rules/land { Crevice }
 import ../world { World }
 import ./beads { Bead }
 import ./bears
 import ./damp { Field }
 import ./moss { Leaf }
+import ./outline { Stroke }
 import ./photo { Photo }
 import ./pose { Pose }
 import ./shot { Shot }
@@ -16,10 +18,19 @@ import ./stalks { Stalk }
 import ./stone
 
 // What stays on the GPU from frame to frame.
-pub type Scene { leaves: gpu.Buffer<Leaf>, stalks: gpu.Buffer<Stalk> }
+pub type Scene {
+  leaves: gpu.Buffer<Leaf>,
+  stalks: gpu.Buffer<Stalk>,
+  outlines: List<gpu.Buffer<Stroke>>,
+}
 
 pub fn Scene.new() -> Scene {
-  Scene { leaves: gpu.Buffer.of(moss.leaves()), stalks: gpu.Buffer.of(stalks.all()) }
+  ground = land.survey()
+  Scene {
+    leaves: gpu.Buffer.of(moss.leaves()),
+    stalks: gpu.Buffer.of(stalks.all()),
+    outlines: Crevice.all.map(crevice => gpu.Buffer.of(outline.around(crevice, ground))),
+  }
 }
 
 // What's sent to the GPU for one frame.
@@ -28,15 +39,19 @@ data Cast {
   bears: gpu.Buffer<Pose>,
   beads: gpu.Buffer<Bead>,
   splashes: gpu.Buffer<Splash>,
+  sheltered: List<Crevice>,
+  open_sheet: Crevice?,
 }
 
-pub fn Scene.draw(self, state: World, canvas: HTMLCanvasElement) {
+pub fn Scene.draw(self, state: World, open_sheet: Crevice?, canvas: HTMLCanvasElement) {
   var frame = g.Frame.new(canvas)
   cast = Cast {
     field: state.dampness.render(edit frame),
     bears: gpu.Buffer.of(state.poses()),
     beads: gpu.Buffer.of(beads.all_of(state.moss.colony.food)),
     splashes: gpu.Buffer.of(state.splashes),
+    sheltered: state.sheltered(),
+    open_sheet,
   }
 
   camera = world.camera_for(F32(frame.width) / F32(frame.height))
@@ -51,7 +66,12 @@ pub fn Scene.draw(self, state: World, canvas: HTMLCanvasElement) {
     pixel: pixel_size / (lens.power * 1.2),
   })
 
-  photo.show(frame, wide, close, lens, cast.field)
+  frame.render_to_screen(black, (edit pass) => {
+    photo.show(edit pass, wide, close, lens, cast.field)
+    if open_sheet is some(crevice) {
+      outline.draw_hidden(edit pass, @outlines[Int(crevice)], lens, wide.view)
+    }
+  })
 }
 
 fn Scene.photograph(self, edit frame: g.Frame, cast: Cast, view: Shot) -> Photo {
@@ -90,4 +110,11 @@ fn Scene.draw_cushion(self, edit pass: g.RenderPass, view: Shot, cast: Cast) {
     one => one.quad(),
     (pixel, one) => one.color_at(pixel.position_2d(), view),
   )
+  for crevice in cast.sheltered {
+    outline.draw(edit pass, @outlines[Int(crevice)], outline.sheltered_color, view)
+  }
+
+  if cast.open_sheet is some(crevice) and not cast.sheltered.has(crevice) {
+    outline.draw(edit pass, @outlines[Int(crevice)], outline.open_color, view)
+  }
 }
