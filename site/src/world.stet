@@ -74,7 +74,7 @@ pub fn World.advance(edit self, seconds: F32) {
 
 fn World.tick(edit self) {
   for poured in @watering.next() { @water_by_habit(poured) }
-  for crevice in Crevice.all { _ = @moss.run_timers(crevice) }
+  for crevice in Crevice.all { @water_by_timers(crevice) }
   if @pointer.tick(@lens) is some(poured) { @water_by_hand(poured) }
   @diary.tick()
   @moss.tick()
@@ -96,7 +96,16 @@ fn World.water(edit self, poured: Pour) {
 
 fn World.water_by_habit(edit self, poured: Pour) {
   @moss.receive_from_habit(poured)
-  @splashes.push(Splash.new(poured))
+  @splashes.push(Splash.new(poured, kept_off: @sheltered()))
+}
+
+fn World.water_by_timers(edit self, crevice: Crevice) {
+  kind = @moss.run_timers(crevice) else return
+
+  // A timer begins on one of its whole seconds, and a soak shows a fresh cloud on each.
+  if @moss.shelter_of(crevice).ticks % ticks_per_second == 0 {
+    @splashes.append(splash.over_ground(kind, crevice, @moss.ground))
+  }
 }
 
 // ## The crevices

@@ -22,6 +22,7 @@ pub type Scene {
   leaves: gpu.Buffer<Leaf>,
   stalks: gpu.Buffer<Stalk>,
   outlines: List<gpu.Buffer<Stroke>>,
+  places: gpu.Buffer<u32>,
 }
 
 pub fn Scene.new() -> Scene {
@@ -30,6 +31,7 @@ pub fn Scene.new() -> Scene {
     leaves: gpu.Buffer.of(moss.leaves()),
     stalks: gpu.Buffer.of(stalks.all()),
     outlines: Crevice.all.map(crevice => gpu.Buffer.of(outline.around(crevice, ground))),
+    places: gpu.Buffer.of(splash.map_of(ground)),
   }
 }
 
@@ -108,7 +110,7 @@ fn Scene.draw_cushion(self, edit pass: g.RenderPass, view: Shot, cast: Cast) {
     cast.splashes,
     :alpha,
     one => one.quad(),
-    (pixel, one) => one.color_at(pixel.position_2d(), view),
+    (pixel, one) => one.color_at(pixel.position_2d(), @places.items(), view),
   )
   for crevice in cast.sheltered {
     outline.draw(edit pass, @outlines[Int(crevice)], outline.sheltered_color, view)

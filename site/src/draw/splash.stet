@@ -3,22 +3,50 @@ import math { tau }
 import shading {
   Quad, Rgba, Vec2, direction, floor, noise, random, rgb, saturate, smoothstep, vec2,
 }
+import ../rules/land { Crevice, Land }
 import ../rules/pour { Kind, Pour }
 import ./shot { Shot }
 
 const seconds_shown: F32 = 1.5
 const spray = rgb(0.72, 0.9, 1)
 
-// `age` runs from 0 to 1.
-pub data Splash { at: Vec2, radius: F32, is_drop: Bool, strength: F32, age: F32 = 0 }
+// A set of places has a bit for each crevice's ground and one for the stone.
+const stone: u32 = 64
+const everywhere: u32 = 127
 
-pub fn Splash.new(poured: Pour) -> Splash {
+fn ground_of(crevice: Crevice) -> u32 { u32(1) << Int(crevice) }
+
+// The place that each cell belongs to.
+pub fn map_of(ground: Land) -> List<u32> {
+  ground.map(cell => if cell.is_moss { ground_of(cell.crevice) } else { stone })
+}
+
+// `age` runs from 0 to 1. It's only seen over the places that it `falls_on`.
+pub data Splash { at: Vec2, radius: F32, is_drop: Bool, strength: F32, falls_on: u32, age: F32 = 0 }
+
+pub fn Splash.new(poured: Pour, kept_off: [Crevice] = []) -> Splash {
+  var falls_on = everywhere
+  for crevice in kept_off { falls_on &= ~ground_of(crevice) }
   Splash {
     at: poured.at,
     radius: poured.kind.radius,
     is_drop: poured.kind.is_drop,
     strength: poured.kind.depth / Kind.mist.depth,
+    falls_on,
   }
+}
+
+// A timer's water, as puffs that are close enough together to cover all of its ground.
+pub fn over_ground(kind: Kind, crevice: Crevice, ground: Land) -> List<Splash> {
+  var puffs = List<Splash>()
+  for cell in 0..land.cell_count {
+    at = land.center_of(cell)
+    if ground[cell].belongs_to(crevice) and puffs.all(puff => (puff.at - at).length() > 20) {
+      puffs.push(Splash { ..Splash.new(Pour { kind, at }), falls_on: ground_of(crevice) })
+    }
+  }
+
+  puffs
 }
 
 pub fn age_all(edit splashes: List<Splash>, seconds: F32) {
@@ -28,7 +56,8 @@ pub fn age_all(edit splashes: List<Splash>, seconds: F32) {
 
 pub fn Splash.quad(self) -> Quad { Quad.square(@at, @radius * 1.25) }
 
-pub fn Splash.color_at(self, place: Vec2, view: Shot) -> Rgba {
+pub fn Splash.color_at(self, place: Vec2, map: [u32], view: Shot) -> Rgba? {
+  if map[land.cell_at(place)] & @falls_on == 0 { return none }
   spray.with_alpha(
     if @is_drop { @rings(place) + @droplets(place, view) } else { @cloud(place, view) }
   )
