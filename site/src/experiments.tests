@@ -142,6 +142,15 @@ test "two shelters make the usual winners change places, and outlast New cushion
   }
 }
 
+test "Help's experiment gives Sunny Nick to the quick risers, and its sheet shows why" {
+  set_time_limit(2m)
+  var state = experiment(habit.changeable(), :nick, as_it_starts)
+  state.advance(300)
+  [quick, middling, patient] = lines(state, :nick) else panic("there are three")
+  expect mean(quick) > 0.0 > mean(middling) > mean(patient)
+  expect (state.count.of(:nick).mean_delay() else panic("it's empty")) < 3.5
+}
+
 test "a change ends a soak but leaves its water, and the wakings under way go in the new counts" {
   long_soaks = Settings { is_on: true, soak_every: 60, soak_length: 20 }
   var state = experiment(habit.drought(), :nick, long_soaks)

@@ -97,9 +97,21 @@ view Help() {
       "So the way that you water decides who inherits each crevice. "
       "Each bear counts with its nearest crevice, so the notebook's six rows cover the whole colony."
     </p>
+    <p>
+      "Choose a crevice's row to open its sheet, which outlines its ground and says what waking earns there. "
+      "A waking's gain is the algae eaten, less what was paid to wake and curl. "
+      "Shelter keeps the habit's water off that ground, and waters it by two timers: a light Spritz and a longer Soak. "
+      "The counts start afresh, with a mark on the chart, whenever a crevice's watering changes."
+    </p>
+    <p>
+      "Try this. Under Changeable, patient sleepers inherit Sunny Nick. "
+      "Shelter it, leave its timers as they start, and choose New cushion and Hurry. "
+      "Watch which line of its sheet gains, and who has the crevice at 5:00."
+    </p>
     <shortcuts.Sheet commands={commands}/>
     <p class="muted">
-      "While the moss has the focus, the arrows move the magnifier, and + and - zoom."
+      "While the moss has the focus, the arrows move the magnifier, and + and - zoom. "
+      "Escape closes a sheet that has the focus."
     </p>
     <button class="primary" on.click={@shows_help = false}>"Close"</button>
   </dialog.Dialog>

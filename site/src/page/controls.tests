@@ -44,6 +44,18 @@ test "the dropper's hint and Help tell a drop from a pool, and Help says how bea
   }
 }
 
+test "Help explains the sheet, and suggests an experiment" {
+  tab = open_tab("/")
+  tab.click("Help")
+  for words in [
+    "Choose a crevice's row to open its sheet",
+    "Shelter keeps the habit's water off that ground",
+    "Try this. Under Changeable, patient sleepers inherit Sunny Nick.",
+  ] {
+    expect tab.has_text(css("dialog"), words)
+  }
+}
+
 test "Help opens at its top, even in a window that's too short for it" {
   set_time_limit(12m)
   tab = open_tab("/")
