@@ -45,9 +45,18 @@ pub spec fn Bear.is_where(self, was: Bear) -> Bool {
   identical(@body.at, was.body.at) and @body.cell == was.body.cell
 }
 
+// It has lived through one tick where it lies, and if that woke it, it knows where.
+pub spec fn Bear.has_reacted(self, was: Bear, moisture: Moisture) -> Bool {
+  ticked = life.after_tick(was.life, moisture)
+  wakes = was.life.stage == :dormant and ticked.stage == :waking
+  body = if wakes { Body { ..was.body, woke_in: was.body.cell } } else { was.body }
+  identical(self, Bear { ..was, life: ticked, body })
+}
+
 // Only a bear that's active and wet can move or eat, and it has one mouthful at most.
 pub spec fn Bear.has_foraged(self, was: Bear, moisture: Moisture) -> Bool {
   (@id, @generation, @eggs_laid) == (was.id, was.generation, was.eggs_laid)
+    and @body.woke_in == was.body.woke_in
     and if was.life.stage == :active and moisture == :wet {
       @life == was.life or @life == life.after_meal(was.life)
     } else {
@@ -59,7 +68,9 @@ pub spec fn Bear.has_foraged(self, was: Bear, moisture: Moisture) -> Bool {
 // active and wet, it may move, eat a mouthful and lay an egg.
 pub spec fn Bear.is_a_tick_after(self, was: Bear, moisture: Moisture) -> Bool {
   ticked = life.after_tick(was.life, moisture)
+  wakes = was.life.stage == :dormant and ticked.stage == :waking
   (@id, @generation) == (was.id, was.generation)
+    and @body.woke_in == (if wakes { was.body.cell } else { was.body.woke_in })
     and if ticked.stage == :active and moisture == :wet {
       @has_kept_or_laid(ticked, was.eggs_laid)
         or @has_kept_or_laid(life.after_meal(ticked), was.eggs_laid)
@@ -139,6 +150,30 @@ fn Body.feel(self, turn: F32, others: Crowd) -> Int {
 
 // What a bear has, together with what it has given to its eggs.
 spec fn Bear.means(self) -> Int { @life.energy + @eggs_laid * life.endowment }
+
+// One bear from its last tick asleep, through some or all of one waking, in any weather.
+spec fn is_one_waking(story: [Bear], weather: [Moisture]) -> Bool {
+  story.size == weather.size >= 2
+    and (story[0].life.stage, story[1].life.stage) == (:dormant, :waking)
+    and every at in 1..story.size { story[at].is_a_tick_after(story[at - 1], weather[at]) }
+    and every at in 1..story.size - 1 { story[at].life.is_out() }
+}
+
+// However a waking goes, its gain is the bear's change in energy, plus 10 for each egg. And however
+// far the bear crawls, the waking belongs to the cell where it slept.
+pub proof fn a_waking_accounts_for_every_unit(story: [Bear], weather: [Moisture]) {
+  require is_one_waking(story, weather)
+
+  spec (before, now) = (story[0], story[story.size - 1])
+  claim now.life.waking.gain()
+    == now.life.energy - before.life.energy + 10 * (now.eggs_laid - before.eggs_laid)
+  claim now.life.waking.paid == (if now.life.stage == :curling { 5 } else { 3 })
+  claim now.body.woke_in == before.body.cell
+
+  if story.size > 2 {
+    a_waking_accounts_for_every_unit(story[..story.size - 1], weather[..story.size - 1])
+  }
+}
 
 // One bear from tick to tick, through a wet spell that finds it asleep.
 spec fn is_wet_spell(story: [Bear]) -> Bool {

@@ -117,12 +117,7 @@ fn free_place(others: Crowd, edit rng: Rng) -> Vec2 {
 // Every bear lives through one tick in the water that's around it.
 pub fn Colony.react(edit self, water: Film) {
   claim @bears.size == old @bears.size
-  claim every at, was in old @bears {
-    identical(@bears[at], Bear {
-      ..was,
-      life: life.after_tick(was.life, water.moisture(was.body.cell)),
-    })
-  }
+  claim every at, was in old @bears { @bears[at].has_reacted(was, water.moisture(was.body.cell)) }
 
   // What the bears pay is booked as spent, and as nothing else.
   claim identical(@food, old @food)

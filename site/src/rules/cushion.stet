@@ -55,7 +55,12 @@ pub fn Cushion.receive(edit self, poured: Pour) {
   poured.wet(edit @water)
 }
 
-pub fn Cushion.count_afresh(edit self, crevice: Crevice) { @earned.clear(crevice) }
+pub fn Cushion.count_afresh(edit self, crevice: Crevice) {
+  claim @earned.has_cleared(old @earned, crevice)
+  claim identical(self, Cushion { ..old self, earned: @earned })
+
+  @earned.clear(crevice)
+}
 
 // ## Shelters
 
@@ -65,11 +70,29 @@ pub fn Cushion.is_sheltered(self, crevice: Crevice) -> Bool { @shelter_of(crevic
 
 // This ends any soak there, and both timers begin a full wait.
 pub fn Cushion.set_shelter(edit self, crevice: Crevice, settings: Settings) {
+  claim @shelter_of(crevice).settings == settings and @shelter_of(crevice).ticks == 0
+
+  // It neither pours nor removes water, and no other crevice's timers notice.
+  claim identical(self, Cushion { ..old self, shelters: @shelters })
+  claim every other: Crevice {
+    other == crevice or @shelter_of(other) == old @shelter_of(other)
+  }
+
   @shelters[Int(crevice)] = Shelter.new(settings)
 }
 
 // A habit's water lands just as the viewer's would, except on sheltered ground.
 pub fn Cushion.receive_from_habit(edit self, poured: Pour) {
+  claim every crevice: Crevice {
+    every cell in 0..land.cell_count {
+      if @is_sheltered(crevice) and @ground[cell].belongs_to(crevice) {
+        @water.depths[cell] == (old @water.depths)[cell]
+      }
+    }
+  }
+
+  claim identical(self, Cushion { ..old self, water: @water })
+
   for cell in poured.cells() {
     place = @ground[cell]
     if not (place.is_moss and @is_sheltered(place.crevice)) { poured.wet_cell(cell, edit @water) }
@@ -78,6 +101,25 @@ pub fn Cushion.receive_from_habit(edit self, poured: Pour) {
 
 // Runs a crevice's timers for one tick, and returns the water that they pour.
 pub fn Cushion.run_timers(edit self, crevice: Crevice) -> Kind? {
+  // They top up all of their own ground and nothing else, and only while it's sheltered.
+  claim every cell in 0..land.cell_count {
+    before = (old @water.depths)[cell]
+    if result is some(kind) and @ground[cell].belongs_to(crevice) {
+      @water.depths[cell] == max(before, kind.full_depth())
+    } else {
+      @water.depths[cell] == before
+    }
+  }
+
+  claim result == @shelter_of(crevice).due()
+  claim if not old @is_sheltered(crevice) { result is none and identical(self, old self) }
+  claim identical(self, Cushion { ..old self, water: @water, shelters: @shelters })
+  claim every other: Crevice {
+    (now, was) = (@shelter_of(other), old @shelter_of(other))
+    now.settings == was.settings
+      and now.ticks == was.ticks + (if other == crevice and was.settings.is_on { 1 } else { 0 })
+  }
+
   kind = try @shelters[Int(crevice)].tick()
   depth = kind.full_depth()
   for cell in 0..land.cell_count {
@@ -117,6 +159,13 @@ pub fn Cushion.tick(edit self) {
   claim @colony.bears.size - kept.size == @colony.next_id - old @colony.next_id
   claim every egg in @colony.bears[kept.size..] { egg.id >= old @colony.next_id }
 
+  // Each waking that ends is counted once, on the line for its bear and the place where it woke.
+  claim @earned.has_counted(old @earned, @colony.bears, @ground)
+  claim every at, now in @colony.bears {
+    now.life.has_just_ended_waking()
+      == (at < kept.size and kept[at].life.is_out() and not now.life.is_out())
+  }
+
   // Only wet cells grow algae.
   claim every cell in 0..land.cell_count {
     @colony.food.beads[cell] <= (old @colony.food.beads)[cell] + algae.most_growth(cell, @water)
@@ -135,6 +184,7 @@ pub fn Cushion.tick(edit self) {
   claim @water.depths.sum() < old @water.depths.sum() or @water.depths.sum() == 0
 
   claim @ticks == old @ticks + 1 and identical(@ground, old @ground)
+  claim identical(@shelters, old @shelters)
 
   @colony.sweep()
   @water.tick(@ground)

@@ -34,7 +34,7 @@ pub type Moisture = dry | thin | wet
 pub type Stage = dormant | waking | active | curling | dried | spent
 
 // A waking lasts until the bear begins to curl or dies. An egg is no part of it.
-pub data Waking { eaten: Int = 0, paid: Int = 0 }
+pub data Waking { eaten: Size = 0, paid: Size = 0 }
 
 pub fn Waking.gain(self) -> Int { @eaten - @paid }
 
@@ -56,6 +56,10 @@ pub type Life {
   claim if @stage is :dormant | :curling { @energy >= waking_cost }
   claim if @stage is :dormant { @ticks < @delay }
   claim @has_hatched or @stage == :dormant
+  claim if @stage is :waking | :active { @waking.paid == waking_cost }
+
+  // Each mouthful takes some of its life to chew, so there's a limit to what a waking can eat.
+  claim @waking.eaten + (if @stage is :active { min(@ticks, 1) } else { 0 }) <= @age
 
 pub fn Life.new(delay: Delay, energy: Energy, age: Age = 0) -> Life {
   require energy >= waking_cost
@@ -102,6 +106,11 @@ pub fn Life.tick(edit self, moisture: Moisture) {
 
   // Waking and curling are paid for, and nothing else is, so dormancy is free.
   claim was.energy - @energy == (if wakes { waking_cost } else if curls { curling_cost } else { 0 })
+
+  // Each waking has an account of its own, and is seen to end on just one tick.
+  claim @waking.eaten == (if wakes { 0 } else { was.waking.eaten })
+  claim @waking.paid == (if wakes { 0 } else { was.waking.paid }) + was.energy - @energy
+  claim @has_just_ended_waking() == (was.is_out() and not @is_out())
 
   // Curling has to begin while there's still a film, and a bear that misses it dies.
   claim curls == (was.stage != :curling and @stage == :curling)
@@ -167,14 +176,18 @@ fn Life.stay_out(edit self, moisture: Moisture) {
 
   if @stage == :waking {
     if @ticks < waking_time - 1 { @ticks += 1 } else { @begin(:active, 0) }
-  } else {
+  } else if @age < lifespan - 1 {
+    @age += 1
     if @ticks < chewing_time { @ticks += 1 }
-    if @age < lifespan - 1 { @age += 1 } else { @begin(:spent, 0) }
+  } else {
+    @begin(:spent, 0)
   }
 }
 
 fn Life.begin(edit self, stage: Stage, cost: Energy) {
   proved require @energy >= cost + (if stage is :dormant | :curling { waking_cost } else { 0 })
+  proved require if stage == :waking { cost == waking_cost }
+  proved require if stage == :active { cost == 0 and @is_out() }
 
   ticks_stretched = if @stage == :waking { @ticks + 1 } else { waking_time }
   so_far = if stage == :waking { Waking {} } else { @waking }

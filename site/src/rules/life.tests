@@ -2,7 +2,9 @@ fn Life.spend(edit self, moisture: Moisture, ticks: Int) {
   for _ in 0..ticks { @tick(moisture) }
 }
 
-fn active_bear(energy: Energy) -> Life { Life { delay: 20, energy, stage: :active } }
+fn active_bear(energy: Energy) -> Life {
+  Life { delay: 20, energy, stage: :active, waking: Waking { paid: 3 } }
+}
 
 test "a sleeper wakes on the last tick of its delay, and pays three units" (delay: Delay) {
   var bear = Life.new(delay, 10)

@@ -26,9 +26,27 @@ pub type Shelter { pub readonly settings: Settings, pub readonly ticks: Size = 0
 
 pub fn Shelter.new(settings: Settings) -> Shelter { Shelter { settings } }
 
+// A timer comes at each whole multiple of its wait, and never at the start.
+pub spec fn Shelter.due(self) -> Kind? {
+  if not @settings.is_on { return none }
+  if @settings.soak_every is some(wait)
+      and @ticks >= wait * 10
+      and @ticks % (wait * 10) < @settings.soak_length * 10 {
+    return :mist
+  }
+
+  if @settings.spritz_every is some(wait) and @ticks >= wait * 10 and @ticks % (wait * 10) == 0 {
+    return :spritz
+  }
+
+  none
+}
+
 // Runs the timers for one tick, and returns the water that they top the film up with. A soak is
 // deeper than a spritz, so it does for both.
 pub fn Shelter.tick(edit self) -> Kind? {
+  claim result == @due()
+
   if not @settings.is_on { return none }
   @ticks += 1
   if @soak_left() > 0 { return :mist }
