@@ -16,12 +16,13 @@ sleepers take over others.
   **Mist** leaves a wider film, which soon passes too.
 - **Drag the magnifier** by its rim or handle, and scroll or pinch to zoom. Under the glass, a ring
   closes around each sleeper as it soaks. **Look** moves the glass anywhere, and picks out a bear.
-- **Follow** one bear, and read its delay, its reserves and what it's doing.
+- **Follow** one bear, and read its delay, its reserves, what it's doing and what its waking earned.
 - **Choose a habit** that waters for you. The page starts with Changeable. **Mine** repeats your own
   watering of the last minute, with the same waits, and **None** leaves it all to you.
 - **Hurry** time to five times its pace, and watch in the notebook who inherits each crevice.
 - **Open a crevice's sheet** by choosing its row. It says what waking earns there, and lets you
-  **shelter** the crevice from the habit and water it by two timers of its own.
+  **shelter** the crevice from the habit and water it by two timers of its own. Its row then has an
+  umbrella. On a phone, the moss stays at the top of the screen while a sheet is open.
 
 A finger that stays still waits 0.15 seconds before it uses the tool, in case a second one makes it a
 pinch. Mine's minute is the moss's, so under Hurry it's 12 seconds.
@@ -51,7 +52,8 @@ Time goes in ticks of a tenth of a second. Each cell of the moss is wet, has a t
 ### Shelter
 
 - **A crevice's ground is the moss that's nearest to it,** and none of the stone. It's outlined while
-  its sheet is open or it's sheltered.
+  its sheet is open, in white, or it's sheltered, in blue. Where the magnifier hides the outline of an
+  open sheet's ground, that's dashed across the glass.
 - **No habit's water falls on sheltered ground,** even Mine's. The rest of the same drop or mist still
   lands outside, pools may run in, and the viewer's hand waters it as ever. Until something is
   sheltered, the moss runs just as it would with no sheets.
@@ -105,6 +107,22 @@ These are **proved** of the cushion, however it's watered:
 - Watering changes nothing but the water. Water runs only between cells that touch, and none is lost
   on the way. Every tick dries some, until there's none.
 
+These are proved of wakings:
+
+- In any weather, a waking's gain is the bear's change in energy, plus 10 for each egg that it laid.
+  It has paid 5 if it ends in curling, and otherwise 3.
+- The tick on which a waking ends adds it, its gain and any drying out to one line: that for the
+  bear's delay, in the crevice nearest to where it woke. A tick adds nothing else to any line.
+- Starting a crevice's counts afresh empties its three lines, and changes nothing else on the cushion.
+
+These are proved of the shelters. That every habit's water comes by way of them, and that the timers
+are run once in each tick, is only tested:
+
+- A habit's water leaves every cell of a sheltered ground as it was.
+- A crevice's timers pour only while it's sheltered, and only on its own ground, all of which they top
+  up. They pour at just the times that their settings give, beginning with a full wait.
+- Setting a shelter starts its timers again, and changes no water and no other shelter.
+
 These are proved of one step of a tick, or of the census. That each step is taken is only tested:
 
 - Foraging feeds a hungry bear in the wet unless its cell is bare, and with a bead from that cell.
@@ -136,6 +154,14 @@ These are **only tested**:
   and lives.
 - If the viewer pours nothing, each habit's first five minutes on the first cushion end with exactly
   the figures that they had before the dropper's drop was made lighter.
+- The rest of a habit's water lands outside a shelter as it would without one, and the timers' depths
+  are those of a spritz and of mist. Mine doesn't record them.
+- Which changes start the counts afresh and mark the chart, and what New cushion keeps.
+- What a spritz and a soak earn each kind of bear, on three fresh cushions, and that two shelters can
+  make the usual winners change places. Help's experiment is run too.
+- The sheet: its figures at five minutes, its countdowns, its last wet spell, its keys, and that it's
+  in view with the moss in three shapes of window. In the picture, tests look for the outlines and
+  the timers' water, and see that a habit's mist stops at a shelter.
 - Who inherits each crevice, which the next section describes.
 - Algae do grow, and not on the stone. Bears turn toward them and steer around each other, though in
   a crowded crevice about a third still overlap another bear or an egg.
@@ -180,13 +206,15 @@ It's all in site/src.
 
 - **rules/** has the world with no page in it. Start with life.stet, which is one bear's life, and
   cushion.stet, which takes one tick of everything.
-- **world.stet** runs the rules in real time, with the viewer's hand and the magnifier.
+- **world.stet** runs the rules in real time, with the viewer's hand and the magnifier. It decides
+  when a crevice's counts start afresh.
 - **draw/** has the shaders, starting from scene.stet. There are no images: each shape is cut out of
   a quad. The cushion is drawn twice, once whole and once for the magnifier.
-- **page/** has the controls and the notebook, which use Stet's look, icons, dialog, toasts,
-  shortcuts and extra/gestures.
+- **page/** has the controls, the notebook and the sheet, which use Stet's look, icons, dialog,
+  toasts, shortcuts, extra/data_table and extra/gestures.
 
-Three of Stet's parts were left. extra/zoomable pans a whole picture by dragging, where here a drag
-waters it and only the glass zooms. extra/data_table would give sorting and search to the six
-crevices, which are a fixed row of buttons with a chart in each. Tooltips would only repeat the
-buttons' own labels.
+Some of Stet's parts were left. dialog's Sheet is modal, where a crevice's sheet has to leave the
+moss, the tools and the habits within reach. extra/zoomable pans a whole picture by dragging, where
+here a drag waters it and only the glass zooms. extra/data_table draws a sheet's lines, but would
+give sorting and search to the six crevices, which are a fixed row of buttons with a chart in each.
+Tooltips would only repeat the buttons' own labels.
