@@ -113,13 +113,14 @@ aside footer { display: flex; align-items: center; justify-content: space-betwee
   .crevice { grid-template-columns: 6.2rem 0.9rem 1fr 2.6rem; }
 
   /* While a sheet is open, the moss stays at the top, and the rest scrolls under it. */
-  :root:has(#sheet) { scroll-padding-top: var(--pinned); --moss: min(104vw, 42dvh); --pinned: var(--moss); }
+  main:has(#sheet) { --moss: min(104vw, 42dvh); --pinned: var(--moss); }
+  main:has(#sheet) aside * { scroll-margin-top: var(--pinned); }
   main:has(#sheet) .bench { display: contents; }
   main:has(#sheet) .stage { position: sticky; top: 0; z-index: 5; height: var(--moss); }
 }
 
 @media (max-width: 760px) and (min-height: 640px) {
-  :root:has(#sheet) { --pinned: calc(var(--moss) + 5rem); }
+  main:has(#sheet) { --pinned: calc(var(--moss) + 5rem); }
   main:has(#sheet) .toolbar { position: sticky; top: var(--moss); z-index: 5; }
 }
 

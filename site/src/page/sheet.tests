@@ -79,3 +79,14 @@ test "the whole sheet and the whole moss are in view together, in a window of an
   expect not moss.overlaps(sheet) and not tab.bounding_box(css(".toolbar")).overlaps(sheet)
   expect not tab.overflows_horizontally(css("html, aside, .lines"))
 }
+
+test "on a phone, touching the moss or a tool leaves the sheet where it is" {
+  set_time_limit(12m)
+  tab = Viewer.new(390, 800, has_touch: true).tab
+  tab.tap(row(:well))
+  before = tab.bounding_box(css("#sheet"))
+  for target in ["Pause", css("canvas")] {
+    tab.tap(target)
+    expect tab.bounding_box(css("#sheet")) == before
+  }
+}
