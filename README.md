@@ -23,6 +23,7 @@ sleepers take over others.
 - **Open a crevice's sheet** by choosing its row. It says what waking earns there, and lets you
   **shelter** the crevice from the habit and water it by two timers of its own. Its row then has an
   umbrella. On a phone, the moss stays at the top of the screen while a sheet is open.
+- **Blot** a crevice from its sheet, or press B while that's open, to end its wet spell when you like.
 
 A finger that stays still waits 0.15 seconds before it uses the tool, in case a second one makes it a
 pinch. Mine's minute is the moss's, so under Hurry it's 12 seconds.
@@ -53,7 +54,8 @@ Time goes in ticks of a tenth of a second. Each cell of the moss is wet, has a t
 
 - **A crevice's ground is the moss that's nearest to it,** and none of the stone. It's outlined while
   its sheet is open, in white, or it's sheltered, in blue. Where the magnifier hides the outline of an
-  open sheet's ground, that's dashed across the glass.
+  open sheet's ground, that's dashed across the glass each time that its row is chosen. The dashes
+  fade away within three seconds, by the viewer's clock, even during a pause.
 - **No habit's water falls on sheltered ground,** even Mine's. The rest of the same drop or mist still
   lands outside, pools may run in, and the viewer's hand waters it as ever. Until something is
   sheltered, the moss runs just as it would with no sheets.
@@ -63,6 +65,21 @@ Time goes in ticks of a tenth of a second. Each cell of the moss is wet, has a t
   for 1 to 20. They start with Spritz off and Soak every 30, lasting 5. Mine never records their water.
 - **Switching Shelter or changing a setting** neither pours nor removes water. It ends any soak there,
   and both timers begin a full wait. So does New cushion, which keeps the switches and settings.
+
+### Blot
+
+- **Blot takes the water off all of one crevice's ground,** however deep it is, sheltered or not. It
+  takes none from anywhere else, and never adds any. Until it's used, the moss runs as it always has.
+- **It leaves a thin film for one tick,** and the ground is dry on the second. A film always turns
+  thin before it dries, so the bears that are out have their warning, and curl if they can pay.
+- **The wet spell ends at the press,** for the sheet and for every sleeper on that ground, even if
+  more water comes before the next tick. A bear that's out only curls if that tick finds it thin.
+- **Later water wets the ground as ever,** whether it's poured or runs in. So a pool that lies across
+  the border wets that edge again, and drains a little faster for it.
+- **It ends a soak that's under way there,** which is whenever the sheet says "Soaking", and both timers
+  then begin a full wait. Otherwise they keep their time.
+- **Like watering by hand, it ends a pause,** even if the ground is dry, and neither starts the counts
+  afresh nor marks the chart. Mine doesn't record it. B does nothing while no sheet is open.
 
 ### What waking earns
 
