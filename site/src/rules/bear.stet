@@ -4,7 +4,7 @@ import shading { Vec2, direction }
 import ./algae { Algae }
 import ./crowd { Crowd }
 import ./film { Film }
-import ./land { Cell }
+import ./land { Cell, Land }
 import ./life { Life, Moisture }
 
 // How far a bear crawls in a tick, and how far ahead it smells food.
@@ -36,6 +36,17 @@ pub data Bear { id: Int, life: Life, body: Body, generation: Int = 0, eggs_laid:
 pub spec fn Bear.heeds_the_water(self, water: Film) -> Bool {
   if @life.can_afford_to_curl() {
     @life.stage != :dried and (not @life.is_out() or water.moisture(@body.cell) == :wet)
+  } else {
+    true
+  }
+}
+
+// Between ticks, a blot may leave such a bear out in a thin film, but never one that the next tick
+// could dry.
+pub spec fn Bear.will_be_warned(self, water: Film, ground: Land) -> Bool {
+  if @life.can_afford_to_curl() {
+    @life.stage != :dried
+      and (not @life.is_out() or water.depths[@body.cell] > ground[@body.cell].drying)
   } else {
     true
   }

@@ -6,7 +6,7 @@ import ./algae { Algae }
 import ./bear { Bear, Body }
 import ./crowd { Crowd }
 import ./film { Film }
-import ./land { Land }
+import ./land { Crevice, Land }
 import ./life { Life, curling_cost, waking_cost }
 
 pub const founder_count = 2600
@@ -56,6 +56,10 @@ pub spec fn eggs_laid_by(bears: [Bear]) -> Int { bears.sum(bear => bear.eggs_lai
 
 pub spec fn Colony.heeds(self, water: Film) -> Bool {
   every bear in @bears { bear.heeds_the_water(water) }
+}
+
+pub spec fn Colony.will_be_warned(self, water: Film, ground: Land) -> Bool {
+  every bear in @bears { bear.will_be_warned(water, ground) }
 }
 
 // The founders are asleep, and each delay is as likely in one place as in any other.
@@ -135,6 +139,15 @@ pub fn Colony.react(edit self, water: Film) {
 
     if bear.life.stage == :curling { @ledger.curlings += 1 }
     if bear.life.stage == :dried { @ledger.dried_out += 1 }
+  }
+}
+
+// Each sleeper on a crevice's ground starts its wait again, as it does under any thin film.
+pub fn Colony.break_spell(edit self, crevice: Crevice, ground: Land) {
+  for edit bear in @bears {
+    if bear.life.stage == :dormant and ground[bear.body.cell].belongs_to(crevice) {
+      bear.life.tick(:thin)
+    }
   }
 }
 

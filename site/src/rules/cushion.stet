@@ -20,8 +20,8 @@ pub type Cushion {
   shelters: List<Shelter> = List.filled(Crevice.all.size, Shelter.new(Settings {})),
   rng: Rng,
 } where shelters.size == Crevice.all.size
-  // However it's watered, the only bears that dry out are those that were too weak to curl.
-  claim @colony.heeds(@water)
+  // However it's watered or blotted, the only bears that dry out are those too weak to curl.
+  claim @colony.will_be_warned(@water, @ground)
 
 // The seed chooses the founders, unless they're given.
 pub fn Cushion.new(seed: Int, chosen: List<Founder>? = none) -> Cushion {
@@ -129,6 +129,17 @@ pub fn Cushion.run_timers(edit self, crevice: Crevice) -> Kind? {
   kind
 }
 
+// ## Blotting
+
+// The sleepers are told at once, since more water may come before the next tick could tell them.
+pub fn Cushion.blot(edit self, crevice: Crevice) {
+  @water.blot(crevice, @ground)
+  @colony.break_spell(crevice, @ground)
+
+  timers = @shelter_of(crevice)
+  if timers.soak_left() > 0 { @set_shelter(crevice, timers.settings) }
+}
+
 // ## Time
 
 pub fn Cushion.tick(edit self) {
@@ -138,6 +149,9 @@ pub fn Cushion.tick(edit self) {
       any now in @colony.bears { is_sleeper_a_tick_later(was, now, @water) }
     }
   }
+
+  // No tick leaves a bear that could curl out where it isn't wet.
+  claim @colony.heeds(@water)
 
   // Only the faded dead are dropped. Each other bear lives one tick in the water that's under it.
   spec kept = (old @colony.bears).filter(bear => not bear.life.has_faded())

@@ -154,3 +154,81 @@ test "a timer tops up all of its own ground, leaves a pool as it is, and wets no
       == (if is_ground_of(crevice, cell) { max(before, depth) } else { before })
   }
 }
+
+// Pours the deepest water that there can be over the whole cushion and the stone around it.
+fn Cushion.flood(edit self) {
+  for cell in 0..land.cell_count { @water.fill(cell, film.greatest_depth) }
+}
+
+test "a blot thins all of its own ground, however deep, and leaves the rest as it was" {
+  crevice = each(Crevice.all)
+  var moss = Cushion.new(1, [])
+  moss.flood()
+  moss.blot(crevice)
+  for cell, depth in moss.water.depths {
+    expect if is_ground_of(crevice, cell) {
+      moss.water.moisture(cell) == :thin
+    } else {
+      depth == 6000
+    }
+  }
+}
+
+test "blotting dry ground changes nothing" {
+  var moss = Cushion.new(1)
+  before = copy moss
+  moss.blot(each(Crevice.all))
+  expect moss.water == before.water and moss.colony == before.colony
+}
+
+test "a pool beside blotted ground runs in, and wets its edge again" {
+  var moss = Cushion.new(1, [])
+  moss.flood()
+  moss.blot(:seam)
+  moss.run(5)
+  expect moss.water.moisture(land.cell_at(Crevice.seam.middle)) == :dry
+  expect any cell in 0..land.cell_count {
+    is_ground_of(:seam, cell) and moss.water.moisture(cell) == :wet
+  }
+}
+
+test "bears that are out when their ground is blotted all curl, however often it's pressed" {
+  (crevice, presses) = (each(Crevice.nick, Crevice.well), each(1, 3))
+  var moss = Cushion.new(1)
+  moss.soak(crevice.middle, 60)
+  out = moss.colony.bears.filter(one => one.life.is_out() and is_ground_of(crevice, one.body.cell))
+  for _ in 0..presses { moss.blot(crevice) }
+  moss.tick()
+  for was in out { expect moss.colony.find(was.id)?.life.stage == :curling }
+  moss.run(4)
+  expect out.size > 50 and moss.colony.ledger.dried_out == 0
+}
+
+test "a blot starts its own sleepers' waits again, even if water comes before the next tick" {
+  between = Crevice.seam.middle.mix(Crevice.scratch.middle, 0.5)
+  var moss = Cushion.new(1), waits = Set<(Bool, Int)>()
+  moss.soak(between, 20)
+  moss.blot(:seam)
+  moss.soak(between, 1)
+  for one in moss.colony.bears {
+    if one.life.stage == :dormant and (one.body.at - between).length() < 20 {
+      _ = waits.add((is_ground_of(:seam, one.body.cell), one.life.ticks))
+    }
+  }
+
+  expect waits.size == 2 and waits.has((true, 1)) and waits.has((false, 21))
+}
+
+test "a blot restarts the timers just when a soak is under way" {
+  (ticks, is_soaking) = each((0, false), (299, false), (300, true), (349, true), (350, false))
+  settings = Settings { is_on: true, spritz_every: 7 }
+  var moss = Cushion.new(1, [])
+  for crevice in [Crevice.nick, :well] {
+    moss.set_shelter(crevice, settings)
+    for _ in 0..ticks { _ = moss.run_timers(crevice) }
+  }
+
+  moss.blot(:nick)
+  expect moss.shelter_of(:nick).ticks == (if is_soaking { 0 } else { ticks })
+  expect moss.shelter_of(:nick).settings == settings and moss.shelter_of(:well).ticks == ticks
+}

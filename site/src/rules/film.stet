@@ -1,5 +1,5 @@
 // The film of water on the moss, as a whole depth in each cell.
-import ./land { Cell, Land, cell_count, columns }
+import ./land { Cell, Crevice, Land, cell_count, columns }
 import ./life { Moisture }
 
 // A film is thin up to this depth, and wet above it.
@@ -30,6 +30,16 @@ pub fn Film.fill(edit self, cell: Cell, depth: Depth) {
   claim every other in 0..cell_count { other == cell or @depths[other] == (old @depths)[other] }
 
   @depths[cell] = max(@depths[cell], depth)
+}
+
+// Takes the water off a crevice's ground. It leaves what dries in two ticks, so that the first of
+// them has a thin film to warn the bears.
+pub fn Film.blot(edit self, crevice: Crevice, ground: Land) {
+  for cell in 0..cell_count {
+    if ground[cell].belongs_to(crevice) {
+      @depths[cell] = min(@depths[cell], ground[cell].drying * 2)
+    }
+  }
 }
 
 // Lets the water run and dry for one tick.
