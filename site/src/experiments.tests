@@ -15,20 +15,20 @@ fn experiment(watering: Habit, crevice: Crevice, settings: Settings) -> World {
   state
 }
 
-fn step(edit state: World) {
+pub fn step(edit state: World) {
   before = state.moss.ticks
   while state.moss.ticks == before { state.advance(0.0625) }
 }
 
-fn run_until(edit state: World, second: Int) {
+pub fn run_until(edit state: World, second: Int) {
   while state.moss.ticks < second * 10 { step(edit state) }
 }
 
-fn is_wet(state: World, crevice: Crevice) -> Bool {
+pub fn is_wet(state: World, crevice: Crevice) -> Bool {
   state.moss.water.moisture(land.cell_at(crevice.middle)) == :wet
 }
 
-fn water_on(state: World, crevice: Crevice) -> Int {
+pub fn water_on(state: World, crevice: Crevice) -> Int {
   var total = 0
   for cell, depth in state.moss.water.depths {
     if state.moss.ground[cell].belongs_to(crevice) { total += depth }

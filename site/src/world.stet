@@ -125,6 +125,11 @@ pub fn World.adjust(edit self, crevice: Crevice, settings: Settings) {
   if before.is_on or settings.is_on { @count_afresh(crevice) }
 }
 
+pub fn World.blot(edit self, crevice: Crevice) {
+  @moss.blot(crevice)
+  @logbooks[Int(crevice)].end_spell()
+}
+
 pub fn World.choose_habit(edit self, take chosen: Habit) {
   @watering = chosen
   for crevice in Crevice.all {

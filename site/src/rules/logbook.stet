@@ -12,11 +12,11 @@ pub type Logbook {
 pub fn Logbook.new() -> Logbook { Logbook {} }
 
 pub fn Logbook.tick(edit self, at_middle: Moisture) {
-  if at_middle == :wet {
-    @wet_for += 1
-  } else if @wet_for > 0 {
-    @last_spell = replace(edit @wet_for, 0)
-  }
+  if at_middle == :wet { @wet_for += 1 } else { @end_spell() }
+}
+
+pub fn Logbook.end_spell(edit self) {
+  if @wet_for > 0 { @last_spell = replace(edit @wet_for, 0) }
 }
 
 pub fn Logbook.note_change(edit self, now: Int) {
