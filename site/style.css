@@ -98,6 +98,9 @@ h2 + .scale { margin: -0.4rem 0 0.3rem; }
 .lines :is(th, td) { height: auto; padding: 0.15rem 0 0.15rem 0.3rem; border: 0; font-size: 0.8rem; }
 .lines :is(th, td):first-child { padding-left: 0; }
 .lines th { font-size: 0.75rem; }
+.blotting { display: flex; align-items: center; justify-content: space-between; gap: 0.5rem; margin-block: 0.1rem -0.35rem; }
+.blotting button { flex: none; height: 1.9rem; min-height: 0; }
+#sheet .spell { margin: 0; }
 
 aside footer { display: flex; align-items: center; justify-content: space-between; margin-top: auto; color: var(--muted-foreground); }
 

@@ -6,13 +6,14 @@ import ../hand { Tool }
 import ../rules/life
 import ./session
 
-type Action = choose(Tool) | use_tool | follow | pause | hurry | help
+type Action = choose(Tool) | use_tool | blot | follow | pause | hurry | help
 
 const commands: List<Command<Action>> = [
   Command { id: :choose(:drip), label: "Take the dropper", keys: "d" },
   Command { id: :choose(:mist), label: "Take the mister", keys: "m" },
   Command { id: :choose(:look), label: "Take the magnifier", keys: "l" },
   Command { id: :use_tool, label: "Use the tool under the magnifier", keys: "u" },
+  Command { id: :blot, label: "Blot the crevice whose sheet is open", keys: "b" },
   Command { id: :follow, label: "Follow the nearest bear", keys: "f" },
   Command { id: :pause, label: "Pause", keys: "p" },
   Command { id: :hurry, label: "Hurry", keys: "h" },
@@ -35,6 +36,7 @@ fn perform(chosen: Action) {
   match chosen {
     :choose(tool) => session.choose_tool(tool)
     :use_tool => session.use_tool_under_magnifier()
+    :blot => session.blot()
     :follow => session.toggle_following()
     :pause => session.toggle_pace(:paused)
     :hurry => session.toggle_pace(:fast)
@@ -102,6 +104,10 @@ view Help() {
       "A waking's gain is the algae eaten, less what was paid to wake and curl. "
       "Shelter keeps the habit's water off that ground, and waters it by two timers: a light Spritz and a longer Soak. "
       "The counts start afresh, with a mark on the chart, whenever a crevice's watering changes."
+    </p>
+    <p>
+      "A sheet's Blot button, or the key B, takes the water off all of its ground, sheltered or not. "
+      "That ends the wet spell, and any soak, so you can make a sleeper miss its delay by a whisker."
     </p>
     <p>
       "Try this. Under Changeable, patient sleepers inherit Sunny Nick. "

@@ -56,6 +56,13 @@ test "Help explains the sheet, and suggests an experiment" {
   }
 }
 
+test "Help mentions Blot and its key" {
+  tab = open_tab("/")
+  tab.click("Help")
+  expect tab.has_text(css("dialog"), "A sheet's Blot button, or the key B, takes the water off")
+  expect tab.has_text(css("dialog dl"), "Blot the crevice whose sheet is open")
+}
+
 test "Help opens at its top, even in a window that's too short for it" {
   set_time_limit(12m)
   tab = open_tab("/")

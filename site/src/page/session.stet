@@ -53,10 +53,13 @@ pub fn toggle_pace(chosen: Pace) {
   @pace = if @pace == chosen { :normal } else { chosen }
 }
 
-// Water can't be seen to fall while time stands still, so watering ends a pause.
+// Water can't be seen to fall or to go while time stands still.
+fn end_pause() {
+  if @pace == :paused { @pace = :normal }
+}
+
 pub fn press(point: Vec2) {
-  has_poured = @state.press(@tool, point)
-  if has_poured and @pace == :paused { @pace = :normal }
+  if @state.press(@tool, point) { end_pause() }
 }
 
 pub fn move(point: Vec2) { @state.move(point) }
@@ -80,6 +83,12 @@ pub fn visit(crevice: Crevice) {
 }
 
 pub fn close_sheet() { @open_sheet = none }
+
+// Blots the crevice whose sheet is open, if there is one.
+pub fn blot() {
+  @state.blot(@open_sheet else return)
+  end_pause()
+}
 
 pub fn adjust(crevice: Crevice, settings: Settings) { @state.adjust(crevice, settings) }
 

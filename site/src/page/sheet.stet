@@ -34,13 +34,18 @@ pub view Sheet(crevice: Crevice) {
     <Timers crevice={crevice}/>
     <h3>"What waking has earned since {figures.clock(@since)}"</h3>
     <Lines crevice={crevice}/>
-    <p class="spell">
-      if @last_spell is some(ticks) {
-        "The last wet spell at its middle lasted {figures.seconds(ticks)} s."
-      } else {
-        "No wet spell has finished at its middle yet."
-      }
-    </p>
+    <div class="blotting">
+      <p class="spell">
+        if @last_spell is some(ticks) {
+          "The last wet spell at its middle lasted {figures.seconds(ticks)} s."
+        } else {
+          "No wet spell has finished at its middle yet."
+        }
+      </p>
+      <button class="small" on.click={session.blot()}>
+        <Icon name={icons.droplet_off}/>"Blot"
+      </button>
+    </div>
   </section>
 }
 

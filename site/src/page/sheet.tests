@@ -1,5 +1,8 @@
 import test_tabs { BrowserTab, becomes_true, css, open_tab, wait }
+import ../blotting
 import ../looking { Viewer }
+import ../rules/colony { Founder }
+import ./session { Opening }
 
 with test_tabs
 
@@ -89,4 +92,79 @@ test "on a phone, touching the moss or a tool leaves the sheet where it is" {
     tab.tap(target)
     expect tab.bounding_box(css("#sheet")) == before
   }
+}
+
+data OneSleeper {}
+
+OneSleeper is Opening {
+  fn founders(self) -> List<Founder>? { blotting.one_sleeper() }
+}
+
+// The page under None, with a sheet open and the magnifier over that crevice.
+fn looking_at(crevice: Crevice) -> Viewer {
+  viewer = Viewer.new()
+  for target in ["None", row(crevice)] { viewer.tab.click(target) }
+  viewer
+}
+
+fn last_spell(tab: BrowserTab) -> Text { tab.texts(css(".spell")).join("") }
+
+fn pressed(tab: BrowserTab) -> List<Text> { tab.texts(css(".toolbar [aria-pressed=true]")) }
+
+test "Blot ends a drop's spell short of a sleeper's delay, and leaves the counts and the chart"
+    with Opening = OneSleeper {} {
+  set_time_limit(12m)
+  viewer = looking_at(:well)
+  tab = viewer.tab
+  marks = tab.count(css(".history line"))
+  viewer.touch(Crevice.well.middle)
+  wait(4s)
+  tab.click("Blot")
+  expect last_spell(tab) == "The last wet spell at its middle lasted 4.0 s."
+
+  wait(1m)
+  tab.click("Follow")
+  expect tab.texts(css(".portrait dd")).last() == "12 of 22"
+  expect tab.texts(css(".waking")) == ["No waking yet."]
+  expect tab.texts(css("#sheet h3")) == ["What waking has earned since 0:00"]
+  expect tab.count(css(".history line")) == marks
+}
+
+test "B ends a pool's spell, and a B that's held down blots only once"
+    with Opening = OneSleeper {} {
+  set_time_limit(12m)
+  viewer = looking_at(:well)
+  tab = viewer.tab
+  viewer.point_at(Crevice.well.middle)
+  tab.pointer_down()
+  wait(3s)
+  tab.pointer_up()
+  tab.key_down("b")
+  expect last_spell(tab) == "The last wet spell at its middle lasted 3.0 s."
+
+  wait(1s)
+  viewer.touch(Crevice.well.middle)
+  wait(1s)
+  tab.key_repeat("b")
+  wait(11s)
+  expect last_spell(tab) == "The last wet spell at its middle lasted 10.1 s."
+}
+
+test "B does nothing with no sheet open, and blotting dry ground only ends the pause" {
+  set_time_limit(12m)
+  tab = Viewer.new().tab
+  tab.click("Pause")
+  tab.press("b")
+  expect pressed(tab) == ["Drip", "Pause"]
+  tab.click(row(:nick))
+  tab.press("b")
+  expect pressed(tab) == ["Drip"]
+
+  tab.click("Hurry")
+  tab.press("b")
+  expect pressed(tab) == ["Drip", "Hurry"]
+  wait(59s)
+  tab.click("Hurry")
+  expect becomes_true(10s, () => tab.has_text(css("footer"), "5:00 under"))
+  expect total(tab.texts(css(".numbers dd"))[..2]) == 2709
 }

@@ -123,3 +123,24 @@ test "a new habit marks and clears the open crevices, and New cushion keeps only
   expect shown(tab, "[role=timer]") == "Spritz in 12 s." and marks(tab) == [0, 0, 0, 0, 0, 0]
   expect shown(tab, "#sheet h3") == "What waking has earned since 0:00"
 }
+
+test "Blot leaves the countdowns alone, unless it ends a soak" {
+  set_time_limit(12m)
+  tab = paused_with_shelter("None", :nick).tab
+  for (label, choice) in [("Spritz every", "50 s"), ("Soak every", "60 s"), ("Lasting", "20 s")] {
+    tab.type(label, choice)
+  }
+
+  tab.click("Pause")
+  wait(10s)
+  tab.click("Blot")
+  expect shown(tab, "[role=timer]") == "Spritz in 40 s. Soak in 50 s."
+  wait(53s)
+  expect shown(tab, "[role=timer]") == "Spritz in 37 s. Soaking for 17 s more."
+
+  // B works from a timer's list too.
+  tab.press_in("Lasting", "b")
+  expect shown(tab, "[role=timer]") == "Spritz in 50 s. Soak in 60 s."
+  expect shown(tab, ".spell") == "The last wet spell at its middle lasted 3.1 s."
+  expect marks(tab) == [1, 0, 0, 0, 0, 0]
+}
