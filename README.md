@@ -72,6 +72,8 @@ Time goes in ticks of a tenth of a second. Each cell of the moss is wet, has a t
   takes none from anywhere else, and never adds any. Until it's used, the moss runs as it always has.
 - **It leaves a thin film for one tick,** and the ground is dry on the second. A film always turns
   thin before it dries, so the bears that are out have their warning, and curl if they can pay.
+- **The water is seen to go** as beads that shrink away in half a second, and the rings and clouds
+  over that ground go with it. The leaves then brown at their usual pace.
 - **The wet spell ends at the press,** for the sheet and for every sleeper on that ground, even if
   more water comes before the next tick. A bear that's out only curls if that tick finds it thin.
 - **Later water wets the ground as ever,** whether it's poured or runs in. So a pool that lies across

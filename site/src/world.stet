@@ -126,6 +126,7 @@ pub fn World.adjust(edit self, crevice: Crevice, settings: Settings) {
 }
 
 pub fn World.blot(edit self, crevice: Crevice) {
+  splash.blot(edit @splashes, crevice, @moss.water, @moss.ground)
   @moss.blot(crevice)
   @logbooks[Int(crevice)].end_spell()
 }

@@ -142,7 +142,7 @@ test "a held dropper drips three times a second, and a held mister sprays where 
   expect state.press(:drip, vec2(-50, -20))
   state.hold()
   state.run(1)
-  expect state.splashes.map(one => one.is_drop) == [true, true, true, true]
+  expect state.splashes.map(one => one.look) == [:drop, :drop, :drop, :drop]
 
   expect state.press(:mist, vec2(-50, -20))
   state.move(vec2(0, -70))

@@ -1,8 +1,10 @@
-// Water as it arrives: the rings and spray of a drop, and the drifting cloud of a mist.
+// Water as it comes and goes: the rings and spray of a drop, the drifting cloud of a mist, and the
+// shrinking beads of a blot.
 import math { tau }
 import shading {
   Quad, Rgba, Vec2, direction, floor, noise, random, rgb, saturate, smoothstep, vec2,
 }
+import ../rules/film { Film }
 import ../rules/land { Crevice, Land }
 import ../rules/pour { Kind, Pour }
 import ./shot { Shot }
@@ -21,8 +23,10 @@ pub fn map_of(ground: Land) -> List<u32> {
   ground.map(cell => if cell.is_moss { ground_of(cell.crevice) } else { stone })
 }
 
+pub type Look = drop | mist | blot
+
 // `age` runs from 0 to 1. It's only seen over the places that it `falls_on`.
-pub data Splash { at: Vec2, radius: F32, is_drop: Bool, strength: F32, falls_on: u32, age: F32 = 0 }
+pub data Splash { at: Vec2, radius: F32, look: Look, strength: F32, falls_on: u32, age: F32 = 0 }
 
 pub fn Splash.new(poured: Pour, kept_off: [Crevice] = []) -> Splash {
   var falls_on = everywhere
@@ -30,7 +34,7 @@ pub fn Splash.new(poured: Pour, kept_off: [Crevice] = []) -> Splash {
   Splash {
     at: poured.at,
     radius: poured.kind.radius,
-    is_drop: poured.kind.is_drop,
+    look: if poured.kind.is_drop { :drop } else { :mist },
     strength: poured.kind.depth / Kind.mist.depth,
     falls_on,
   }
@@ -49,6 +53,21 @@ pub fn over_ground(kind: Kind, crevice: Crevice, ground: Land) -> List<Splash> {
   puffs
 }
 
+// Clears the rings and clouds from a ground that's about to be blotted, and puts a bead on each of
+// its wet cells. A shallow film is so faint that it wouldn't otherwise be seen to go.
+pub fn blot(edit splashes: List<Splash>, crevice: Crevice, water: Film, ground: Land) {
+  falls_on = ground_of(crevice)
+  for edit one in splashes {
+    if one.look != :blot { one.falls_on &= ~falls_on }
+  }
+
+  for cell in 0..land.cell_count {
+    if not ground[cell].belongs_to(crevice) or water.moisture(cell) != :wet { continue }
+    at = land.center_of(cell) + vec2(random(cell * 2) - 0.5, random(cell * 2 + 1) - 0.5) * 2
+    splashes.push(Splash { at, radius: land.cell_size * 0.6, look: :blot, strength: 1, falls_on })
+  }
+}
+
 pub fn age_all(edit splashes: List<Splash>, seconds: F32) {
   for edit one in splashes { one.age += seconds / seconds_shown }
   splashes.retain(one => one.age < 1)
@@ -58,9 +77,11 @@ pub fn Splash.quad(self) -> Quad { Quad.square(@at, @radius * 1.25) }
 
 pub fn Splash.color_at(self, place: Vec2, map: [u32], view: Shot) -> Rgba? {
   if map[land.cell_at(place)] & @falls_on == 0 { return none }
-  spray.with_alpha(
-    if @is_drop { @rings(place) + @droplets(place, view) } else { @cloud(place, view) }
-  )
+  spray.with_alpha(match @look {
+    :drop => @rings(place) + @droplets(place, view)
+    :mist => @cloud(place, view)
+    :blot => @bead(place, view)
+  })
 }
 
 // Three rings, which slow down and fade as they spread.
@@ -90,4 +111,11 @@ fn Splash.cloud(self, place: Vec2, view: Shot) -> F32 {
     + noise(place.rotate(vec2(0.13, 0.1)) - vec2(0.2, 0.7) * view.time) * 0.3
   specks = smoothstep(0.9, 0.97, noise(place.rotate(vec2(1.2, 0.9)) + @at + vec2(@age * 5, 0)))
   saturate(body * (wisps * wisps * 0.17 + specks * 0.4))
+}
+
+// It's clear, with a bright rim, and has shrunk to nothing in half a second.
+fn Splash.bead(self, place: Vec2, view: Shot) -> F32 {
+  left = saturate(1 - @age * seconds_shown * 2)
+  outside = (place - @at).length() - @radius * left
+  view.coverage(outside) * smoothstep(0, 0.15, left) * (0.03 + smoothstep(-0.3, 0, outside) * 0.2)
 }

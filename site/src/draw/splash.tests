@@ -1,5 +1,5 @@
-import test_tabs { css }
-import ../looking { Viewer }
+import test_tabs { css, wait }
+import ../looking { Viewer, is_brown, is_green }
 
 test "a timer's puffs cover all of its ground, and are seen nowhere else" {
   (crevice, ground) = (each(Crevice.all), land.survey())
@@ -45,4 +45,42 @@ test "a habit's mist isn't seen to fall on sheltered ground" with test_tabs {
   viewer.wait(11s)
   viewer.draw()
   expect haze(viewer, in_nick) == nick and haze(viewer, in_furrow) > furrow + 20
+}
+
+test "a blot puts a bead on each wet cell of its ground, and clears a cloud from there alone" {
+  ground = land.survey()
+  puff = Pour { kind: :mist, at: Crevice.seam.middle.mix(Crevice.scratch.middle, 0.5) }
+  var water = Film.new(), splashes: List<Splash> = [Splash.new(puff)]
+  blot(edit splashes, :well, water, ground)
+  expect splashes == [Splash.new(puff, kept_off: [:well])]
+
+  puff.wet(edit water)
+  blot(edit splashes, :seam, water, ground)
+  expect splashes[0] == Splash.new(puff, kept_off: [:well, :seam]) and splashes.size > 50
+  for cell, place in ground {
+    expect splashes[1..].any(bead => land.cell_at(bead.at) == cell)
+      == (place.belongs_to(:seam) and water.moisture(cell) == :wet)
+  }
+}
+
+test "blotted water is seen to go within half a second, and the leaves brown later" with test_tabs {
+  set_time_limit(12m)
+  viewer = Viewer.new()
+  for target in ["None", css("#row-nick")] { viewer.tab.click(target) }
+  viewer.drag(Crevice.nick.middle + vec2(48, 0), Crevice.well.middle + vec2(48, 0))
+  viewer.touch(in_nick)
+  viewer.wait(3s)
+  viewer.draw()
+  wet = haze(viewer, in_nick)
+
+  viewer.tab.click("Blot")
+  wait(250ms)
+  going = haze(viewer, in_nick)
+  wait(250ms)
+  gone = haze(viewer, in_nick)
+  expect going > wet + 5 and gone < wet - 3 and is_green(viewer.color_around(in_nick))
+
+  viewer.wait(6s)
+  viewer.draw()
+  expect is_brown(viewer.color_around(in_nick))
 }
