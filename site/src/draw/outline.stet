@@ -1,7 +1,7 @@
 // The line round a crevice's ground.
 import gpu
 import graphics as g
-import shading { Quad, Rgb, Vec2, rgb, vec2 }
+import shading { Quad, Rgb, Vec2, rgb, smoothstep, vec2 }
 import ../magnifier { Magnifier }
 import ../rules/land { Crevice, Land, cell_size }
 import ./shot { Shot }
@@ -52,13 +52,17 @@ pub fn draw(edit pass: g.RenderPass, strokes: gpu.Buffer<Stroke>, color: Rgb, vi
 }
 
 // Opening a sheet puts the magnifier over most of that ground, so the line that it hides is dashed
-// across it.
+// across it. The dashes aren't magnified, and would pass for a border among the bears if they
+// stayed, so they fade with the time since the row was chosen.
 pub fn draw_hidden(
   edit pass: g.RenderPass,
   strokes: gpu.Buffer<Stroke>,
   lens: Magnifier,
   view: Shot,
+  since_chosen: Duration,
 ) {
+  strength = smoothstep(2.5, 1.5, F32(since_chosen.float_seconds())) * 0.75
+  if strength == 0 { return }
   pass.draw_quads(
     strokes,
     :alpha,
@@ -67,7 +71,7 @@ pub fn draw_hidden(
       point = pixel.position_2d()
       if (point - lens.at).length() > magnifier.radius + magnifier.rim_width { return none }
       dash = Stroke { from: stroke.from.mix(stroke.to, 0.3), to: stroke.from.mix(stroke.to, 0.7) }
-      shading.white.with_alpha(dash.cover(point, 0.9, view) * 0.75)
+      shading.white.with_alpha(dash.cover(point, 0.9, view) * strength)
     },
   )
 }

@@ -57,3 +57,27 @@ test "a ground is outlined while it's sheltered or its sheet is open, even under
   viewer.draw()
   expect not colors_on(viewer, :furrow, lens, is_under: false).any(is_white)
 }
+
+test "the dashes are gone three seconds after a row is chosen, at any pace, and the rest stays"
+    with test_tabs {
+  set_time_limit(12m)
+  viewer = Viewer.new()
+  (tab, lens) = (viewer.tab, Crevice.seam.middle)
+  for target in ["None", each("Pause", "Hurry"), css("#row-seam"), "Close the sheet"] {
+    tab.click(target)
+  }
+
+  viewer.draw()
+  bare = colors_on(viewer, :seam, lens, is_under: true)
+  for _ in 0..2 {
+    tab.click(css("#row-seam"))
+    viewer.wait(500ms)
+    viewer.draw()
+    expect colors_on(viewer, :seam, lens, is_under: true).count(is_white) >= 9
+    viewer.wait(1.5s)
+    viewer.draw()
+    expect colors_on(viewer, :seam, lens, is_under: true) == bare
+    beyond = around(:seam, land.survey()).filter(stroke => (stroke.from - lens).length() > 51)
+    expect beyond.size >= 3 and beyond.all(stroke => is_white(viewer.color_at(stroke.from)))
+  }
+}

@@ -45,7 +45,14 @@ data Cast {
   open_sheet: Crevice?,
 }
 
-pub fn Scene.draw(self, state: World, open_sheet: Crevice?, canvas: HTMLCanvasElement) {
+// `since_chosen` is the time since the open sheet's row was chosen, by the viewer's clock.
+pub fn Scene.draw(
+  self,
+  state: World,
+  open_sheet: Crevice?,
+  since_chosen: Duration,
+  canvas: HTMLCanvasElement,
+) {
   var frame = g.Frame.new(canvas)
   cast = Cast {
     field: state.dampness.render(edit frame),
@@ -71,7 +78,7 @@ pub fn Scene.draw(self, state: World, open_sheet: Crevice?, canvas: HTMLCanvasEl
   frame.render_to_screen(black, (edit pass) => {
     photo.show(edit pass, wide, close, lens, cast.field)
     if open_sheet is some(crevice) {
-      outline.draw_hidden(edit pass, @outlines[Int(crevice)], lens, wide.view)
+      outline.draw_hidden(edit pass, @outlines[Int(crevice)], lens, wide.view, since_chosen)
     }
   })
 }

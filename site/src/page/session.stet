@@ -40,6 +40,9 @@ pub var routine = Routine.changeable
 pub var own_habit: Habit? = none
 pub var open_sheet: Crevice? = none
 
+// When a crevice's row was last chosen, by the viewer's clock.
+pub var visited_at = Clock.monotonic()
+
 pub fn advance(seconds: F32) {
   @state.advance(seconds * @pace.times)
   @state.keep_up(seconds)
@@ -80,6 +83,7 @@ pub fn nudge_magnifier(x: F64, y: F64) { @state.look_at(@state.lens.at + vec2(F3
 pub fn visit(crevice: Crevice) {
   @state.look_at(crevice.middle)
   @open_sheet = crevice
+  @visited_at = Clock.monotonic()
 }
 
 pub fn close_sheet() { @open_sheet = none }

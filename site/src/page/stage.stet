@@ -50,7 +50,7 @@ task play {
     session.advance(F32(min(now - last_frame, 250.0) / 1000.0))
     last_frame = now
     graphics.resize_to_display(canvas, most_pixels: 3_000_000)
-    picture.draw(session.state, session.open_sheet, canvas)
+    picture.draw(session.state, session.open_sheet, Clock.monotonic() - session.visited_at, canvas)
   }
 }
 
