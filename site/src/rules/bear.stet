@@ -4,7 +4,7 @@ import shading { Vec2, direction }
 import ./algae { Algae }
 import ./crowd { Crowd }
 import ./film { Film }
-import ./land { Cell, Land }
+import ./land { Cell, Crevice, Land }
 import ./life { Life, Moisture }
 
 // How far a bear crawls in a tick, and how far ahead it smells food.
@@ -62,6 +62,15 @@ pub spec fn Bear.has_reacted(self, was: Bear, moisture: Moisture) -> Bool {
   wakes = was.life.stage == :dormant and ticked.stage == :waking
   body = if wakes { Body { ..was.body, woke_in: was.body.cell } } else { was.body }
   identical(self, Bear { ..was, life: ticked, body })
+}
+
+// A sleeper on the blotted ground has all of its delay to wait, and no other bear is touched.
+pub spec fn Bear.is_after_blot(self, was: Bear, crevice: Crevice, ground: Land) -> Bool {
+  if was.life.stage == :dormant and ground[was.body.cell].belongs_to(crevice) {
+    identical(self, Bear { ..was, life: life.after_break(was.life) })
+  } else {
+    identical(self, was)
+  }
 }
 
 // Only a bear that's active and wet can move or eat, and it has one mouthful at most.

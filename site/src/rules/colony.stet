@@ -144,6 +144,9 @@ pub fn Colony.react(edit self, water: Film) {
 
 // Each sleeper on a crevice's ground starts its wait again, as it does under any thin film.
 pub fn Colony.break_spell(edit self, crevice: Crevice, ground: Land) {
+  claim identical(self, Colony { ..old self, bears: @bears }) and @bears.size == old @bears.size
+  claim every at, was in old @bears { @bears[at].is_after_blot(was, crevice, ground) }
+
   for edit bear in @bears {
     if bear.life.stage == :dormant and ground[bear.body.cell].belongs_to(crevice) {
       bear.life.tick(:thin)

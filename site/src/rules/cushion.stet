@@ -133,6 +133,32 @@ pub fn Cushion.run_timers(edit self, crevice: Crevice) -> Kind? {
 
 // The sleepers are told at once, since more water may come before the next tick could tell them.
 pub fn Cushion.blot(edit self, crevice: Crevice) {
+  // It leaves none of its own ground wet, takes no water from anywhere else, and never adds any.
+  claim every cell in 0..land.cell_count {
+    before = (old @water.depths)[cell]
+    if @ground[cell].belongs_to(crevice) {
+      @water.depths[cell] <= before and @water.moisture(cell) != :wet
+    } else {
+      @water.depths[cell] == before
+    }
+  }
+
+  // It ends its own sleepers' waits, and changes no other bear, no algae and no count.
+  claim @colony.bears.size == old @colony.bears.size
+  claim every at, was in old @colony.bears {
+    @colony.bears[at].is_after_blot(was, crevice, @ground)
+  }
+
+  claim identical(@colony.food, old @colony.food) and identical(@colony.ledger, old @colony.ledger)
+  claim identical(self, Cushion { ..old self, water: @water, colony: @colony, shelters: @shelters })
+
+  // Only a soak that's under way there makes any timers begin a full wait.
+  claim every other: Crevice {
+    (now, was) = (@shelter_of(other), old @shelter_of(other))
+    now.settings == was.settings
+      and now.ticks == (if other == crevice and was.due() == :mist { 0 } else { was.ticks })
+  }
+
   @water.blot(crevice, @ground)
   @colony.break_spell(crevice, @ground)
 

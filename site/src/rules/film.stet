@@ -24,6 +24,10 @@ pub fn Film.moisture(self, cell: Cell) -> Moisture {
   if depth > thin_depth { :wet } else if depth > 0 { :thin } else { :dry }
 }
 
+spec fn Film.has_pool(self) -> Bool {
+  any cell in 0..cell_count { @depths[cell] > held_depth }
+}
+
 // Deepens a cell's film to `depth`, unless it's that deep already.
 pub fn Film.fill(edit self, cell: Cell, depth: Depth) {
   claim @depths[cell] == max(old @depths[cell], depth)
@@ -35,6 +39,16 @@ pub fn Film.fill(edit self, cell: Cell, depth: Depth) {
 // Takes the water off a crevice's ground. It leaves what dries in two ticks, so that the first of
 // them has a thin film to warn the bears.
 pub fn Film.blot(edit self, crevice: Crevice, ground: Land) {
+  claim every cell in 0..cell_count {
+    before = (old @depths)[cell]
+    @depths[cell]
+      == (if ground[cell].belongs_to(crevice) {
+        min(before, ground[cell].drying * 2)
+      } else {
+        before
+      })
+  }
+
   for cell in 0..cell_count {
     if ground[cell].belongs_to(crevice) {
       @depths[cell] = min(@depths[cell], ground[cell].drying * 2)
@@ -47,6 +61,18 @@ pub fn Film.tick(edit self, ground: Land) {
   // A film always turns thin before it dries, so a bear has its warning.
   claim every cell in 0..cell_count {
     if (old self).moisture(cell) == :wet { @moisture(cell) != :dry }
+  }
+
+  // Nor does any other film go sooner than its own drying would take it.
+  claim every cell in 0..cell_count {
+    if (old @depths)[cell] > ground[cell].drying { @moisture(cell) != :dry }
+  }
+
+  // With no pool to run, each cell dries by itself.
+  claim if not old @has_pool() {
+    every cell in 0..cell_count {
+      @depths[cell] == max((old @depths)[cell] - ground[cell].drying, 0)
+    }
   }
 
   // Water doesn't appear by itself, and some goes in every tick until there's none.
@@ -91,5 +117,30 @@ fn Film.dry(edit self, ground: Land) {
     if depth == 0 { continue }
     seepage = max(depth - held_depth, 0) / 128
     @depths[cell] = max(depth - ground[cell].drying - seepage, 0)
+  }
+}
+
+spec fn after_tick(before: Film, ground: Land) -> Film {
+  var water = before
+  water.tick(ground)
+  water
+}
+
+spec fn after_blot(before: Film, crevice: Crevice, ground: Land) -> Film {
+  var water = before
+  water.blot(crevice, ground)
+  water
+}
+
+// However deep its own water was, blotted ground is dry in two ticks, unless there's a pool
+// elsewhere that could run in.
+pub proof fn blotted_ground_dries(water: Film, crevice: Crevice, ground: Land) {
+  require every cell in 0..cell_count {
+    ground[cell].belongs_to(crevice) or water.depths[cell] <= held_depth
+  }
+
+  spec later = after_tick(after_tick(after_blot(water, crevice, ground), ground), ground)
+  claim every cell in 0..cell_count {
+    if ground[cell].belongs_to(crevice) { later.moisture(cell) == :dry }
   }
 }

@@ -241,6 +241,8 @@ pub spec fn after_tick(before: Life, moisture: Moisture) -> Life {
   bear
 }
 
+pub spec fn after_break(sleeper: Life) -> Life { Life { ..sleeper, ticks: 0 } }
+
 pub spec fn after_meal(before: Life) -> Life {
   if not before.is_hungry() { return before }
   waking = Waking { ..before.waking, eaten: before.waking.eaten + 1 }

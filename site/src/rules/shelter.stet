@@ -23,6 +23,7 @@ pub data Settings {
 
 // `ticks` is how long the timers have run since they began their first wait.
 pub type Shelter { pub readonly settings: Settings, pub readonly ticks: Size = 0 }
+  claim @settings.is_on or @ticks == 0
 
 pub fn Shelter.new(settings: Settings) -> Shelter { Shelter { settings } }
 
