@@ -99,10 +99,11 @@ Time goes in ticks of a tenth of a second. Each cell of the moss is wet, has a t
 
 ### What's proved and what's tested
 
-These are **proved** of the cushion, however it's watered:
+These are **proved** of the cushion, however it's watered or blotted. A bear that's out feels its film
+once in each tick, so it never feels a blot that more water has undone by then.
 
 - A sleeper wakes on the tick when it has been wet for its own delay without a break, and never
-  sooner. A thin film or a dry tick starts its wait again. That goes for eggs too.
+  sooner. A thin film, a dry tick or a blot starts its wait again. That goes for eggs too.
 - Waking costs 3 whole units of energy, and curling costs 2. Each takes a second. Dormancy costs
   nothing, and no sleeper ever dies, moves or is left with too little to wake.
 - A bear has to begin curling while its film is thin, and dies if it's still out when that dries.
@@ -142,6 +143,15 @@ are run once in each tick, is only tested:
   up. They pour at just the times that their settings give, beginning with a full wait.
 - Setting a shelter starts its timers again, and changes no water and no other shelter.
 
+These are proved of Blot. That the button and B blot the open sheet's crevice is only tested:
+
+- It leaves none of its own ground wet, takes no water from anywhere else, and never adds any.
+- If no pool lies outside that ground and nothing is poured, all of it is dry in two ticks.
+- It starts the wait of each sleeper on that ground again, and changes no other bear, no algae and
+  none of the counts.
+- It makes its crevice's timers begin a full wait just when a soak is under way there, and changes no
+  setting and no other crevice's timers.
+
 These are proved of one step of a tick, or of the census. That each step is taken is only tested:
 
 - Foraging feeds a hungry bear in the wet unless its cell is bare, and with a bead from that cell.
@@ -171,8 +181,8 @@ These are **only tested**:
 - One drop on dry moss in the middle of one of the three sunniest crevices, give or take two cells,
   keeps nothing wet for over 5.6 seconds. So by the rule above, on any cushion, no bear gains by it
   and lives.
-- If the viewer pours nothing, each habit's first five minutes on the first cushion end with exactly
-  the figures that they had before the dropper's drop was made lighter.
+- If the viewer neither pours nor blots, each habit's first five minutes on the first cushion end with
+  exactly the figures that they had before the dropper's drop was made lighter.
 - The rest of a habit's water lands outside a shelter as it would without one, and the timers' depths
   are those of a spritz and of mist. Mine doesn't record them.
 - Which changes start the counts afresh and mark the chart, and what New cushion keeps.
@@ -181,6 +191,9 @@ These are **only tested**:
 - The sheet: its figures at five minutes, its countdowns, its last wet spell, its keys, and that it's
   in view with the moss in three shapes of window. In the picture, tests look for the outlines and
   the timers' water, and see that a habit's mist stops at a shelter.
+- That a blot ends the sheet's wet spell and a pause, marks no chart and isn't recorded by Mine. That a
+  pool beside blotted ground runs in, and that mist beside it lasts just as it would have. In the
+  picture, that the water goes before the leaves brown, and that the dashes across the glass fade.
 - Who inherits each crevice, which the next section describes.
 - Algae do grow, and not on the stone. Bears turn toward them and steer around each other, though in
   a crowded crevice about a third still overlap another bear or an egg.
