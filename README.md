@@ -99,8 +99,8 @@ Time goes in ticks of a tenth of a second. Each cell of the moss is wet, has a t
 
 ### What's proved and what's tested
 
-These are **proved** of the cushion, however it's watered or blotted. A bear that's out feels its film
-once in each tick, so it never feels a blot that more water has undone by then.
+These are **proved** of the cushion, however it's watered or blotted. A bear that's awake checks its
+film once a tick, so it doesn't notice a blot if more water lands before then.
 
 - A sleeper wakes on the tick when it has been wet for its own delay without a break, and never
   sooner. A thin film, a dry tick or a blot starts its wait again. That goes for eggs too.
@@ -109,65 +109,68 @@ once in each tick, so it never feels a blot that more water has undone by then.
 - A bear has to begin curling while its film is thin, and dies if it's still out when that dries.
   It curls just when it can pay for that and still afford to wake again.
 - A wet film always turns thin before it dries, and no bear crawls out of the wet. So the only bears
-  that ever dry out are those that were too weak to curl. The only other death is of old age, after
-  70 active seconds, and no living bear is ever removed.
-- A passing splash never pays. If its film turns thin less than 4.5 seconds after it wakes, a bear
-  curls up poorer than it was, counting any egg, or is too weak to curl or has died of age.
-- However quick it is, a sleeper that's wet for 5.6 seconds or less goes back to sleep no richer,
-  unless it's too weak to curl or has died of age.
+  that ever dry out are those that were too weak to curl.
+- The only other death is of old age, after 70 active seconds. The first bears start with up to half
+  of those behind them. No living bear is ever removed.
+- A bear whose film turns thin less than 4.5 seconds after it wakes curls up poorer than it was,
+  counting any egg. However quick it is, a wet spell of 5.6 seconds or less leaves it no richer. Both
+  rules leave out a bear that's too weak to curl, or has died of old age.
 - The only bears that are ever added are eggs. Each lies where its parent is, asleep, with all of its
   delay still to wait, and that delay is within 0.8 seconds of the parent's. Its 10 units come out of
-  the parent's reserves, and the parent can still afford to curl. Once hatched, it's no egg again.
+  the parent's reserves, and the parent can still afford to curl. An egg hatches only once.
 - A bear's energy only rises by eating, a unit at a time, while it's active and wet. Algae grow only
   in wet cells, by a bead a tick at most, and any other cell keeps what it has.
-- The energy in the bears and the algae, with what has been spent on waking and curling and lost
-  with the dead, always equals what there was at the start plus what the algae have grown.
+- No energy goes missing. It's all in the bears and the algae, unless it was spent on waking and
+  curling or lost with the dead. That new energy comes only from the algae's growth is only tested.
 - There are never more than 6,000 bears. Each stays inside the cushion's edge, is counted in the cell
   that's under it, and has an id that no other is ever given.
-- Watering changes nothing but the water. Water runs only between cells that touch, and none is lost
-  on the way. Every tick dries some, until there's none.
+- Watering changes nothing but the water. Every tick dries some, until there's none.
 
 These are proved of wakings:
 
 - In any weather, a waking's gain is the bear's change in energy, plus 10 for each egg that it laid.
   It has paid 5 if it ends in curling, and otherwise 3.
-- The tick on which a waking ends adds it, its gain and any drying out to one line: that for the
-  bear's delay, in the crevice nearest to where it woke. A tick adds nothing else to any line.
+- Each waking is counted once, when it ends, with its gain and whether the bear dried out. It goes on
+  the line for that bear's delay, in the crevice nearest to where it woke. Nothing else is counted.
 - Starting a crevice's counts afresh empties its three lines, and changes nothing else on the cushion.
 
-These are proved of the shelters. That every habit's water comes by way of them, and that the timers
-are run once in each tick, is only tested:
+These are proved of the shelters. It's only tested that the page applies them to all of a habit's
+water, and runs their timers once a tick:
 
-- A habit's water leaves every cell of a sheltered ground as it was.
+- None of a habit's water lands on sheltered ground. That doesn't keep the ground dry, since rain that
+  lands outside runs in at the edge, and wakes bears there.
 - A crevice's timers pour only while it's sheltered, and only on its own ground, all of which they top
   up. They pour at just the times that their settings give, beginning with a full wait.
 - Setting a shelter starts its timers again, and changes no water and no other shelter.
 
-These are proved of Blot. That the button and B blot the open sheet's crevice is only tested:
+These are proved of the moment when Blot is pressed. Afterward a pool may run in from outside, and the
+bears that are awake there curl, or dry out if they're too weak. That the button and B blot the open
+sheet's crevice is only tested:
 
 - It leaves none of its own ground wet, takes no water from anywhere else, and never adds any.
-- If no pool lies outside that ground and nothing is poured, all of it is dry in two ticks.
 - It starts the wait of each sleeper on that ground again, and changes no other bear, no algae and
   none of the counts.
 - It makes its crevice's timers begin a full wait just when a soak is under way there, and changes no
   setting and no other crevice's timers.
 
-These are proved of one step of a tick, or of the census. That each step is taken is only tested:
+These are proved of single steps. That the page takes each step when it should is only tested:
 
-- Foraging feeds a hungry bear in the wet unless its cell is bare, and with a bead from that cell.
+- Ground that's blotted is dry in two ticks, if nothing is poured and there's no pool anywhere else.
+  One raindrop makes a pool, so this doesn't cover a blot during rain or just after it.
+- No water is lost as it runs. That it runs only between cells that touch is only tested.
+- Foraging feeds a hungry bear in the wet unless its cell is bare. That each mouthful uses up one of
+  that cell's beads is only tested.
 - Breeding gives every full bear in the wet an egg, for as long as there's room.
 - The census has the right numbers asleep and awake, and the right sum of their delays, in the whole
   colony and among the bears that are nearest to each crevice.
-
-The dropper is proved to let one light drop fall when it's pressed, none more until it's told that
-it's being held, and then one on every third tick. Timing the 0.15 seconds is only tested.
+- The dropper lets one light drop fall when it's pressed, and no more until the press counts as a hold.
+  Then it drips on every third tick. The 0.15 seconds, and that letting go stops it, are only tested.
 
 **Where the proofs stop.** They're about hand.stet and the files in rules/, and about calls that
 return. They say nothing of the clock, the other tools, the habits, the page or the picture, or of
-how random numbers fall. They share the code's constants, its depths for wet and thin, and its map
-of the cushion. So tests pin the figures above, and check the depths and the map. Indexes and sums
-that the compiler can't show to be safe are **checked as the page runs**, and so are the ranges of
-the types.
+how random numbers fall. They take the figures above, the depths that count as wet and thin, and the
+map of the cushion from the code, so only tests check those. Indexes and sums that the compiler can't
+show to be safe are **checked as the page runs**, and so are the ranges of the types.
 
 These are **only tested**:
 
@@ -206,7 +209,7 @@ These are **only tested**:
   They also read the notebook, with its charts and its counts of eggs and deaths, and the followed
   bear's card, which keeps clear of its bear. A bear stretches and curls with no jump between ticks.
 
-Nothing keeps the colony from dying out, though no watering is known that kills all 2,600. To see the
+Nothing keeps the colony from dying out, and well-timed soaks and blots can kill every bear. To see the
 page after the last bear is gone, a test opens it with three weak founders, through the port `Opening`
 in page/session.stet. The frame rate on a real GPU hasn't been measured, and pinching and tapping
 haven't been tried on a real phone.
