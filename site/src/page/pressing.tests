@@ -1,0 +1,97 @@
+// When the viewer's hand pours: during a press of the mouse, a finger or U, and at no other time.
+import shading { vec2 }
+import test_tabs { becomes_true, css }
+import ../looking { Viewer }
+import ../rules/land { Crevice }
+
+with test_tabs
+
+const nick = Crevice.nick.middle
+
+// The page under None, with the glass over Sunny Nick and its sheet open.
+fn over_sunny_nick() -> Viewer {
+  viewer = Viewer.new()
+  for target in ["None", css("#row-nick")] { viewer.tab.click(target) }
+  viewer
+}
+
+// The sheet's last wet spell, in seconds.
+fn last_spell(viewer: Viewer) -> F64 {
+  words = viewer.tab.texts(css(".spell")).join("").split_text(" ").list()
+  words[words.size - 2].to_float() else panic("no wet spell has finished")
+}
+
+fn leave_and_come_back(viewer: Viewer) {
+  viewer.tab.hide()
+  viewer.wait(1s)
+  viewer.tab.show()
+}
+
+// Mine gives the time since the first pour after it was last chosen, so its note changes between
+// two different waits just when the hand pours in them.
+fn is_pouring(viewer: Viewer, repeats_u: Bool = false) -> Bool {
+  notes = [0, 2, 4].map(half_seconds => {
+    for _ in 0..half_seconds {
+      if repeats_u { viewer.tab.key_repeat("u") }
+      viewer.wait(500ms)
+    }
+
+    viewer.tab.fire_event("Mine", "click")
+    viewer.tab.texts(css(".habit-note"))
+  })
+
+  notes[1] != notes[2]
+}
+
+test "a dropper that's let go in another tab stops, and the next click is one drop" {
+  set_time_limit(12m)
+  viewer = over_sunny_nick()
+  viewer.point_at(nick)
+  viewer.tab.pointer_down()
+  viewer.wait(1s)
+  leave_and_come_back(viewer)
+  viewer.point_at(nick + vec2(5, 5))
+  expect becomes_true(1m, () => viewer.tab.has_text(css("footer"), "1:00 under"))
+  expect viewer.tab.texts(css(".numbers dd"))[1] == "0"
+  expect last_spell(viewer) == 13.5
+
+  viewer.tab.pointer_up()
+  viewer.touch(nick)
+  viewer.wait(6s)
+  expect last_spell(viewer) == 4.5
+}
+
+test "the mister stops when the page is hidden" {
+  set_time_limit(12m)
+  viewer = over_sunny_nick()
+  viewer.tab.click("Mist")
+  viewer.point_at(nick)
+  viewer.tab.pointer_down()
+  expect is_pouring(viewer)
+  leave_and_come_back(viewer)
+  viewer.point_at(nick + vec2(5, 5))
+  expect not is_pouring(viewer)
+}
+
+test "the glass is put down when the page is hidden" {
+  set_time_limit(12m)
+  viewer = over_sunny_nick()
+  viewer.tab.click(each("Drip", "Look"))
+  (rim, covered) = (vec2(48, 0), css(".covered"))
+  viewer.point_at(nick + rim)
+  viewer.tab.pointer_down()
+  viewer.point_at(Crevice.well.middle + rim)
+  expect viewer.tab.texts(covered) == ["The Well"]
+  leave_and_come_back(viewer)
+  viewer.point_at(nick + rim)
+  expect viewer.tab.texts(covered) == ["The Well"] and not is_pouring(viewer)
+}
+
+test "a held U stops when the page is hidden, even if it goes on repeating" {
+  set_time_limit(12m)
+  viewer = over_sunny_nick()
+  viewer.tab.key_down("u")
+  expect is_pouring(viewer, repeats_u: true)
+  leave_and_come_back(viewer)
+  expect not is_pouring(viewer, repeats_u: true)
+}
