@@ -95,3 +95,75 @@ test "a held U stops when the page is hidden, even if it goes on repeating" {
   leave_and_come_back(viewer)
   expect not is_pouring(viewer, repeats_u: true)
 }
+
+type Holder = mouse | finger | key
+
+type Mishap =
+  | none_at_all
+  | hidden
+  | menu
+  | mouse_up_on_moss
+  | mouse_up_on_notebook
+  | other_key
+  | help
+
+table ends_press(mishap: Mishap, holder: Holder) -> Bool {
+  :hidden or :menu | _                                => true
+  :mouse_up_on_moss or :mouse_up_on_notebook | :mouse => true
+  _                | _                                => false
+}
+
+fn Holder.press(self, viewer: Viewer) {
+  match self {
+    :mouse => {
+      viewer.point_at(nick)
+      viewer.tab.pointer_down()
+    }
+    :finger => viewer.put_finger(nick)
+    :key => viewer.tab.key_down("u")
+  }
+}
+
+fn Holder.release(self, viewer: Viewer) {
+  match self {
+    :mouse => viewer.tab.pointer_up()
+    :finger => viewer.tab.finger_up()
+    :key => viewer.tab.key_up("u")
+  }
+}
+
+// A move that's fired has no button down.
+fn Mishap.happen(self, viewer: Viewer) {
+  match self {
+    :none_at_all => {}
+    :hidden => leave_and_come_back(viewer)
+    :menu => viewer.tab.fire_event(css("canvas"), "contextmenu")
+    :mouse_up_on_moss => viewer.tab.fire_event(css("canvas"), "pointermove")
+    :mouse_up_on_notebook => viewer.tab.fire_event(css("aside"), "pointermove")
+    :other_key => viewer.tab.press("x")
+    :help => viewer.tab.fire_event("Help", "click")
+  }
+}
+
+test "the hand pours from each press until it's let go or interrupted, and never after" {
+  set_time_limit(12m)
+  holder = each(Holder.all)
+  viewer = over_sunny_nick()
+  for tool in ["Drip", "Mist"] {
+    viewer.tab.click(tool)
+    for mishap in Mishap.all {
+      holder.press(viewer)
+      expect is_pouring(viewer, repeats_u: holder == :key)
+      mishap.happen(viewer)
+
+      // A key's repeats don't reach the page behind Help.
+      if mishap != :help {
+        expect is_pouring(viewer, repeats_u: holder == :key) == not ends_press(mishap, holder)
+      }
+
+      holder.release(viewer)
+      if mishap == :help { viewer.tab.click("Close") }
+      expect not is_pouring(viewer)
+    }
+  }
+}
