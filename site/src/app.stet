@@ -12,6 +12,15 @@ with Opening = UsualOpening {}
 
 live elapsed = figures.clock(session.state.moss.ticks)
 
+// A button or a key that's let go in another tab, another window or a menu is never reported.
+task end_interrupted_presses {
+  loop {
+    await Window.wait_for(["visibilitychange", "blur", "contextmenu"])
+    stage.forget_pointers()
+    controls.let_go_of_key()
+  }
+}
+
 view Page() {
   <main class="dark" on.keydown={controls.hear(event)}>
     <div class="bench">

@@ -22,6 +22,9 @@ const commands: List<Command<Action>> = [
 
 var listener = shortcuts.Listener()
 var shows_help = false
+
+// Whether the last press of U may still be repeated.
+var is_key_pressed = false
 live is_following = session.state.followed is not none
 
 pub fn hear(event: KeyEvent) {
@@ -29,8 +32,11 @@ pub fn hear(event: KeyEvent) {
   chosen = @listener.press(KeyEvent { ..event, in_text_field: false }, commands) else return
 
   // A held key goes on pouring, but mustn't flip a switch back and forth.
-  if not event.repeat or chosen == :use_tool { perform(chosen) }
+  if not event.repeat and chosen == :use_tool { @is_key_pressed = true }
+  if not event.repeat or (chosen == :use_tool and @is_key_pressed) { perform(chosen) }
 }
+
+pub fn let_go_of_key() { @is_key_pressed = false }
 
 fn perform(chosen: Action) {
   match chosen {

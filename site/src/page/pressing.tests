@@ -30,7 +30,7 @@ fn leave_and_come_back(viewer: Viewer) {
 // Mine gives the time since the first pour after it was last chosen, so its note changes between
 // two different waits just when the hand pours in them.
 fn is_pouring(viewer: Viewer, repeats_u: Bool = false) -> Bool {
-  notes = [0, 2, 4].map(half_seconds => {
+  notes = [0, 1, 3].map(half_seconds => {
     for _ in 0..half_seconds {
       if repeats_u { viewer.tab.key_repeat("u") }
       viewer.wait(500ms)

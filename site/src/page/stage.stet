@@ -95,8 +95,33 @@ fn lift(event: PointerEvent) {
   cancel(event)
 }
 
+// Only a pointer that's alone can be pressing, so no other's going ends the press.
 fn cancel(event: PointerEvent) {
   @pointers.cancel(event)
+  if @pointers.count() == 0 { let_go() }
+}
+
+// This hears the mouse before the canvas does, and wherever it is on the page.
+fn watch_mouse() {
+  window.on_pointermove(
+    seen => {
+      is_button_up = seen.pointer_type != "touch" and (seen.buttons & 1) == 0
+      if is_button_up { cancel(PointerEvent { id: seen.pointer_id }) }
+    },
+    capture: true,
+  )
+}
+
+// A phone takes a long press as a call for a menu, where here it makes a pool.
+fn refuse_long_press_menu(event: PointerEvent) {
+  if event.touch or event.pen {
+    event.prevent_default()
+    event.stop_propagation()
+  }
+}
+
+pub fn forget_pointers() {
+  @pointers = gestures.Pointers.new()
   let_go()
 }
 
@@ -119,11 +144,12 @@ pub view Stage() {
     role="img"
     aria-label="A cushion of moss on a stone, under a magnifier, with thousands of water bears in it"
     tabindex="0"
-    on.mount={@screen = element}
+    on.mount={@screen = element; watch_mouse()}
     on.pointerdown={press(event)}
     on.pointermove={move(event)}
     on.pointerup={lift(event)}
     on.pointercancel={cancel(event)}
+    on.contextmenu={refuse_long_press_menu(event)}
     on.wheel.prevent={session.zoom(gestures.wheel(event, always_zooms: true).scale)}
     on.keydown={steer(event)}
   ></canvas>
