@@ -167,3 +167,28 @@ test "the hand pours from each press until it's let go or interrupted, and never
     }
   }
 }
+
+// Holds U for half a second, and then for this many milliseconds more while it repeats.
+fn hold_u(viewer: Viewer, repeating_ms: Int, ms_between_repeats: Int) {
+  viewer.tab.key_down("u")
+  viewer.wait(500ms)
+  for ms in 0..repeating_ms by ms_between_repeats {
+    viewer.tab.key_repeat("u")
+    viewer.wait(Duration.from_ms(min(ms_between_repeats, repeating_ms - ms)))
+  }
+
+  viewer.tab.key_up("u")
+}
+
+// Three drops keep Sunny Nick wet for about 11 seconds, and the mouse's four for 13.5.
+test "U that's held for a second lets three drops fall, and one press lets one" {
+  set_time_limit(12m)
+  viewer = over_sunny_nick()
+  hold_u(viewer, 500, ms_between_repeats: each(33, 16))
+  viewer.wait(19s)
+  expect 10.0 < last_spell(viewer) < 12.0
+
+  viewer.tab.press("u")
+  viewer.wait(6s)
+  expect last_spell(viewer) == 4.5
+}
