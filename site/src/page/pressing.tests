@@ -192,3 +192,28 @@ test "U that's held for a second lets three drops fall, and one press lets one" 
   viewer.wait(6s)
   expect last_spell(viewer) == 4.5
 }
+
+test "a held U wets the moss as a click and a held mouse do, however fast it repeats" {
+  set_time_limit(12m)
+  (tool, repeating_ms) = each(("Drip", 1500), ("Mist", 500))
+  viewer = over_sunny_nick()
+  viewer.tab.click(tool)
+  viewer.touch(nick)
+  viewer.wait(500ms)
+  viewer.tab.pointer_down()
+  viewer.wait(Duration.from_ms(repeating_ms))
+  viewer.tab.pointer_up()
+  viewer.wait(20s)
+  by_mouse = last_spell(viewer)
+
+  for ms_between_repeats in [16, 100, 2000] {
+    // This leaves the sheet with another spell.
+    viewer.tab.press("u")
+    viewer.wait(6s)
+    expect last_spell(viewer) < by_mouse
+
+    hold_u(viewer, repeating_ms, ms_between_repeats)
+    viewer.wait(20s)
+    expect last_spell(viewer) == by_mouse
+  }
+}
