@@ -41,6 +41,9 @@ Time goes in ticks of a tenth of a second. Each cell of the moss is wet, has a t
 - **A click or a tap of 0.15 seconds or less lets just one drop fall,** and so does one press of U.
   That's by the viewer's clock, even under Hurry. Held for longer, the dropper drips on every third
   tick.
+- **A held U holds the tool in the middle of the glass,** from its first repeat until it's let go. So it
+  drips on every third tick, however fast the keyboard repeats. Pressing Command or the Windows key
+  ends it too, since a Mac wouldn't then say when it was let go.
 - **A press ends when it's let go,** when the page is hidden or loses the focus, when a context menu
   opens, or when the mouse that made it is seen with its button up. Coming back doesn't resume it.
   That goes for every tool, for carrying the glass and for a held U. A long press of a finger or a pen

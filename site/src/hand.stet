@@ -59,6 +59,8 @@ pub fn Hand.move(edit self, point: Vec2, edit lens: Magnifier) {
   if @grip is :carrying(offset) { lens.move_to(point - offset) }
 }
 
+pub fn Hand.is_pressed(self) -> Bool { @grip != :open }
+
 pub fn Hand.is_carrying(self) -> Bool { @grip is :carrying(_) }
 
 pub fn Hand.hold(edit self) {

@@ -19,7 +19,8 @@ import ./rules/shelter { Settings }
 const ticks_between_counts = 5
 
 // `progress` is how far time has gone from the last tick toward the next, from 0 to 1. `followed`
-// is the bear that the magnifier keeps up with, as it was last seen.
+// is the bear that the magnifier keeps up with, as it was last seen. `key` is the hand that a held
+// U keeps in the middle of the glass.
 pub type World {
   pub readonly moss: Cushion,
   pub readonly dampness: Damp,
@@ -33,6 +34,7 @@ pub type World {
   logbooks: List<Logbook> = List.filled(Crevice.all.size, Logbook.new()),
   diary: Diary,
   pointer: Hand,
+  key: Hand,
 }
 
 pub fn World.new(seed: Int, founders: List<Founder>? = none) -> World {
@@ -49,6 +51,7 @@ pub fn World.new(seed: Int, founders: List<Founder>? = none) -> World {
     watering: habit.changeable(),
     diary: Diary.new(),
     pointer: Hand.new(),
+    key: Hand.new(),
   }
 }
 
@@ -76,6 +79,8 @@ fn World.tick(edit self) {
   for poured in @watering.next() { @water_by_habit(poured) }
   for crevice in Crevice.all { @water_by_timers(crevice) }
   if @pointer.tick(@lens) is some(poured) { @water_by_hand(poured) }
+  @key.move(@lens.at, edit @lens)
+  if @key.tick(@lens) is some(poured) { @water_by_hand(poured) }
   @diary.tick()
   @moss.tick()
   for crevice in Crevice.all {
@@ -172,6 +177,18 @@ pub fn World.move(edit self, point: Vec2) {
 pub fn World.hold(edit self) { @pointer.hold() }
 
 pub fn World.release(edit self) { @pointer.release() }
+
+// Holds a tool in the middle of the glass, unless the key already does. Returns whether any water
+// fell.
+pub fn World.hold_key(edit self, tool: Tool) -> Bool {
+  if @key.is_pressed() { return false }
+  poured = @key.press(tool, @lens.at, edit @lens)
+  @key.hold()
+  @water_by_hand(poured else return false)
+  true
+}
+
+pub fn World.release_key(edit self) { @key.release() }
 
 // Bears can only be picked out under the glass.
 fn World.bear_seen_at(self, point: Vec2) -> Bear? {

@@ -160,6 +160,19 @@ test "a click is one drop however many ticks it lasts, even just after a hold" {
   expect state.splashes.map(one => one.at) == [vec2(-50, -20), vec2(0, -70)]
 }
 
+test "a held key drips under the glass wherever that goes, and pays the pointer no heed" {
+  var state = World.new(1)
+  (start, goal) = (state.lens.at, vec2(-50, -20))
+  expect state.hold_key(:drip) and not state.hold_key(:drip)
+  state.look_at(goal)
+  state.move(vec2(0, -70))
+  state.release()
+  state.advance(0.7)
+  state.release_key()
+  state.advance(0.4)
+  expect state.splashes.map(one => one.at) == [start, goal, goal]
+}
+
 test "the diary has all that the viewer's hand pours, and none of the habit's water" {
   var state = World { ..World.new(1), watering: habit.faithful() }
   state.run(2)

@@ -1,4 +1,5 @@
 // The toolbar, its keys, and the help that explains them.
+import browser
 import icons { Icon }
 import widgets/dialog
 import widgets/shortcuts { Command }
@@ -23,20 +24,38 @@ const commands: List<Command<Action>> = [
 var listener = shortcuts.Listener()
 var shows_help = false
 
-// Whether the last press of U may still be repeated.
-var is_key_pressed = false
+// The code of the key that typed U, for as long as that press lasts.
+var pressed_key: Text? = none
 live is_following = session.state.followed is not none
 
 pub fn hear(event: KeyEvent) {
   // The page's only fields are the timers' lists of numbers, which have no need of these keys.
   chosen = @listener.press(KeyEvent { ..event, in_text_field: false }, commands) else return
 
-  // A held key goes on pouring, but mustn't flip a switch back and forth.
-  if not event.repeat and chosen == :use_tool { @is_key_pressed = true }
-  if not event.repeat or (chosen == :use_tool and @is_key_pressed) { perform(chosen) }
+  // A held U goes on pouring, but no key may flip a switch back and forth.
+  if event.repeat {
+    if chosen == :use_tool and @pressed_key is not none { session.hold_key() }
+    return
+  }
+
+  if chosen == :use_tool {
+    let_go_of_key()
+    @pressed_key = event.code
+  }
+
+  perform(chosen)
 }
 
-pub fn let_go_of_key() { @is_key_pressed = false }
+// This hears keys in Help too. A Mac doesn't report a key that's let go while Command is down.
+fn watch_keys() {
+  window.on_keyup(key => if @pressed_key == key.code { let_go_of_key() }, capture: true)
+  window.on_keydown(key => if key.meta_key { let_go_of_key() }, capture: true)
+}
+
+pub fn let_go_of_key() {
+  @pressed_key = none
+  session.release_key()
+}
 
 fn perform(chosen: Action) {
   match chosen {
@@ -57,7 +76,7 @@ table hint(tool: Tool) -> Str {
 }
 
 pub view Toolbar() {
-  <div class="toolbar">
+  <div class="toolbar" on.mount={watch_keys()}>
     <div role="group" aria-label="Tools">
       <ToolButton tool={:drip}><Icon name={icons.pipette}/>"Drip"</ToolButton>
       <ToolButton tool={:mist}><Icon name={icons.spray_can}/>"Mist"</ToolButton>

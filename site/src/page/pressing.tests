@@ -180,13 +180,13 @@ fn hold_u(viewer: Viewer, repeating_ms: Int, ms_between_repeats: Int) {
   viewer.tab.key_up("u")
 }
 
-// Three drops keep Sunny Nick wet for about 11 seconds, and the mouse's four for 13.5.
+// Two drops keep Sunny Nick wet for 9.6 seconds, three for 12.0, and the mouse's four for 13.5.
 test "U that's held for a second lets three drops fall, and one press lets one" {
   set_time_limit(12m)
   viewer = over_sunny_nick()
   hold_u(viewer, 500, ms_between_repeats: each(33, 16))
   viewer.wait(19s)
-  expect 10.0 < last_spell(viewer) < 12.0
+  expect last_spell(viewer) == 12.0
 
   viewer.tab.press("u")
   viewer.wait(6s)
@@ -216,4 +216,14 @@ test "a held U wets the moss as a click and a held mouse do, however fast it rep
     viewer.wait(20s)
     expect last_spell(viewer) == by_mouse
   }
+}
+
+test "Command ends a held U, since a Mac won't say when it's let go" {
+  set_time_limit(12m)
+  viewer = over_sunny_nick()
+  viewer.tab.key_down("u")
+  viewer.tab.key_repeat("u")
+  expect is_pouring(viewer)
+  viewer.tab.key_down("meta")
+  expect not is_pouring(viewer)
 }

@@ -76,6 +76,12 @@ pub fn use_tool_under_magnifier() {
   release()
 }
 
+pub fn hold_key() {
+  if @state.hold_key(@tool) { end_pause() }
+}
+
+pub fn release_key() { @state.release_key() }
+
 pub fn zoom(factor: F64) { @state.zoom(F32(factor)) }
 
 pub fn nudge_magnifier(x: F64, y: F64) { @state.look_at(@state.lens.at + vec2(F32(x), F32(y))) }
