@@ -115,12 +115,19 @@ pub fn Viewer.put_finger(self, at: Vec2) {
   @tab.finger_down(css("canvas"), pixel.x, pixel.y)
 }
 
-// Holds one finger on a place. Another lands a moment later, and moves to this many times its
-// distance.
-pub fn Viewer.pinch(self, at: Vec2, times: F64) {
+// Slides the finger that landed on a place to this many pixels to the left of it.
+pub fn Viewer.slide_finger(self, at: Vec2, pixels: F64) {
+  pixel = @pixel_of(at).to_f64()
+  @tab.finger_move(css("canvas"), pixel.x - pixels, pixel.y)
+}
+
+// Lands one finger on a place, from which it may slide. Another lands a moment later, and moves to
+// this many times its distance.
+pub fn Viewer.pinch(self, at: Vec2, times: F64, slide: F64 = 0.0, gap: Duration = 100ms) {
   pixel = @pixel_of(at).to_f64()
   @put_finger(at)
-  wait(100ms)
+  if slide != 0.0 { @slide_finger(at, slide) }
+  wait(gap)
   @tab.finger_down(css("canvas"), pixel.x + 40.0, pixel.y, finger: 2)
   @tab.finger_move(css("canvas"), pixel.x + 40.0 * times, pixel.y, finger: 2)
   @tab.finger_up(finger: 2)

@@ -103,13 +103,10 @@ fn cancel(event: PointerEvent) {
 
 // This hears the mouse before the canvas does, and wherever it is on the page.
 fn watch_mouse() {
-  window.on_pointermove(
-    seen => {
-      is_button_up = seen.pointer_type != "touch" and (seen.buttons & 1) == 0
-      if is_button_up { cancel(PointerEvent { id: seen.pointer_id }) }
-    },
-    capture: true,
-  )
+  window.on_pointermove(seen => {
+    is_button_up = seen.pointer_type != "touch" and (seen.buttons & 1) == 0
+    if is_button_up { cancel(PointerEvent { id: seen.pointer_id }) }
+  }, capture: true)
 }
 
 // A phone takes a long press as a call for a menu, where here it makes a pool.
@@ -144,7 +141,10 @@ pub view Stage() {
     role="img"
     aria-label="A cushion of moss on a stone, under a magnifier, with thousands of water bears in it"
     tabindex="0"
-    on.mount={@screen = element; watch_mouse()}
+    on.mount={
+      @screen = element
+      watch_mouse()
+    }
     on.pointerdown={press(event)}
     on.pointermove={move(event)}
     on.pointerup={lift(event)}

@@ -1,5 +1,5 @@
 import shading { vec2 }
-import test_tabs { css }
+import test_tabs { TestColor, css }
 import ../looking { Viewer }
 
 with test_tabs
@@ -51,6 +51,62 @@ test "a pinch or a canceled touch never pours, ends a pause, moves the glass or 
 
   viewer.tab.click("Mine")
   expect viewer.tab.has_text(css(".toast"), "Water the moss by hand")
+}
+
+test "a pinch whose first finger slides leaves the page paused, on the same bear and dry" {
+  set_time_limit(12m)
+  viewer = Viewer.new(390, 800, has_touch: true)
+  for button in ["Follow", "Pause"] { viewer.tab.click(button) }
+  viewer.wait(2s)
+  for tool in ["Drip", "Mist", "Look"] {
+    viewer.tab.click(tool)
+    before = settings(viewer)
+    for (from_middle, slide) in [(10, 12.0), (10, 40.0), (48, 12.0), (48, 40.0)] {
+      viewer.pinch(land.mouth_of_well - vec2(F32(from_middle), 0), 1.5, slide: slide, gap: 50ms)
+      viewer.wait(500ms)
+      expect settings(viewer) == before
+    }
+  }
+
+  viewer.tab.click("Mine")
+  expect viewer.tab.has_text(css(".toast"), "Water the moss by hand first.")
+}
+
+fn flick(viewer: Viewer, at: Vec2) {
+  viewer.put_finger(at)
+  viewer.wait(50ms)
+  viewer.slide_finger(at, 60)
+  viewer.wait(50ms)
+  viewer.tab.finger_up()
+}
+
+fn is_brass(color: TestColor) -> Bool { color.r > 130 and color.r > color.g > color.b + 30 }
+
+test "a quick flick of the rim carries the glass all the way, and spills nothing" {
+  set_time_limit(12m)
+  viewer = Viewer.new(390, 800, has_touch: true)
+  viewer.tab.click("None")
+  flick(viewer, land.mouth_of_well - vec2(48, 0))
+  viewer.draw()
+
+  // The picture is 240 units wide.
+  goal = land.mouth_of_well - vec2(60.0 * 240 / 390, 0)
+  for way in [vec2(-1, 0), vec2(0, -1), vec2(1, 0)] {
+    expect is_brass(viewer.color_at(goal + way * 48.5))
+  }
+
+  viewer.tab.click("Mine")
+  expect viewer.tab.has_text(css(".toast"), "Water the moss by hand first.")
+}
+
+test "a quick flick on the open moss lets one drop fall, where the finger landed" {
+  set_time_limit(12m)
+  viewer = Viewer.new(390, 800, has_touch: true)
+  viewer.tab.click("None")
+  flick(viewer, land.Crevice.nick.middle)
+  viewer.wait(6s)
+  viewer.tab.click(css("#row-nick"))
+  expect viewer.tab.texts(css(".spell")) == ["The last wet spell at its middle lasted 4.5 s."]
 }
 
 test "one finger still taps, holds and drags" {
