@@ -326,7 +326,7 @@ test "on a phone the page fits, and a pinch zooms the magnifier" {
     else panic("there's no such founder")
   carry_magnifier(viewer, sleeper.body.at)
   viewer.tab.click("Look")
-  viewer.pinch(sleeper.body.at + vec2(-48, 0), 3)
+  viewer.pinch(sleeper.body.at + vec2(-48, 0), 3, slide: each(0.0, 12.0))
   viewer.draw()
   expect is_blue(viewer.color_at(sleeper.body.at + shading.direction(sleeper.body.heading) * 6))
 }

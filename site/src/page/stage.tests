@@ -72,6 +72,58 @@ test "a pinch whose first finger slides leaves the page paused, on the same bear
   expect viewer.tab.has_text(css(".toast"), "Water the moss by hand first.")
 }
 
+test "two fingers within 0.15 seconds use no tool, wherever they land and however they slide" {
+  set_time_limit(12m)
+  viewer = Viewer.new(390, 800, has_touch: true)
+  tab = viewer.tab
+  for button in ["Follow", "Pause", each("Drip", "Look")] { tab.click(button) }
+  viewer.wait(2s)
+  before = settings(viewer)
+  glass = viewer.pixel_of(land.mouth_of_well - vec2(10, 0))
+  rim = viewer.pixel_of(land.mouth_of_well - vec2(48, 0))
+  moss = viewer.pixel_of(vec2(-58, -42))
+  margin = vec2(100, viewer.size.y + 4)
+  for (first, second) in [
+    (glass, moss),
+    (rim, glass),
+    (moss, rim),
+    (glass, margin),
+    (margin, moss),
+  ] {
+    (from, to) = (first.to_f64(), second.to_f64())
+    for (gap, slide) in [(0ms, 0.0), (0ms, 60.0), (70ms, 5.0), (149ms, 0.0), (149ms, 25.0)] {
+      tab.finger_down(css("main"), from.x, from.y)
+      if first != margin { tab.finger_move(css("main"), from.x - slide, from.y) }
+      viewer.wait(gap)
+      tab.finger_down(css("main"), to.x, to.y, finger: 2)
+
+      // Either finger may be left alone afterward.
+      for finger in if slide == 0.0 { [1, 2] } else { [2, 1] } {
+        viewer.wait(200ms)
+        tab.finger_up(finger: finger)
+      }
+
+      expect settings(viewer) == before
+    }
+  }
+
+  tab.click("Mine")
+  expect tab.has_text(css(".toast"), "Water the moss by hand first.")
+}
+
+test "a second finger that comes later only ends the press" {
+  set_time_limit(12m)
+  viewer = Viewer.new(390, 800, has_touch: true)
+  viewer.tab.click("None")
+  viewer.put_finger(land.Crevice.nick.middle)
+  viewer.wait(160ms)
+  viewer.tab.finger_down(css("canvas"), 200.0, 300.0, finger: 2)
+  viewer.wait(6s)
+  for finger in [1, 2] { viewer.tab.finger_up(finger: finger) }
+  viewer.tab.click(css("#row-nick"))
+  expect viewer.tab.texts(css(".spell")) == ["The last wet spell at its middle lasted 4.5 s."]
+}
+
 fn flick(viewer: Viewer, at: Vec2) {
   viewer.put_finger(at)
   viewer.wait(50ms)
