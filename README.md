@@ -25,8 +25,7 @@ sleepers take over others.
   umbrella. On a phone, the moss stays at the top of the screen while a sheet is open.
 - **Blot** a crevice from its sheet, or press B while that's open, to end its wet spell when you like.
 
-A finger that stays still waits 0.15 seconds before it uses the tool, in case a second one makes it a
-pinch. Mine's minute is the moss's, so under Hurry it's 12 seconds.
+Mine's minute is the moss's, so under Hurry it's 12 seconds.
 
 Help lists the keys. Nothing is saved, so a reload brings back the first cushion.
 
@@ -48,6 +47,11 @@ Time goes in ticks of a tenth of a second. Each cell of the moss is wet, has a t
   opens, or when the mouse that made it is seen with its button up. Coming back doesn't resume it.
   That goes for every tool, for carrying the glass and for a held U. A long press of a finger or a pen
   on the picture opens no menu.
+- **A finger uses its tool once it has lifted or been alone for 0.15 seconds,** whether it moves or not.
+  It then acts from where it landed, so a quick drag of the rim still carries the glass.
+- **A pinch only zooms if its second finger lands within those 0.15 seconds.** A later one ends the press,
+  but by then the tool has been used. If one of the two fingers misses the picture, a pinch that's
+  begun in time does nothing at all.
 - **A bear with 2 to 4 units doesn't curl.** It could pay the 2, but no bear goes to sleep without
   the means to wake.
 - **Each bear counts with its nearest crevice,** even on the open moss, so that the notebook's six

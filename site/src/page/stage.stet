@@ -20,8 +20,14 @@ var pointers = gestures.Pointers.new()
 // When the button last went down, or a finger landed, by the viewer's clock.
 var pressed_at = Clock.monotonic()
 
-// Where a finger has just landed that may yet be the first of a pinch.
-var undecided_touch: Vec2? = none
+// A finger that has just landed, and may yet be the first of a pinch.
+data Touch { landed: Vec2, slid_to: Vec2 }
+
+var undecided_touch: Touch? = none
+
+// When the latest finger landed anywhere on the page, and whether that began a pinch.
+var touched_at = Clock.monotonic()
+var is_pinch = false
 
 // A browser may take its GPU away, as after a long sleep, and then have none for a while. The
 // bears live on the CPU, so they carry on once it's back.
@@ -68,25 +74,25 @@ fn press(event: PointerEvent) {
   if event.touch { begin_touch(point_of(event)) } else { session.press(point_of(event)) }
 }
 
-// Water can't be taken back, so a finger only presses once it has moved, lifted or stayed alone.
+// Water can't be taken back, so a finger only presses once it has lifted or stayed alone.
 action begin_touch(point: Vec2) {
   restart if running
 
-  @undecided_touch = point
+  @undecided_touch = Touch { landed: point, slid_to: point }
   await sleep(wait_for_second_finger)
   settle_touch()
 }
 
 fn settle_touch() {
-  if @undecided_touch.take() is some(point) { session.press(point) }
+  touch = @undecided_touch.take() else return
+  if @is_pinch { return }
+  session.press(touch.landed)
+  session.move(touch.slid_to)
 }
 
 fn move(event: PointerEvent) {
-  if @pointers.move(event) is some(motion) {
-    settle_touch()
-    session.zoom(motion.scale)
-  }
-
+  if @pointers.move(event) is some(motion) { session.zoom(motion.scale) }
+  if edit @undecided_touch is some(touch) { touch.slid_to = point_of(event) }
   session.move(point_of(event))
 }
 
@@ -101,12 +107,23 @@ fn cancel(event: PointerEvent) {
   if @pointers.count() == 0 { let_go() }
 }
 
-// This hears the mouse before the canvas does, and wherever it is on the page.
-fn watch_mouse() {
-  window.on_pointermove(seen => {
-    is_button_up = seen.pointer_type != "touch" and (seen.buttons & 1) == 0
-    if is_button_up { cancel(PointerEvent { id: seen.pointer_id }) }
-  }, capture: true)
+// These hear a pointer before the canvas does, and wherever it is on the page.
+fn watch_page() {
+  window.on_pointerdown(notice_finger, capture: true)
+  window.on_pointermove(notice_button, capture: true)
+}
+
+// One of a pinch's fingers may miss the picture, or land on something that lies over it.
+fn notice_finger(seen: browser.PointerEvent) {
+  if seen.pointer_type != "touch" { return }
+  now = Clock.monotonic()
+  @is_pinch = not seen.is_primary and now - @touched_at <= wait_for_second_finger
+  @touched_at = now
+}
+
+fn notice_button(seen: browser.PointerEvent) {
+  is_up = seen.pointer_type != "touch" and (seen.buttons & 1) == 0
+  if is_up { cancel(PointerEvent { id: seen.pointer_id }) }
 }
 
 // A phone takes a long press as a call for a menu, where here it makes a pool.
@@ -143,7 +160,7 @@ pub view Stage() {
     tabindex="0"
     on.mount={
       @screen = element
-      watch_mouse()
+      watch_page()
     }
     on.pointerdown={press(event)}
     on.pointermove={move(event)}
