@@ -158,3 +158,25 @@ test "Mine repeats one click every 20 seconds, and warns that new watering would
   tab.click("Mine")
   expect tab.has_text(note, "every 3 seconds")
 }
+
+const too_long_ago = "That watering was too long ago, so Mine repeats your earlier habit. "
+  + "Choose Mine within a minute, or 12 seconds if Hurry is on."
+
+test "Mine says so when new watering has been forgotten, and plays the old habit" {
+  set_time_limit(12m)
+  (waited, round, message_count) = each((13s, 10, 1), (11s, 55, 0))
+  viewer = Viewer.new()
+  (tab, note, messages) = (viewer.tab, css(".habit-note"), css(".toast"))
+  tab.click("None")
+  viewer.touch(land.Crevice.nick.middle)
+  wait(10s)
+  for button in ["Mine", "None", "Hurry"] { tab.click(button) }
+  viewer.touch(land.Crevice.furrow.middle)
+  wait(waited)
+  for buttons in [["Hurry", "Mine"], ["None", "Mine"]] {
+    for button in buttons { tab.click(button) }
+    expect tab.count(messages) == message_count
+    expect tab.count(messages, showing: too_long_ago) == message_count
+    expect tab.has_text(note, "It comes round every {round} seconds.")
+  }
+}
