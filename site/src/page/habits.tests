@@ -180,3 +180,56 @@ test "Mine says so when new watering has been forgotten, and plays the old habit
     expect tab.has_text(note, "It comes round every {round} seconds.")
   }
 }
+
+type Step = pour | outlast_diary | new_cushion
+
+test "whatever came before, Mine repeats new watering or says why it doesn't" {
+  set_time_limit(12m)
+  tab = Viewer.new().tab
+  for button in ["None", "Hurry"] { tab.click(button) }
+  histories: List<List<Step>> = [
+    [],
+    [:pour, :outlast_diary],
+    [:pour, :outlast_diary, :pour],
+    [:outlast_diary],
+    [:pour, :new_cushion, :outlast_diary],
+    [],
+    [:pour, :outlast_diary, :new_cushion],
+    [:pour, :outlast_diary, :pour],
+  ]
+
+  var has_habit = false
+  for history in histories {
+    var has_poured = false, is_remembered = false
+    for step in history {
+      match step {
+        :pour => {
+          tab.press("u")
+          (has_poured, is_remembered) = (true, true)
+        }
+        :outlast_diary => {
+          wait(12.5s)
+          is_remembered = false
+        }
+        :new_cushion => tab.click("New cushion")
+      }
+    }
+
+    counts = [
+      messages_that_say(tab, "Water the moss by hand"),
+      messages_that_say(tab, too_long_ago),
+    ]
+    tab.click("Mine")
+    has_habit = has_habit or is_remembered
+    is_lost = has_habit and has_poured and not is_remembered
+    expect messages_that_say(tab, "Water the moss by hand") == counts[0] + Int(not has_habit)
+    expect messages_that_say(tab, too_long_ago) == counts[1] + Int(is_lost)
+    expect tab.texts(css(".habits [aria-pressed=true]"))
+      == [if has_habit { "Mine" } else { "None" }]
+    tab.click("None")
+  }
+}
+
+fn messages_that_say(tab: BrowserTab, words: Str) -> Int {
+  tab.count(css(".toast"), showing: words)
+}
