@@ -58,6 +58,8 @@ Time goes in ticks of a tenth of a second. Each cell of the moss is wet, has a t
   rows cover the whole colony.
 - **Choosing Mine after pouring anything new replaces the old habit,** since Mine repeats your latest
   watering. That loses your work, so the note under the habits says so while Mine is chosen.
+- **If all that you've poured since you last chose Mine is over a minute old,** Mine plays your earlier
+  habit, and a message says so, once. With no earlier habit, it asks you to water by hand first.
 - **When no bear is alive,** the notebook says "The last bear is gone.", every crevice reads "empty",
   and New cushion starts again.
 

@@ -160,6 +160,8 @@ fn World.water_by_hand(edit self, poured: Pour) {
 // The viewer's recent watering as a habit, if there has been any. The diary then starts afresh.
 pub fn World.take_diary(edit self) -> Habit? { replace(edit @diary, Diary.new()).habit() }
 
+pub fn World.has_forgotten_watering(self) -> Bool { @diary.has_forgotten_all() }
+
 // Returns whether any water fell.
 pub fn World.press(edit self, tool: Tool, point: Vec2) -> Bool {
   if tool == :look { @followed = @bear_seen_at(point) }

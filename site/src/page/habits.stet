@@ -2,10 +2,15 @@
 import widgets/toasts
 import ./session { Routine }
 
+const time_limit = "within a minute, or 12 seconds if Hurry is on"
+
 fn choose(routine: Routine) {
+  is_too_late = routine == :mine and session.state.has_forgotten_watering()
   if not session.choose_routine(routine) {
+    toasts.show("Water the moss by hand first. Then choose Mine {time_limit}.")
+  } else if is_too_late {
     toasts.show(
-      "Water the moss by hand first. Then choose Mine within a minute, or 12 seconds if Hurry is on."
+      "That watering was too long ago, so Mine repeats your earlier habit. Choose Mine {time_limit}."
     )
   }
 }

@@ -18,12 +18,15 @@ pub fn Habit.seconds(self) -> Int { @beats.size.ceil_div(ticks_per_second) }
 const remembered_ticks = 60 * ticks_per_second
 
 // What the viewer has poured by hand in the last minute. `current` is for the tick that's under
-// way.
-pub type Diary { beats: List<List<Pour>> = [], current: List<Pour> = [] }
+// way, and `has_noted` outlasts the minute.
+pub type Diary { beats: List<List<Pour>> = [], current: List<Pour> = [], has_noted: Bool = false }
 
 pub fn Diary.new() -> Diary { Diary {} }
 
-pub fn Diary.note(edit self, poured: Pour) { @current.push(poured) }
+pub fn Diary.note(edit self, poured: Pour) {
+  @current.push(poured)
+  @has_noted = true
+}
 
 pub fn Diary.tick(edit self) {
   @beats.push(replace(edit @current, []))
@@ -37,6 +40,9 @@ pub fn Diary.habit(self) -> Habit? {
   first = try beats.find_where(pours => not pours.is_empty())
   Habit { beats: beats[first..] }
 }
+
+// Whether something was poured, and all of it too long ago to repeat.
+pub fn Diary.has_forgotten_all(self) -> Bool { @has_noted and @habit() is none }
 
 fn Habit.lasting(seconds: Int) -> Habit {
   require 1 <= seconds <= 600

@@ -109,7 +109,7 @@ test "a diary forgets after a minute" {
   var diary = Diary.new()
   diary.note(Pour { kind: :drop, at: vec2(1, 2) })
   for _ in 0..600 { diary.tick() }
-  expect diary.habit() is not none
+  expect diary.habit() is not none and not diary.has_forgotten_all()
   diary.tick()
-  expect diary.habit() is none
+  expect diary.habit() is none and diary.has_forgotten_all()
 }
