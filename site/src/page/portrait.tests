@@ -109,3 +109,47 @@ test "the card never hides its bear, the tools or the hint, in a window of any s
   viewer.tab.click("Stop following")
   expect not viewer.tab.is_visible(css(".portrait"))
 }
+
+fn is_on_screen(box: BoundingBox, width: Int, height: Int) -> Bool {
+  box.x >= 0.0
+    and box.y >= 0.0
+    and box.x + box.width <= F64(width)
+    and box.y + box.height <= F64(height)
+}
+
+// Pointing at something fails if anything else lies over it there.
+fn expect_in_view(viewer: Viewer, targets: [Text], width: Int, height: Int) {
+  for target in targets {
+    box = viewer.tab.bounding_box(target)
+    expect is_on_screen(box, width, height)
+    viewer.tab.point_at(target, box.width / 2.0, box.height / 2.0)
+    expect viewer.tab.bounding_box(target) == box
+  }
+}
+
+fn what_times_a_blot() -> List<Text> {
+  [css("canvas"), css(".portrait dl div", showing: "Delay"), css(".doing"), "Blot"]
+}
+
+test "on a phone, a blot can be timed by the followed bear's wait" with test_tabs {
+  set_time_limit(12m)
+  (width, height) = each((390, 750), (360, 640))
+  viewer = Viewer.new(width, height, has_touch: true)
+  tab = viewer.tab
+  for target in ["None", css("#row-well")] { tab.tap(target) }
+  expect_in_view(viewer, ["Blot"], width, height)
+
+  tab.tap("Follow")
+  viewer.wait(1s)
+  moss = tab.bounding_box(css("canvas"))
+  shrunk = Viewer { tab, size: vec2(F32(moss.width), F32(moss.height)) }
+  shrunk.put_finger(land.Crevice.well.middle)
+  tab.finger_up()
+  viewer.wait(500ms)
+  expect tab.texts(css(".doing")) == ["Wet for 0.5 s, and waiting."]
+  expect_in_view(viewer, what_times_a_blot(), width, height)
+  expect not hides_bear_at(shrunk, land.Crevice.well.middle)
+
+  tab.tap("Blot")
+  expect tab.texts(css(".doing")) == ["Curled up and dry."]
+}
