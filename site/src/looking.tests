@@ -15,8 +15,13 @@ pub fn Viewer.new(width: Int = 1100, height: Int = 600, has_touch: Bool = false)
   tab.set_gpu_drawing(false)
   tab.visit("/")
   wait(250ms)
-  box = tab.bounding_box(css("canvas"))
-  Viewer { tab, size: vec2(F32(box.width), F32(box.height)) }
+  Viewer { tab, size: Vec2.zero() }.measured_again()
+}
+
+// On a phone, the canvas shrinks while a sheet is open.
+pub fn Viewer.measured_again(self) -> Viewer {
+  box = @tab.bounding_box(css("canvas"))
+  Viewer { tab: @tab, size: vec2(F32(box.width), F32(box.height)) }
 }
 
 // Lets half a second pass, and leaves a fresh picture on the canvas.

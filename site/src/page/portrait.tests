@@ -141,8 +141,7 @@ test "on a phone, a blot can be timed by the followed bear's wait" with test_tab
 
   tab.tap("Follow")
   viewer.wait(1s)
-  moss = tab.bounding_box(css("canvas"))
-  shrunk = Viewer { tab, size: vec2(F32(moss.width), F32(moss.height)) }
+  shrunk = viewer.measured_again()
   shrunk.put_finger(land.Crevice.well.middle)
   tab.finger_up()
   viewer.wait(500ms)
@@ -152,4 +151,36 @@ test "on a phone, a blot can be timed by the followed bear's wait" with test_tab
 
   tab.tap("Blot")
   expect tab.texts(css(".doing")) == ["Curled up and dry."]
+}
+
+test "in any narrow window, each sheet, the moss and the card are in view, and so is the bear"
+    with test_tabs {
+  set_time_limit(12m)
+  (width, height) = each((360, 640), (375, 667), (390, 750), (412, 915), (760, 640))
+  viewer = Viewer.new(width, height, has_touch: true)
+  tab = viewer.tab
+
+  // This gives The Well's sheet a wet spell to report.
+  for key in ["u", "p"] { tab.press(key) }
+  for crevice in land.Crevice.all {
+    tab.tap(css("#row-{crevice.name}"))
+    tab.press("b")
+    expect_in_view(viewer, [css("#sheet"), "Close the sheet", "Blot", "Follow"], width, height)
+    tab.tap("Follow")
+    expect_in_view(viewer, what_times_a_blot(), width, height)
+    expect not hides_bear_at(viewer.measured_again(), crevice.middle)
+  }
+
+  shrunk = viewer.measured_again()
+  tab.tap(css("#row-well"))
+  rim = vec2(-48, 0)
+  var from = land.Crevice.well.middle
+  for at in [vec2(0, 95), vec2(-40, -1), vec2(-40, -90), vec2(100, 1)] {
+    shrunk.drag(from + rim, at + rim)
+    from = at
+    tab.press("f")
+    expect_in_view(viewer, what_times_a_blot(), width, height)
+    expect not hides_bear_at(shrunk, at)
+    tab.press("f")
+  }
 }
