@@ -22,7 +22,9 @@ sleepers take over others.
 - **Hurry** time to five times its pace, and watch in the notebook who inherits each crevice.
 - **Open a crevice's sheet** by choosing its row. It says what waking earns there, and lets you
   **shelter** the crevice from the habit and water it by two timers of its own. Its row then has an
-  umbrella. On a phone, the moss stays at the top of the screen while a sheet is open.
+  umbrella. On a phone, the moss stays at the top of the screen while a sheet is open, and a followed
+  bear's card is one line over it, with its delay and what it's doing. From 360 by 640 up, the tools
+  and all of the sheet are in view too.
 - **Blot** a crevice from its sheet, or press B while that's open, to end its wet spell when you like.
 
 Mine's minute is the moss's, so under Hurry it's 12 seconds.

@@ -120,10 +120,20 @@ aside footer { display: flex; align-items: center; justify-content: space-betwee
   main:has(#sheet) aside * { scroll-margin-top: var(--pinned); }
   main:has(#sheet) .bench { display: contents; }
   main:has(#sheet) .stage { position: sticky; top: 0; z-index: 5; height: var(--moss); }
+
+  /* The card is then one line, along the top or the bottom of the picture. */
+  main:has(#sheet) .portrait { --height: 2rem; position: fixed; inset: 0.25rem 0.5rem auto; z-index: 6; display: flex; align-items: center; gap: 0.75rem; max-width: 24rem; height: var(--height); margin: 0 auto; padding: 0 0 0 0.75rem; font-size: 0.85rem; white-space: nowrap; }
+  main:has(#sheet) .portrait.low { top: calc(var(--moss) - var(--height) - 0.25rem); }
+  main:has(#sheet) .portrait :is(h2, dl div + div, .units, .waking) { display: none; }
+  main:has(#sheet) .portrait header { order: 1; }
+  main:has(#sheet) .portrait header button { height: var(--height); min-height: 0; }
+  main:has(#sheet) .portrait dl div { gap: 0.3rem; }
+  main:has(#sheet) .doing { flex: 1; }
 }
 
 @media (max-width: 760px) and (min-height: 640px) {
-  main:has(#sheet) { --pinned: calc(var(--moss) + 5rem); }
+  /* The moss leaves room for the toolbar and all of the sheet. */
+  main:has(#sheet) { --moss: min(104vw, 42dvh, 100dvh - 26rem); --pinned: calc(var(--moss) + 5.4rem); }
   main:has(#sheet) .toolbar { position: sticky; top: var(--moss); z-index: 5; }
 }
 

@@ -150,6 +150,7 @@ test "on a phone, a blot can be timed by the followed bear's wait" with test_tab
   expect not hides_bear_at(shrunk, land.Crevice.well.middle)
 
   tab.tap("Blot")
+  viewer.wait(250ms)
   expect tab.texts(css(".doing")) == ["Curled up and dry."]
 }
 
