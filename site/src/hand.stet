@@ -50,6 +50,9 @@ pub fn Hand.move(edit self, point: Vec2, edit lens: Magnifier) {
   claim @is_click == old @is_click and @ticks_held == old @ticks_held
   claim (@grip == :pouring(:droplet)) == (old @grip == :pouring(:droplet))
 
+  // Once it has let go, moving neither takes hold again nor brings the magnifier along.
+  claim if old @grip == :open { @grip == :open and identical(lens, old lens) }
+
   if @grip is :holding(offset) {
     if (point - @point).length() <= slack { return }
     @grip = :carrying(offset)
@@ -69,7 +72,11 @@ pub fn Hand.hold(edit self) {
   @is_click = false
 }
 
-pub fn Hand.release(edit self) { @grip = :open }
+pub fn Hand.release(edit self) {
+  claim @grip == :open
+
+  @grip = :open
+}
 
 // Returns the water that falls in one more tick.
 pub fn Hand.tick(edit self, lens: Magnifier) -> Pour? {
@@ -77,6 +84,9 @@ pub fn Hand.tick(edit self, lens: Magnifier) -> Pour? {
   claim (result is some(poured) and poured.kind.is_drop)
     == (@grip == :pouring(:droplet) and not @is_click and @ticks_held % 3 == 0)
   claim identical(self, Hand { ..old self, ticks_held: old @ticks_held + 1 })
+
+  // No water of any kind falls between presses.
+  claim if @grip == :open { result is none }
 
   @ticks_held += 1
   if @is_click and @grip == :pouring(:droplet) { return none }
