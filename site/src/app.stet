@@ -13,16 +13,20 @@ with Opening = UsualOpening {}
 live elapsed = figures.clock(session.state.moss.ticks)
 
 // A button or a key that's let go in another tab, another window or a menu is never reported.
-task end_interrupted_presses {
+fn end_presses() {
+  stage.forget_pointers()
+  controls.let_go_of_key()
+}
+
+task end_presses_on_leaving {
   loop {
-    await Window.wait_for(["visibilitychange", "blur", "contextmenu"])
-    stage.forget_pointers()
-    controls.let_go_of_key()
+    await Window.wait_for(["visibilitychange", "blur"])
+    end_presses()
   }
 }
 
 view Page() {
-  <main class="dark" on.keydown={controls.hear(event)}>
+  <main class="dark" on.keydown={controls.hear(event)} on.contextmenu={end_presses()}>
     <div class="bench">
       <div class="stage"><Stage/></div>
       <Toolbar/>
