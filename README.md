@@ -29,7 +29,8 @@ sleepers take over others.
 
 Mine's minute is the moss's, so under Hurry it's 12 seconds.
 
-Help lists the keys. Nothing is saved, so a reload brings back the first cushion.
+Help lists the keys, and the letter keys need a Latin layout. Nothing is saved, so a reload brings
+back the first cushion.
 
 ## The rules
 
@@ -70,10 +71,12 @@ Time goes in ticks of a tenth of a second. Each cell of the moss is wet, has a t
 - **A crevice's ground is the moss that's nearest to it,** and none of the stone. It's outlined while
   its sheet is open, in white, or it's sheltered, in blue. Where the magnifier hides the outline of an
   open sheet's ground, that's dashed across the glass each time that its row is chosen. The dashes
-  fade away within three seconds, by the viewer's clock, even during a pause.
+  fade away within three seconds, by the viewer's clock, even during a pause. So the glass may hide all
+  of an outline, as it does Sunny Nick's, until it's moved.
 - **No habit's water falls on sheltered ground,** even Mine's. The rest of the same drop or mist still
-  lands outside, pools may run in, and the viewer's hand waters it as ever. Until something is
-  sheltered, the moss runs just as it would with no sheets.
+  lands outside, and the viewer's hand waters it as ever. Until something is sheltered, the moss runs
+  just as it would with no sheets.
+- **Pools run in under a shelter,** so rain outside wakes bears along its edge, and the sheet counts them.
 - **Two timers water all of a sheltered ground, and nothing else,** under any habit. Spritz is off, or
   comes every 5 to 60 seconds and tops the film up to the depth of Teasing's spritz. Soak is off, or
   comes every 20 to 180 seconds, from one start to the next, and keeps the film at the depth of mist
@@ -92,7 +95,7 @@ Time goes in ticks of a tenth of a second. Each cell of the moss is wet, has a t
 - **The wet spell ends at the press,** for the sheet and for every sleeper on that ground, even if
   more water comes before the next tick. A bear that's out only curls if that tick finds it thin.
 - **Later water wets the ground as ever,** whether it's poured or runs in. So a pool that lies across
-  the border wets that edge again, and drains a little faster for it.
+  the border wets that edge again, and drains faster for it. That can nearly halve its spell next door.
 - **It ends a soak that's under way there,** which is whenever the sheet says "Soaking", and both timers
   then begin a full wait. Otherwise they keep their time.
 - **Like watering by hand, it ends a pause,** even if the ground is dry, and neither starts the counts
@@ -179,7 +182,9 @@ These are proved of single steps. That the page takes each step when it should i
 - The census has the right numbers asleep and awake, and the right sum of their delays, in the whole
   colony and among the bears that are nearest to each crevice.
 - The dropper lets one light drop fall when it's pressed, and no more until the press counts as a hold.
-  Then it drips on every third tick. The 0.15 seconds, and that letting go stops it, are only tested.
+  Then it drips on every third tick. The 0.15 seconds are only tested.
+- Once the hand has been told to let go, it pours nothing and doesn't carry the glass until its next
+  press. When it's told is only tested.
 
 **Where the proofs stop.** They're about hand.stet and the files in rules/, and about calls that
 return. They say nothing of the clock, the other tools, the habits, the page or the picture, or of
@@ -218,16 +223,21 @@ These are **only tested**:
 - Where drops and mist land, how long they last, and that the leaves green within seconds.
 - Each habit's button waters as it says, and New cushion keeps that habit. Mine repeats just what the
   viewer poured, even on an earlier cushion. Hurry, Pause, the letter keys, the arrows and the wheel
-  work, and a pinch does nothing but zoom. Under Hurry, a click, a tap or U lets one drop fall.
+  work. Under Hurry, a click, a tap or U lets one drop fall. Mine says when watering was too long ago.
+- The hand pours only during a press of the mouse, a finger or U, and a pinch that's begun within 0.15
+  seconds uses no tool. A held U wets the moss as a click and a held mouse do, at any rate of repeats.
+  Losing the focus while still in view, and a long press's menu, were only tried by hand, in imitation.
+- In five narrow windows from 360 by 640 up, each sheet is in view with the moss, and then with the
+  followed bear's card.
 - The picture and the page. Tests draw it on a software GPU and look for the moss, the stone, the
   capsules, water, mist, sleepers, their rings, woken bears, eggs, the dead, algae and the magnifier.
   They also read the notebook, with its charts and its counts of eggs and deaths, and the followed
   bear's card, which keeps clear of its bear. A bear stretches and curls with no jump between ticks.
 
-Nothing keeps the colony from dying out, and well-timed soaks and blots can kill every bear. To see the
-page after the last bear is gone, a test opens it with three weak founders, through the port `Opening`
-in page/session.stet. The frame rate on a real GPU hasn't been measured, and pinching and tapping
-haven't been tried on a real phone.
+Nothing keeps the colony from dying out, and the viewer can kill every bear by well-timed soaks and
+blots. To see the page after the last bear is gone, a test opens it with three weak founders, through
+the port `Opening` in page/session.stet. The frame rate on a real GPU hasn't been measured, and
+pinching and tapping haven't been tried on a real phone.
 
 ## Who inherits each crevice
 

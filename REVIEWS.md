@@ -1,5 +1,7 @@
 # Reviews
 
+The bug below has been fixed, and the owner has settled all ten questions. README.md has the rules.
+
 ## 2027-01-09, at c8053bd
 
 **No bug was found.**
