@@ -2,8 +2,11 @@ import shading { Vec2, vec2 }
 import test_tabs { BrowserTab, becomes_true, css, open_tab, wait }
 import ./draw/beads
 import ./draw/stalks
-import ./looking {
-  Viewer, is_blue, is_brown, is_green, is_orange, is_white, is_pale, is_ashen, is_golden,
+import ./helpers/looking {
+  Viewer, is_ashen, is_blue, is_brown, is_golden, is_green, is_orange, is_pale, is_white,
+}
+import ./helpers/reading {
+  Headcount, chosen_buttons, clock, covered_names, headcount, row, wait_for_clock,
 }
 import ./magnifier
 import ./rules/bear { Bear }
@@ -113,14 +116,13 @@ test "mist is a pale cloud, and greens more moss than a drop does" {
 
 test "the keys choose tools and the pace, and open the help" {
   tab = open_tab("/")
-  pressed = css(".toolbar [aria-pressed=true]")
-  expect tab.texts(pressed) == ["Drip"]
+  expect chosen_buttons(tab) == ["Drip"]
   tab.press("m")
   tab.press("p")
-  expect tab.texts(pressed) == ["Mist", "Pause"]
+  expect chosen_buttons(tab) == ["Mist", "Pause"]
   expect tab.has_text(css(".hint"), "Sweep over the moss")
   tab.press("u")
-  expect tab.texts(pressed) == ["Mist"]
+  expect chosen_buttons(tab) == ["Mist"]
   for (key, buttons) in [
     ("l", "Look"),
     ("h", "Look Hurry"),
@@ -129,7 +131,7 @@ test "the keys choose tools and the pace, and open the help" {
     ("f", "Drip Hurry"),
   ] {
     tab.press(key)
-    expect tab.texts(pressed).join(" ") == buttons
+    expect chosen_buttons(tab).join(" ") == buttons
   }
 
   tab.press("?")
@@ -139,13 +141,13 @@ test "the keys choose tools and the pace, and open the help" {
 test "Hurry runs time at five times its pace, and Pause stops it" {
   set_time_limit(12m)
   viewer = Viewer.new()
-  (tab, clock) = (viewer.tab, css("footer span"))
+  tab = viewer.tab
   tab.click("None")
-  expect becomes_true(3s, () => tab.texts(clock) == ["0:02 under the glass"])
+  wait_for_clock(tab, "0:02", within: 3s)
   for (button, time) in [("Hurry", "0:52"), ("Pause", "0:52"), ("Pause", "1:02")] {
     tab.click(button)
     viewer.wait(10s)
-    expect tab.texts(clock) == ["{time} under the glass"]
+    expect clock(tab) == time
   }
 }
 
@@ -170,28 +172,33 @@ test "the viewer's own watering can be made a habit, and with no habit the moss 
 // up to four ticks further on.
 fn pause_in_the_rain(tab: BrowserTab) -> World {
   tab.click("Hurry")
-  expect becomes_true(30s, () => tab.has_text(css("footer"), "1:40 under"))
+  wait_for_clock(tab, "1:40", within: 30s)
   tab.click("Pause")
   var model = World.new(1)
   while model.moss.ticks < 1000 { model.advance(0.5) }
   model
 }
 
-// How much of a chart's height its first or last bar fills.
-fn share_filled(tab: BrowserTab, chart: Str, which: Str) -> F64 {
-  height = tab.attribute(css("{chart} rect:{which}-of-type"), "height") else ""
+// How much of a chart's height one of its bars fills.
+fn share_filled(tab: BrowserTab, bar: Str) -> F64 {
+  height = tab.attribute(bar, "height") else ""
   (height.to_float() else panic("the bar has no height")) / 20.0
 }
 
 test "the notebook shows the colony's real numbers as they change" {
   set_time_limit(12m)
   tab = Viewer.new().tab
-  expect tab.texts(css(".numbers dd")) == ["2,600", "0", "0", "0"]
+  expect headcount(tab) == Headcount { asleep: 2600 }
 
   model = pause_in_the_rain(tab)
   (whole, colony) = (model.count.whole, model.moss.colony)
-  figures = [whole.asleep, whole.awake, colony.eggs_laid(), colony.ledger.dried_out]
-  expect tab.texts(css(".numbers dd")) == figures.map(figure => figure.with_commas())
+  expect headcount(tab) == Headcount {
+    asleep: whole.asleep,
+    awake: whole.awake,
+    eggs_laid: colony.eggs_laid(),
+    dried_out: colony.ledger.dried_out,
+  }
+
   delays = Crevice.all.map(crevice => model.count.of(crevice).mean_delay() else 0.0)
   expect tab.texts(css(".crevice b")) == delays.map(delay => "{delay.to_fixed(1)} s")
   expect tab.count(css(".delays rect")) == 10 and tab.count(css(".crevice rect")) == 6 * 21 * 3
@@ -199,12 +206,12 @@ test "the notebook shows the colony's real numbers as they change" {
   // The last bar of all is for the patient sleepers of The Well, and the first is for the quickest.
   well = model.count.of(:well)
   patient_share = F64(well.bands[6..].sum()) / F64(well.living())
-  expect (share_filled(tab, ".crevice:last-child", "last") - patient_share).abs() < 0.01
+  expect (share_filled(tab, row(:well, "rect:last-of-type")) - patient_share).abs() < 0.01
   quickest_share = F64(whole.bands[0]) / F64(whole.bands.max() else 1)
-  expect (share_filled(tab, ".delays", "first") - quickest_share).abs() < 0.01
+  expect (share_filled(tab, css(".delays rect:first-of-type")) - quickest_share).abs() < 0.01
 
   tab.click("New cushion")
-  expect tab.texts(css(".numbers dd")) == ["2,600", "0", "0", "0"]
+  expect headcount(tab) == Headcount { asleep: 2600 }
 }
 
 test "left alone, the page has 2,709 bears at five minutes" {
@@ -213,11 +220,10 @@ test "left alone, the page has 2,709 bears at five minutes" {
   tab.click("Hurry")
   wait(59s)
   tab.click("Hurry")
-  expect becomes_true(10s, () => tab.has_text(css("footer"), "5:00 under"))
-  living = tab.texts(css(".numbers dd"))[..2]
-  expect living.sum(figure => figure.replace(",", "").to_int() else panic("no number")) == 2709
-  expect tab.texts(css(".crevice", showing: "Sunny Nick")) == ["Sunny Nick 7.0 s"]
-  expect tab.texts(css(".crevice", showing: "Shady Fold")) == ["Shady Fold 2.5 s"]
+  wait_for_clock(tab, "5:00", within: 10s)
+  expect headcount(tab).living() == 2709
+  expect tab.texts(row(:nick)) == ["Sunny Nick 7.0 s"]
+  expect tab.texts(row(:fold)) == ["Shady Fold 2.5 s"]
 }
 
 test "a followed bear has a card and a halo, and is seen to wait and then to stretch out" {
@@ -299,9 +305,9 @@ test "a crevice's name is written beside it, and its row brings the magnifier th
   box = viewer.tab.bounding_box(css(".label", text: "Sunny Nick"))
   middle = vec2(F32(box.x + box.width / 2.0), F32(box.y + box.height / 2.0))
   expect (middle - viewer.pixel_of(Crevice.nick.middle - vec2(0, 11))).length() < 2
-  expect viewer.tab.count(css(".covered")) == 0
-  viewer.tab.click(css(".crevice span", text: "Sunny Nick"))
-  expect viewer.tab.texts(css(".covered")).first() == "Sunny Nick"
+  expect covered_names(viewer.tab).is_empty()
+  viewer.tab.click(row(:nick))
+  expect covered_names(viewer.tab).first() == "Sunny Nick"
 }
 
 test "the bears outlive a lost GPU, and are drawn again once it's back" {

@@ -1,5 +1,6 @@
-import test_tabs { css }
-import ../looking { Viewer, is_white }
+import test_tabs
+import ../helpers/looking { Viewer, is_white }
+import ../helpers/reading { row }
 
 test "an outline is closed, and holds just its crevice's ground" {
   (crevice, ground) = (each(Crevice.all), land.survey())
@@ -40,14 +41,14 @@ test "a ground is outlined while it's sheltered or its sheet is open, even under
   set_time_limit(12m)
   viewer = Viewer.new()
   (tab, lens) = (viewer.tab, Crevice.seam.middle)
-  for target in ["None", css("#row-well"), "Shelter", css("#row-seam")] { tab.click(target) }
+  for target in ["None", row(:well), "Shelter", row(:seam)] { tab.click(target) }
   viewer.draw()
   expect colors_on(viewer, :well, lens, is_under: false).all(is_cyan)
   expect colors_on(viewer, :seam, lens, is_under: true).count(is_white) >= 9
   expect not colors_on(viewer, :furrow, lens, is_under: false).any(is_white)
 
   viewer.wait(0s)
-  for target in [css("#row-well"), "Shelter", css("#row-furrow")] { tab.click(target) }
+  for target in [row(:well), "Shelter", row(:furrow)] { tab.click(target) }
   viewer.drag(Crevice.furrow.middle + vec2(48, 0), lens + vec2(48, 0))
   viewer.draw()
   expect not colors_on(viewer, :well, lens, is_under: false).any(is_cyan)
@@ -63,14 +64,14 @@ test "the dashes are gone three seconds after a row is chosen, at any pace, and 
   set_time_limit(12m)
   viewer = Viewer.new()
   (tab, lens) = (viewer.tab, Crevice.seam.middle)
-  for target in ["None", each("Pause", "Hurry"), css("#row-seam"), "Close the sheet"] {
+  for target in ["None", each("Pause", "Hurry"), row(:seam), "Close the sheet"] {
     tab.click(target)
   }
 
   viewer.draw()
   bare = colors_on(viewer, :seam, lens, is_under: true)
   for _ in 0..2 {
-    tab.click(css("#row-seam"))
+    tab.click(row(:seam))
     viewer.wait(500ms)
     viewer.draw()
     expect colors_on(viewer, :seam, lens, is_under: true).count(is_white) >= 9

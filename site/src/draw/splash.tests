@@ -1,5 +1,6 @@
-import test_tabs { css, wait }
-import ../looking { Viewer, is_brown, is_green }
+import test_tabs { wait }
+import ../helpers/looking { Viewer, is_brown, is_green, looking_at }
+import ../helpers/reading { row }
 
 test "a timer's puffs cover all of its ground, and are seen nowhere else" {
   (crevice, ground) = (each(Crevice.all), land.survey())
@@ -21,10 +22,10 @@ const in_furrow = vec2(-46, 22)
 
 test "each timer's water is seen to fall, on its own ground" with test_tabs {
   set_time_limit(12m)
-  viewer = Viewer.new()
-  for target in ["None", css("#row-nick"), "Shelter"] { viewer.tab.click(target) }
+  viewer = looking_at(:nick)
+  viewer.tab.click("Shelter")
   viewer.tab.type("Spritz every", "24 s")
-  viewer.tab.click(css("#row-well"))
+  viewer.tab.click(row(:well))
   viewer.draw()
   (nick, furrow) = (haze(viewer, in_nick), haze(viewer, in_furrow))
 
@@ -39,7 +40,7 @@ test "each timer's water is seen to fall, on its own ground" with test_tabs {
 test "a habit's mist isn't seen to fall on sheltered ground" with test_tabs {
   set_time_limit(12m)
   viewer = Viewer.new()
-  for target in [css("#row-nick"), "Shelter", css("#row-well")] { viewer.tab.click(target) }
+  for target in [row(:nick), "Shelter", row(:well)] { viewer.tab.click(target) }
   viewer.draw()
   (nick, furrow) = (haze(viewer, in_nick), haze(viewer, in_furrow))
   viewer.wait(11s)
@@ -65,8 +66,7 @@ test "a blot puts a bead on each wet cell of its ground, and clears a cloud from
 
 test "blotted water is seen to go within half a second, and the leaves brown later" with test_tabs {
   set_time_limit(12m)
-  viewer = Viewer.new()
-  for target in ["None", css("#row-nick")] { viewer.tab.click(target) }
+  viewer = looking_at(:nick)
   viewer.drag(Crevice.nick.middle + vec2(48, 0), Crevice.well.middle + vec2(48, 0))
   viewer.touch(in_nick)
   viewer.wait(3s)

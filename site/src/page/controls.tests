@@ -1,4 +1,5 @@
 import test_tabs { css, open_tab }
+import ../helpers/reading { chosen_buttons }
 
 with test_tabs
 
@@ -7,7 +8,7 @@ test "a P that's held down leaves the page paused" {
   tab.key_down("p")
   tab.key_repeat("p")
   tab.key_up("p")
-  expect tab.texts(css(".toolbar [aria-pressed=true]")) == ["Drip", "Pause"]
+  expect chosen_buttons(tab) == ["Drip", "Pause"]
 }
 
 test "no key undoes what it did by repeating" {
@@ -27,7 +28,7 @@ test "a U that's held down goes on pouring, as a held pointer does" {
   tab.key_down("u")
   tab.click("Pause")
   tab.key_repeat("u")
-  expect tab.texts(css(".toolbar [aria-pressed=true]")) == ["Drip"]
+  expect chosen_buttons(tab) == ["Drip"]
 }
 
 test "the dropper's hint and Help tell a drop from a pool, and Help says how bears are counted" {

@@ -1,5 +1,6 @@
-import test_tabs { BrowserTab, becomes_true, css, open_tab, wait }
-import ../looking { Viewer }
+import test_tabs { BrowserTab, css, open_tab, wait }
+import ../helpers/looking { Viewer }
+import ../helpers/reading { chosen_habit, headcount, wait_for_clock }
 import ../rules/habit { Habit }
 import ../rules/land
 import ../world { World }
@@ -19,7 +20,7 @@ fn promised_by(label: Str) -> (Habit, Str) {
 // The page after one second, when no water has fallen yet.
 fn page_at_one_second() -> BrowserTab {
   tab = Viewer.new().tab
-  expect becomes_true(2s, () => tab.has_text(css("footer"), "0:01 under"))
+  wait_for_clock(tab, "0:01", within: 2s)
   tab
 }
 
@@ -36,8 +37,8 @@ fn awake_under(watering: Habit, from_second: Int = 0) -> List<Int> {
 
 fn awake_on_page(tab: BrowserTab) -> List<Int> {
   ["0:05", "0:10", "0:15"].map(time => {
-    expect becomes_true(6s, () => tab.has_text(css("footer"), "{time} under"))
-    tab.texts(css(".numbers dd"))[1].replace(",", "").to_int() else panic("it isn't a number")
+    wait_for_clock(tab, time, within: 6s)
+    headcount(tab).awake
   })
 }
 
@@ -58,7 +59,7 @@ test "each button waters as it says, and New cushion keeps to it" {
   expect awake_on_page(tab) == awake_under(watering, from_second: 1)
 
   tab.click("New cushion")
-  expect tab.texts(css(".habits [aria-pressed=true]")) == [label]
+  expect chosen_habit(tab) == label
   expect tab.has_text(css(".habit-note"), note)
   expect_much_the_same(awake_on_page(tab), awake_under(watering))
 }
@@ -72,7 +73,7 @@ test "New cushion keeps the viewer's own habit, and has new founders" {
   tab.click("Mine")
   tab.click("New cushion")
   expect tab.texts(css(".crevice b")) != first_founders
-  expect tab.texts(css(".habits [aria-pressed=true]")) == ["Mine"]
+  expect chosen_habit(tab) == "Mine"
 
   var model = World.new(1)
   expect model.press(:drip, model.lens.at)
@@ -87,7 +88,7 @@ test "with nothing to repeat, Mine leaves the habit as it was" {
   tab = page_at_one_second()
   tab.click("Teasing")
   tab.click("Mine")
-  expect tab.texts(css(".habits [aria-pressed=true]")) == ["Teasing"]
+  expect chosen_habit(tab) == "Teasing"
   expect awake_on_page(tab) == awake_under(habit.teasing(), from_second: 1)
 }
 
@@ -96,7 +97,7 @@ test "watering that's done just before New cushion can still be made a habit" {
   tab.press("u")
   tab.click("New cushion")
   tab.click("Mine")
-  expect tab.texts(css(".habits [aria-pressed=true]")) == ["Mine"]
+  expect chosen_habit(tab) == "Mine"
 }
 
 test "no other button loses the viewer's watering, before it's made a habit or after" {
@@ -108,7 +109,7 @@ test "no other button loses the viewer's watering, before it's made a habit or a
   tab.click(others[each(0..12)])
   tab.press("escape")
   tab.click("Mine")
-  expect tab.texts(css(".habits [aria-pressed=true]")) == ["Mine"]
+  expect chosen_habit(tab) == "Mine"
 }
 
 test "Mine's advice says how long the viewer has to choose it" {
@@ -121,14 +122,14 @@ test "Mine's advice says how long the viewer has to choose it" {
   tab.press("u")
   wait(waited)
   tab.click("Mine")
-  expect tab.texts(css(".habits [aria-pressed=true]")) == [habit_after]
+  expect chosen_habit(tab) == habit_after
 }
 
 // Whether any bear is awake after each of four waits of five seconds.
 fn is_awake_through_a_round(tab: BrowserTab) -> List<Bool> {
   List.filled_by(4, _ => {
     wait(5s)
-    tab.texts(css(".numbers dd"))[1] != "0"
+    headcount(tab).awake > 0
   })
 }
 
@@ -224,8 +225,7 @@ test "whatever came before, Mine repeats new watering or says why it doesn't" {
     is_lost = has_habit and has_poured and not is_remembered
     expect messages_that_say(tab, "Water the moss by hand") == counts[0] + Int(not has_habit)
     expect messages_that_say(tab, too_long_ago) == counts[1] + Int(is_lost)
-    expect tab.texts(css(".habits [aria-pressed=true]"))
-      == [if has_habit { "Mine" } else { "None" }]
+    expect chosen_habit(tab) == (if has_habit { "Mine" } else { "None" })
     tab.click("None")
   }
 }

@@ -1,6 +1,7 @@
 import shading { vec2 }
 import test_tabs { css }
-import ../looking { Viewer }
+import ../helpers/looking { Viewer }
+import ../helpers/reading { Headcount, headcount }
 import ../rules/colony { Founder }
 import ./session { Opening }
 
@@ -22,13 +23,13 @@ test "when the last bear dries out the notebook says so, and New cushion starts 
     with test_tabs, Opening = LastThree {} {
   set_time_limit(12m)
   viewer = Viewer.new()
-  (tab, figures, crevices) = (viewer.tab, css(".numbers dd"), css(".crevice b"))
+  (tab, crevices) = (viewer.tab, css(".crevice b"))
   for button in ["None", "Mist"] { tab.click(button) }
-  expect tab.texts(figures) == ["3", "0", "0", "0"]
+  expect headcount(tab) == Headcount { asleep: 3 }
 
   viewer.touch(Crevice.nick.middle)
   viewer.wait(5s)
-  expect tab.texts(figures) == ["0", "3", "0", "0"]
+  expect headcount(tab) == Headcount { awake: 3 }
   expect tab.texts(crevices) == ["4.0 s", "empty", "empty", "empty", "empty", "empty"]
   expect not tab.is_visible("The last bear is gone.")
 
@@ -36,10 +37,10 @@ test "when the last bear dries out the notebook says so, and New cushion starts 
   viewer.wait(7s)
   viewer.draw()
   expect tab.is_visible("The last bear is gone.")
-  expect tab.texts(figures) == ["0", "0", "0", "3"]
+  expect headcount(tab) == Headcount { dried_out: 3 }
   expect tab.texts(crevices) == List.filled(6, "empty")
 
   tab.click("New cushion")
-  expect tab.texts(figures) == ["2,600", "0", "0", "0"]
+  expect headcount(tab) == Headcount { asleep: 2600 }
   expect not tab.is_visible("The last bear is gone.") and not tab.has_text(crevices, "empty")
 }

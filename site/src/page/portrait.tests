@@ -1,6 +1,7 @@
 import shading { Vec2, vec2 }
 import test_tabs { BoundingBox, css }
-import ../looking { Viewer }
+import ../helpers/looking { Viewer }
+import ../helpers/reading { row }
 import ../rules/colony { Founder }
 import ../rules/land
 import ./session { Opening }
@@ -80,7 +81,7 @@ fn hides_bear_at(viewer: Viewer, at: Vec2) -> Bool {
 test "on a phone on its side, the card doesn't hide a bear in The Scratch" with test_tabs {
   set_time_limit(12m)
   viewer = Viewer.new(844, 390)
-  viewer.tab.click(css(".crevice span", text: "The Scratch"))
+  viewer.tab.click(row(:scratch))
   viewer.tab.click("Follow")
   expect not hides_bear_at(viewer, land.Crevice.scratch.middle)
 }
@@ -136,7 +137,7 @@ test "on a phone, a blot can be timed by the followed bear's wait" with test_tab
   (width, height) = each((390, 750), (360, 640))
   viewer = Viewer.new(width, height, has_touch: true)
   tab = viewer.tab
-  for target in ["None", css("#row-well")] { tab.tap(target) }
+  for target in ["None", row(:well)] { tab.tap(target) }
   expect_in_view(viewer, ["Blot"], width, height)
 
   tab.tap("Follow")
@@ -164,7 +165,7 @@ test "in any narrow window, each sheet, the moss and the card are in view, and s
   // This gives The Well's sheet a wet spell to report.
   for key in ["u", "p"] { tab.press(key) }
   for crevice in land.Crevice.all {
-    tab.tap(css("#row-{crevice.name}"))
+    tab.tap(row(crevice))
     tab.press("b")
     expect_in_view(viewer, [css("#sheet"), "Close the sheet", "Blot", "Follow"], width, height)
     tab.tap("Follow")
@@ -173,7 +174,7 @@ test "in any narrow window, each sheet, the moss and the card are in view, and s
   }
 
   shrunk = viewer.measured_again()
-  tab.tap(css("#row-well"))
+  tab.tap(row(:well))
   rim = vec2(-48, 0)
   var from = land.Crevice.well.middle
   for at in [vec2(0, 95), vec2(-40, -1), vec2(-40, -90), vec2(100, 1)] {

@@ -1,25 +1,13 @@
 // When the viewer's hand pours: during a press of the mouse, a finger or U, and at no other time.
 import shading { vec2 }
-import test_tabs { becomes_true, css }
-import ../looking { Viewer }
+import test_tabs { css }
+import ../helpers/looking { Viewer, looking_at }
+import ../helpers/reading { covered_names, headcount, last_spell, wait_for_clock }
 import ../rules/land { Crevice }
 
 with test_tabs
 
 const nick = Crevice.nick.middle
-
-// The page under None, with the glass over Sunny Nick and its sheet open.
-fn over_sunny_nick() -> Viewer {
-  viewer = Viewer.new()
-  for target in ["None", css("#row-nick")] { viewer.tab.click(target) }
-  viewer
-}
-
-// The sheet's last wet spell, in seconds.
-fn last_spell(viewer: Viewer) -> F64 {
-  words = viewer.tab.texts(css(".spell")).join("").split_text(" ").list()
-  words[words.size - 2].to_float() else panic("no wet spell has finished")
-}
 
 fn leave_and_come_back(viewer: Viewer) {
   viewer.tab.hide()
@@ -45,25 +33,25 @@ fn is_pouring(viewer: Viewer, repeats_u: Bool = false) -> Bool {
 
 test "a dropper that's let go in another tab stops, and the next click is one drop" {
   set_time_limit(12m)
-  viewer = over_sunny_nick()
+  viewer = looking_at(:nick)
   viewer.point_at(nick)
   viewer.tab.pointer_down()
   viewer.wait(1s)
   leave_and_come_back(viewer)
   viewer.point_at(nick + vec2(5, 5))
-  expect becomes_true(1m, () => viewer.tab.has_text(css("footer"), "1:00 under"))
-  expect viewer.tab.texts(css(".numbers dd"))[1] == "0"
-  expect last_spell(viewer) == 13.5
+  wait_for_clock(viewer.tab, "1:00", within: 1m)
+  expect headcount(viewer.tab).awake == 0
+  expect last_spell(viewer.tab) == 13.5
 
   viewer.tab.pointer_up()
   viewer.touch(nick)
   viewer.wait(6s)
-  expect last_spell(viewer) == 4.5
+  expect last_spell(viewer.tab) == 4.5
 }
 
 test "the mister stops when the page is hidden" {
   set_time_limit(12m)
-  viewer = over_sunny_nick()
+  viewer = looking_at(:nick)
   viewer.tab.click("Mist")
   viewer.point_at(nick)
   viewer.tab.pointer_down()
@@ -75,21 +63,21 @@ test "the mister stops when the page is hidden" {
 
 test "the glass is put down when the page is hidden" {
   set_time_limit(12m)
-  viewer = over_sunny_nick()
+  viewer = looking_at(:nick)
   viewer.tab.click(each("Drip", "Look"))
-  (rim, covered) = (vec2(48, 0), css(".covered"))
+  rim = vec2(48, 0)
   viewer.point_at(nick + rim)
   viewer.tab.pointer_down()
   viewer.point_at(Crevice.well.middle + rim)
-  expect viewer.tab.texts(covered) == ["The Well"]
+  expect covered_names(viewer.tab) == ["The Well"]
   leave_and_come_back(viewer)
   viewer.point_at(nick + rim)
-  expect viewer.tab.texts(covered) == ["The Well"] and not is_pouring(viewer)
+  expect covered_names(viewer.tab) == ["The Well"] and not is_pouring(viewer)
 }
 
 test "a held U stops when the page is hidden, even if it goes on repeating" {
   set_time_limit(12m)
-  viewer = over_sunny_nick()
+  viewer = looking_at(:nick)
   viewer.tab.key_down("u")
   expect is_pouring(viewer, repeats_u: true)
   leave_and_come_back(viewer)
@@ -148,7 +136,7 @@ fn Mishap.happen(self, viewer: Viewer) {
 test "the hand pours from each press until it's let go or interrupted, and never after" {
   set_time_limit(12m)
   holder = each(Holder.all)
-  viewer = over_sunny_nick()
+  viewer = looking_at(:nick)
   for tool in ["Drip", "Mist"] {
     viewer.tab.click(tool)
     for mishap in Mishap.all {
@@ -183,20 +171,20 @@ fn hold_u(viewer: Viewer, repeating_ms: Int, ms_between_repeats: Int) {
 // Two drops keep Sunny Nick wet for 9.6 seconds, three for 12.0, and the mouse's four for 13.5.
 test "U that's held for a second lets three drops fall, and one press lets one" {
   set_time_limit(12m)
-  viewer = over_sunny_nick()
+  viewer = looking_at(:nick)
   hold_u(viewer, 500, ms_between_repeats: each(33, 16))
   viewer.wait(19s)
-  expect last_spell(viewer) == 12.0
+  expect last_spell(viewer.tab) == 12.0
 
   viewer.tab.press("u")
   viewer.wait(6s)
-  expect last_spell(viewer) == 4.5
+  expect last_spell(viewer.tab) == 4.5
 }
 
 test "a held U wets the moss as a click and a held mouse do, however fast it repeats" {
   set_time_limit(12m)
   (tool, repeating_ms) = each(("Drip", 1500), ("Mist", 500))
-  viewer = over_sunny_nick()
+  viewer = looking_at(:nick)
   viewer.tab.click(tool)
   viewer.touch(nick)
   viewer.wait(500ms)
@@ -204,23 +192,23 @@ test "a held U wets the moss as a click and a held mouse do, however fast it rep
   viewer.wait(Duration.from_ms(repeating_ms))
   viewer.tab.pointer_up()
   viewer.wait(20s)
-  by_mouse = last_spell(viewer)
+  by_mouse = last_spell(viewer.tab)
 
   for ms_between_repeats in [16, 100, 2000] {
     // This leaves the sheet with another spell.
     viewer.tab.press("u")
     viewer.wait(6s)
-    expect last_spell(viewer) < by_mouse
+    expect last_spell(viewer.tab) < by_mouse
 
     hold_u(viewer, repeating_ms, ms_between_repeats)
     viewer.wait(20s)
-    expect last_spell(viewer) == by_mouse
+    expect last_spell(viewer.tab) == by_mouse
   }
 }
 
 test "Command ends a held U, since a Mac won't say when it's let go" {
   set_time_limit(12m)
-  viewer = over_sunny_nick()
+  viewer = looking_at(:nick)
   viewer.tab.key_down("u")
   viewer.tab.key_repeat("u")
   expect is_pouring(viewer)

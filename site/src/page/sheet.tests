@@ -1,18 +1,13 @@
-import test_tabs { BrowserTab, becomes_true, css, open_tab, wait }
+import test_tabs { css, open_tab, wait }
 import ../blotting
-import ../looking { Viewer }
+import ../helpers/looking { Viewer, looking_at }
+import ../helpers/reading {
+  chosen_buttons, headcount, last_spell, number_in, row, sheet_lines, wait_for_clock,
+}
 import ../rules/colony { Founder }
 import ./session { Opening }
 
 with test_tabs
-
-fn row(crevice: Crevice) -> Text { css(".crevice", showing: crevice.label) }
-
-fn lines(tab: BrowserTab) -> List<Text> { tab.texts(css(".lines tbody tr")) }
-
-fn total(numbers: [Text]) -> Int {
-  numbers.sum(number => number.replace(",", "").to_int() else panic("it isn't a number"))
-}
 
 const no_wakings: List<Text> = ["Quick risers 0 – 0", "Middling 0 – 0", "Patient 0 – 0"]
 
@@ -23,7 +18,7 @@ test "a row opens its sheet by the keyboard, and Escape goes back to the row" {
     tab.press_in(row(crevice), "enter")
     expect tab.texts(css("#sheet h2")) == [crevice.label] and tab.is_focused(css("#sheet h2"))
     expect tab.texts(css(".crevice[aria-expanded=true] > span")) == [crevice.label]
-    expect lines(tab) == no_wakings
+    expect sheet_lines(tab) == no_wakings
     expect tab.texts(css(".spell")) == ["No wet spell has finished at its middle yet."]
   }
 
@@ -35,7 +30,7 @@ test "each line has the color of its kind in the charts" {
   tab = open_tab("/")
   tab.click(row(:nick))
   for (place, color) in [(1, "rgb(255 138 43)"), (2, "rgb(247 143 184)"), (3, "rgb(92 180 255)")] {
-    expect tab.attribute(css("#row-nick rect:nth-of-type({place})"), "fill") == color
+    expect tab.attribute(row(:nick, "rect:nth-of-type({place})"), "fill") == color
     style = tab.attribute(css(".lines tbody tr:nth-of-type({place}) td:first-child span"), "style")
     expect (style else "").replace(",", "").contains(color)
   }
@@ -51,19 +46,19 @@ test "opening the sheets changes nothing, and at five minutes they say what waki
   }
 
   tab.click("Hurry")
-  expect becomes_true(10s, () => tab.has_text(css("footer"), "5:00 under"))
+  wait_for_clock(tab, "5:00", within: 10s)
   tab.click("Pause")
-  colony = tab.texts(css(".numbers dd"))
-  expect total(colony[..2]) == 2709 and colony[3] == "2,117"
-  expect lines(tab)
+  expect headcount(tab).living() == 2709 and headcount(tab).dried_out == 2117
+  expect sheet_lines(tab)
     == ["Quick risers 6,846 +1.7 187", "Middling 1,770 +0.4 151", "Patient 1,260 -0.9 261"]
   tab.click(row(:nick))
-  expect lines(tab) == ["Quick risers 1,332 0.0 99", "Middling 340 -1.7 109", "Patient 361 +6.3 0"]
+  expect sheet_lines(tab)
+    == ["Quick risers 1,332 0.0 99", "Middling 340 -1.7 109", "Patient 361 +6.3 0"]
 
   var dried_out = 0
   for crevice in Crevice.all {
     tab.click(row(crevice))
-    dried_out += total(tab.texts(css(".lines td:last-child")))
+    dried_out += tab.texts(css(".lines td:last-child")).sum(figure => number_in(figure))
   }
 
   expect dried_out == 2117
@@ -100,17 +95,6 @@ OneSleeper is Opening {
   fn founders(self) -> List<Founder>? { blotting.one_sleeper() }
 }
 
-// The page under None, with a sheet open and the magnifier over that crevice.
-fn looking_at(crevice: Crevice) -> Viewer {
-  viewer = Viewer.new()
-  for target in ["None", row(crevice)] { viewer.tab.click(target) }
-  viewer
-}
-
-fn last_spell(tab: BrowserTab) -> Text { tab.texts(css(".spell")).join("") }
-
-fn pressed(tab: BrowserTab) -> List<Text> { tab.texts(css(".toolbar [aria-pressed=true]")) }
-
 test "Blot ends a drop's spell short of a sleeper's delay, and leaves the counts and the chart"
     with Opening = OneSleeper {} {
   set_time_limit(12m)
@@ -120,7 +104,7 @@ test "Blot ends a drop's spell short of a sleeper's delay, and leaves the counts
   viewer.touch(Crevice.well.middle)
   wait(4s)
   tab.click("Blot")
-  expect last_spell(tab) == "The last wet spell at its middle lasted 4.0 s."
+  expect last_spell(tab) == 4.0
 
   wait(1m)
   tab.click("Follow")
@@ -140,14 +124,14 @@ test "B ends a pool's spell, and a B that's held down blots only once"
   wait(3s)
   tab.pointer_up()
   tab.key_down("b")
-  expect last_spell(tab) == "The last wet spell at its middle lasted 3.0 s."
+  expect last_spell(tab) == 3.0
 
   wait(1s)
   viewer.touch(Crevice.well.middle)
   wait(1s)
   tab.key_repeat("b")
   wait(11s)
-  expect last_spell(tab) == "The last wet spell at its middle lasted 10.1 s."
+  expect last_spell(tab) == 10.1
 }
 
 test "B does nothing with no sheet open, and blotting dry ground only ends the pause" {
@@ -155,16 +139,16 @@ test "B does nothing with no sheet open, and blotting dry ground only ends the p
   tab = Viewer.new().tab
   tab.click("Pause")
   tab.press("b")
-  expect pressed(tab) == ["Drip", "Pause"]
+  expect chosen_buttons(tab) == ["Drip", "Pause"]
   tab.click(row(:nick))
   tab.press("b")
-  expect pressed(tab) == ["Drip"]
+  expect chosen_buttons(tab) == ["Drip"]
 
   tab.click("Hurry")
   tab.press("b")
-  expect pressed(tab) == ["Drip", "Hurry"]
+  expect chosen_buttons(tab) == ["Drip", "Hurry"]
   wait(59s)
   tab.click("Hurry")
-  expect becomes_true(10s, () => tab.has_text(css("footer"), "5:00 under"))
-  expect total(tab.texts(css(".numbers dd"))[..2]) == 2709
+  wait_for_clock(tab, "5:00", within: 10s)
+  expect headcount(tab).living() == 2709
 }

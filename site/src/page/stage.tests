@@ -1,6 +1,7 @@
 import shading { vec2 }
 import test_tabs { TestColor, css }
-import ../looking { Viewer }
+import ../helpers/looking { Viewer }
+import ../helpers/reading { Headcount, covered_names, headcount, last_spell, row }
 
 with test_tabs
 
@@ -25,7 +26,7 @@ test "a pinch with the dropper in hand spills nothing" {
   viewer.tab.click("None")
   viewer.pinch(land.mouth_of_well, 2)
   viewer.wait(3s)
-  expect viewer.tab.texts(css(".numbers dd")) == ["2,600", "0", "0", "0"]
+  expect headcount(viewer.tab) == Headcount { asleep: 2600 }
 }
 
 // The tool and the pace, the bear that's followed, and the crevices that the magnifier is over.
@@ -120,8 +121,8 @@ test "a second finger that comes later only ends the press" {
   viewer.tab.finger_down(css("canvas"), 200.0, 300.0, finger: 2)
   viewer.wait(6s)
   for finger in [1, 2] { viewer.tab.finger_up(finger: finger) }
-  viewer.tab.click(css("#row-nick"))
-  expect viewer.tab.texts(css(".spell")) == ["The last wet spell at its middle lasted 4.5 s."]
+  viewer.tab.click(row(:nick))
+  expect last_spell(viewer.tab) == 4.5
 }
 
 fn flick(viewer: Viewer, at: Vec2) {
@@ -157,8 +158,8 @@ test "a quick flick on the open moss lets one drop fall, where the finger landed
   viewer.tab.click("None")
   flick(viewer, land.Crevice.nick.middle)
   viewer.wait(6s)
-  viewer.tab.click(css("#row-nick"))
-  expect viewer.tab.texts(css(".spell")) == ["The last wet spell at its middle lasted 4.5 s."]
+  viewer.tab.click(row(:nick))
+  expect last_spell(viewer.tab) == 4.5
 }
 
 test "one finger still taps, holds and drags" {
@@ -216,7 +217,7 @@ fn is_awake_early_and_late(viewer: Viewer) -> List<Bool> {
   viewer.tab.set_frame_rate(10)
   [500ms, 1s].map(time => {
     viewer.wait(time)
-    viewer.tab.texts(css(".numbers dd"))[1] != "0"
+    headcount(viewer.tab).awake > 0
   })
 }
 
@@ -238,7 +239,7 @@ test "under Hurry, a press that's a little longer makes a pool" {
 test "under Hurry, one press of U lets one drop fall, however long the key is down" {
   set_time_limit(12m)
   viewer = hurried_page(10)
-  viewer.tab.click(css(".crevice span", text: "Sunny Nick"))
+  viewer.tab.click(row(:nick))
   viewer.tab.key_down("u")
   expect is_awake_early_and_late(viewer) == [true, false]
 }
@@ -246,7 +247,7 @@ test "under Hurry, one press of U lets one drop fall, however long the key is do
 test "each arrow moves the magnifier its own way" {
   set_time_limit(12m)
   tab = Viewer.new().tab
-  tab.click(css(".crevice span", text: "Middle Seam"))
+  tab.click(row(:seam))
   for (key, presses, covered) in [
     ("up", 32, "The Scratch"),
     ("left", 20, "Sunny Nick"),
@@ -254,6 +255,6 @@ test "each arrow moves the magnifier its own way" {
     ("right", 50, "The Well"),
   ] {
     for _ in 0..presses { tab.press_in(css("canvas"), key) }
-    expect tab.texts(css(".covered")) == [covered]
+    expect covered_names(tab) == [covered]
   }
 }

@@ -1,11 +1,10 @@
 import test_tabs { BrowserTab, css, open_tab, wait }
-import ../looking { Viewer }
+import ../helpers/looking { Viewer }
+import ../helpers/reading { chosen_buttons, last_spell, row }
 
 with test_tabs
 
 const sheltered_rows = ".crevice:has([aria-label=Sheltered]) > span"
-
-fn open_sheet(tab: BrowserTab, crevice: Crevice) { tab.click(css("#row-{crevice.name}")) }
 
 fn shown(tab: BrowserTab, selector: Str) -> Text { tab.texts(css(selector)).join(" | ") }
 
@@ -15,21 +14,21 @@ fn settings_shown(tab: BrowserTab) -> (Bool, Text) {
 }
 
 fn marks(tab: BrowserTab) -> List<Int> {
-  Crevice.all.map(crevice => tab.count(css("#row-{crevice.name} .history line")))
+  Crevice.all.map(crevice => tab.count(row(crevice, ".history line")))
 }
 
 // A fresh cushion that's paused at 0:00, with one crevice sheltered.
 fn paused_with_shelter(habit: Str, crevice: Crevice) -> Viewer {
   viewer = Viewer.new()
   for button in [habit, "Pause", "New cushion"] { viewer.tab.click(button) }
-  open_sheet(viewer.tab, crevice)
+  viewer.tab.click(row(crevice))
   viewer.tab.click("Shelter")
   viewer
 }
 
 test "only whole seconds within the limits are offered, and each crevice has its own settings" {
   tab = open_tab("/")
-  open_sheet(tab, :nick)
+  tab.click(row(:nick))
   for (place, off, from, to) in [(1, 1, 5, 60), (2, 1, 20, 180), (3, 0, 1, 20)] {
     option = ".timers label:nth-of-type({place}) option"
     expect tab.count(css(option)) == off + to - from + 1
@@ -41,10 +40,10 @@ test "only whole seconds within the limits are offered, and each crevice has its
     tab.type(label, choice)
   }
 
-  open_sheet(tab, :well)
+  tab.click(row(:well))
   expect settings_shown(tab) == (false, ",30,5")
   expect shown(tab, "[role=timer]") == "The timers only run under the shelter."
-  open_sheet(tab, :nick)
+  tab.click(row(:nick))
   expect settings_shown(tab) == (true, "60,180,1") and shown(tab, sheltered_rows) == "Sunny Nick"
   expect shown(tab, "[role=timer]") == "Spritz in 60 s. Soak in 180 s."
 }
@@ -52,10 +51,10 @@ test "only whole seconds within the limits are offered, and each crevice has its
 test "the keyboard alone can shelter a crevice, set a timer and pause" {
   set_time_limit(12m)
   tab = Viewer.new().tab
-  tab.press_in(css("#row-fold"), "enter")
+  tab.press_in(row(:fold), "enter")
   for key in ["tab", "tab", "space", "tab", "down", "down", "p"] { tab.press(key) }
   expect settings_shown(tab) == (true, "6,30,5") and shown(tab, sheltered_rows) == "Shady Fold"
-  expect shown(tab, ".toolbar [aria-pressed=true]") == "Drip | Pause"
+  expect chosen_buttons(tab) == ["Drip", "Pause"]
 }
 
 test "the sheet tells of a spritz, which Mine doesn't record" {
@@ -65,7 +64,7 @@ test "the sheet tells of a spritz, which Mine doesn't record" {
   tab.type("Soak every", "Off")
   tab.click("Pause")
   wait(18s)
-  expect shown(tab, ".spell") == "The last wet spell at its middle lasted 2.3 s."
+  expect last_spell(tab) == 2.3
   expect shown(tab, "[role=timer]") == "Spritz in 2 s."
   means = tab.texts(css(".lines td:nth-child(3)"))
   expect -5.0 <= (means[0].to_float() else panic("no mean")) <= -4.5 and means[1..] == ["–", "–"]
@@ -90,7 +89,7 @@ test "the sheet counts down to a soak and through it, at the moss's pace" {
     expect shown(tab, "[role=timer]") == words
   }
 
-  expect shown(tab, ".spell") == "The last wet spell at its middle lasted 9.4 s."
+  expect last_spell(tab) == 9.4
 }
 
 test "a new habit marks and clears the open crevices, and New cushion keeps only the settings" {
@@ -101,7 +100,7 @@ test "a new habit marks and clears the open crevices, and New cushion keeps only
   tab.click("Hurry")
   wait(12s)
   tab.click("Pause")
-  open_sheet(tab, :nick)
+  tab.click(row(:nick))
   expect shown(tab, ".lines td:nth-child(2)") != "0 | 0 | 0" and marks(tab) == [0, 0, 0, 0, 0, 1]
 
   tab.click("Faithful")
@@ -109,9 +108,9 @@ test "a new habit marks and clears the open crevices, and New cushion keeps only
   expect shown(tab, "#sheet h3") == "What waking has earned since 1:00"
 
   // The mark is where the column for 1:00 begins, which is the last of thirteen.
-  x = (tab.attribute(css("#row-nick .history line"), "x1") else "").to_float() else panic("no x")
+  x = (tab.attribute(row(:nick, ".history line"), "x1") else "").to_float() else panic("no x")
   expect (x - 100.0 * 12.0 / 13.0).abs() < 0.01
-  open_sheet(tab, :well)
+  tab.click(row(:well))
   expect shown(tab, "#sheet h3") == "What waking has earned since 0:00"
 
   tab.type("Spritz every", "12 s")
@@ -141,6 +140,6 @@ test "Blot leaves the countdowns alone, unless it ends a soak" {
   // B works from a timer's list too.
   tab.press_in("Lasting", "b")
   expect shown(tab, "[role=timer]") == "Spritz in 50 s. Soak in 60 s."
-  expect shown(tab, ".spell") == "The last wet spell at its middle lasted 3.1 s."
+  expect last_spell(tab) == 3.1
   expect marks(tab) == [1, 0, 0, 0, 0, 0]
 }

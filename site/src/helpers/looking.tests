@@ -1,7 +1,9 @@
 // Helpers for the tests that open the page and look at its picture.
 import shading { Vec2, vec2 }
 import test_tabs { BrowserTab, TestColor, css, open_blank_tab, wait }
-import ./world
+import ../rules/land { Crevice }
+import ../world
+import ./reading { row }
 
 // A tab, and the size of its canvas. It only draws when it's asked to, since that's slow.
 pub data Viewer { tab: BrowserTab, size: Vec2 }
@@ -16,6 +18,13 @@ pub fn Viewer.new(width: Int = 1100, height: Int = 600, has_touch: Bool = false)
   tab.visit("/")
   wait(250ms)
   Viewer { tab, size: Vec2.zero() }.measured_again()
+}
+
+// The page under None, with a crevice's sheet open and the glass over it.
+pub fn looking_at(crevice: Crevice) -> Viewer {
+  viewer = Viewer.new()
+  for target in ["None", row(crevice)] { viewer.tab.click(target) }
+  viewer
 }
 
 // On a phone, the canvas shrinks while a sheet is open.
