@@ -2,12 +2,8 @@ import shading { Vec2, vec2 }
 import test_tabs { BrowserTab, becomes_true, css, open_tab, wait }
 import ./draw/beads
 import ./draw/stalks
-import ./helpers/looking {
-  Viewer, is_ashen, is_blue, is_brown, is_golden, is_green, is_orange, is_pale, is_white,
-}
-import ./helpers/reading {
-  Headcount, chosen_buttons, clock, covered_names, headcount, row, wait_for_clock,
-}
+import ./helpers/looking { Viewer, is_ashen, is_blue, is_brown, is_golden, is_green, is_orange, is_pale, is_white }
+import ./helpers/reading { Headcount, chosen_buttons, clock, covered_names, headcount, row, wait_for_clock }
 import ./magnifier
 import ./rules/bear { Bear }
 import ./rules/land { Crevice }

@@ -1,10 +1,9 @@
 // Blotting, under None, on a cushion whose only bear sleeps in the middle of The Well.
 import shading { Vec2 }
-import ./experiments { is_wet, run_until, step, water_on }
 import ./hand { Tool }
+import ./helpers/worlds { dry_world, is_wet, run_until, step, water_on }
 import ./rules/bear { Bear }
 import ./rules/colony { Founder }
-import ./rules/habit
 import ./rules/land { Crevice }
 import ./rules/pour { Pour }
 import ./rules/shelter { Settings }
@@ -12,12 +11,6 @@ import ./world { World }
 
 pub fn one_sleeper() -> List<Founder> {
   [Founder { at: Crevice.well.middle, delay: 80, energy: 12 }]
-}
-
-fn dry_world() -> World {
-  var state = World.new(1, one_sleeper())
-  state.watering = habit.drought()
-  state
 }
 
 fn sleeper(state: World) -> Bear { state.moss.colony.bears[0] }
@@ -38,7 +31,7 @@ fn half_a_second(edit state: World) {
 }
 
 test "a drop that's blotted after 4 seconds has lasted just that long, and wakes no one" {
-  var state = dry_world()
+  var state = dry_world(founders: one_sleeper())
   click(edit state, :drip, Crevice.well.middle)
   run_until(edit state, 4)
   state.blot(:well)
@@ -52,7 +45,7 @@ test "a drop that's blotted after 4 seconds has lasted just that long, and wakes
 }
 
 test "a pool that would last half a minute is gone in half a second" {
-  var state = dry_world()
+  var state = dry_world(founders: one_sleeper())
   press(edit state, :drip, Crevice.well.middle)
   state.hold()
   run_until(edit state, 3)
@@ -67,7 +60,7 @@ test "a pool that would last half a minute is gone in half a second" {
 }
 
 test "a second drop starts a whole new spell, and Mine has both drops and no blot" {
-  var state = dry_world()
+  var state = dry_world(founders: one_sleeper())
   click(edit state, :drip, Crevice.well.middle)
   run_until(edit state, 4)
   state.blot(:well)
@@ -93,7 +86,7 @@ test "a second drop starts a whole new spell, and Mine has both drops and no blo
 }
 
 test "a blot leaves a waiting timer alone, but ends a soak, which then waits in full" {
-  var state = dry_world(), soaks = List<Int>()
+  var state = dry_world(founders: one_sleeper()), soaks = List<Int>()
   state.adjust(:nick, Settings { is_on: true, soak_every: 60, soak_length: 20 })
   while state.moss.ticks < 1240 {
     if state.moss.ticks is 100 | 630 { state.blot(:nick) }
@@ -109,7 +102,7 @@ test "a blot leaves a waiting timer alone, but ends a soak, which then waits in 
 }
 
 test "mist across a border goes from the blotted side, and lasts as ever on the other" {
-  var state = dry_world()
+  var state = dry_world(founders: one_sleeper())
   click(edit state, :mist, Crevice.seam.middle.mix(Crevice.scratch.middle, 0.5))
   run_until(edit state, 1)
   var unblotted = copy state
@@ -134,7 +127,7 @@ test "mist across a border goes from the blotted side, and lasts as ever on the 
 }
 
 test "under a held mister, a blot still ends the spell for the sheet and the sleeper alike" {
-  var state = dry_world()
+  var state = dry_world(founders: one_sleeper())
   press(edit state, :mist, Crevice.well.middle)
   run_until(edit state, 7)
   state.blot(:well)

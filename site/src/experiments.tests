@@ -1,4 +1,5 @@
 // Experiments with shelters, on fresh cushions, with everything set at 0:00.
+import ./helpers/worlds { is_wet, run_until, step, water_on }
 import ./rules/earnings { Earnings, Line, Temper }
 import ./rules/habit { Habit }
 import ./rules/land { Crevice }
@@ -13,28 +14,6 @@ fn experiment(watering: Habit, crevice: Crevice, settings: Settings) -> World {
   state.choose_habit(watering)
   state.adjust(crevice, settings)
   state
-}
-
-pub fn step(edit state: World) {
-  before = state.moss.ticks
-  while state.moss.ticks == before { state.advance(0.0625) }
-}
-
-pub fn run_until(edit state: World, second: Int) {
-  while state.moss.ticks < second * 10 { step(edit state) }
-}
-
-pub fn is_wet(state: World, crevice: Crevice) -> Bool {
-  state.moss.water.moisture(land.cell_at(crevice.middle)) == :wet
-}
-
-pub fn water_on(state: World, crevice: Crevice) -> Int {
-  var total = 0
-  for cell, depth in state.moss.water.depths {
-    if state.moss.ground[cell].belongs_to(crevice) { total += depth }
-  }
-
-  total
 }
 
 fn lines(state: World, crevice: Crevice) -> List<Line> {

@@ -1,22 +1,20 @@
-fn World.run(edit self, seconds: Int) {
-  for _ in 0..seconds * 8 { @advance(0.125) }
-}
+import ./helpers/worlds { dry_world, run_until }
 
 fn World.green_at(self, at: Vec2) -> F32 { @dampness.greens[land.cell_at(at)] }
 
 test "the rules take ten ticks a second" {
   var state = World.new(1)
-  state.run(2)
+  for _ in 0..16 { state.advance(0.125) }
   expect state.moss.ticks == 20
 }
 
 test "leaves are green within seconds of a drop, and brown again after it has dried" {
-  var state = World { ..World.new(1), watering: habit.drought() }
+  var state = dry_world()
   at = vec2(-30, -40)
   state.water(Pour { kind: each(:drop, :droplet), at })
-  state.run(3)
+  run_until(edit state, 3)
   expect state.green_at(at) > 0.9 and state.green_at(vec2(30, -40)) == 0
-  state.run(25)
+  run_until(edit state, 28)
   expect state.green_at(at) < 0.05
 }
 
@@ -28,7 +26,7 @@ data Trial { outcomes: List<Outcome>, wet_ticks: Int, greenest: F32 }
 
 // Holds a tool over a crevice of a fresh cushion, and waits until all is dry again.
 fn trial(tool: Tool, crevice: land.Crevice, seed: Int, seconds: Int = 0) -> Trial {
-  var state = World { ..World.new(seed), watering: habit.drought() }
+  var state = dry_world(seed)
   var wet_ticks = 0, greenest: F32 = 0
   founders = copy state.moss.colony.bears
   state.look_at(crevice.middle)
@@ -141,12 +139,12 @@ test "a held dropper drips three times a second, and a held mister sprays where 
   var state = World.new(1)
   expect state.press(:drip, vec2(-50, -20))
   state.hold()
-  state.run(1)
+  run_until(edit state, 1)
   expect state.splashes.map(one => one.look) == [:drop, :drop, :drop, :drop]
 
   expect state.press(:mist, vec2(-50, -20))
   state.move(vec2(0, -70))
-  state.run(1)
+  run_until(edit state, 2)
   expect state.moss.water.moisture(land.cell_at(vec2(20, -70))) == :wet
 }
 
@@ -156,7 +154,7 @@ test "a click is one drop however many ticks it lasts, even just after a hold" {
   state.hold()
   state.release()
   expect state.press(:drip, vec2(0, -70))
-  state.run(1)
+  run_until(edit state, 1)
   expect state.splashes.map(one => one.at) == [vec2(-50, -20), vec2(0, -70)]
 }
 
@@ -175,15 +173,15 @@ test "a held key drips under the glass wherever that goes, and pays the pointer 
 
 test "the diary has all that the viewer's hand pours, and none of the habit's water" {
   var state = World { ..World.new(1), watering: habit.faithful() }
-  state.run(2)
+  run_until(edit state, 2)
   expect state.take_diary() is none
 
   at = vec2(-50, -20)
   expect state.press(:drip, at)
   state.hold()
-  state.run(1)
+  run_until(edit state, 3)
   state.release()
-  state.run(1)
+  run_until(edit state, 4)
   var own = state.take_diary() else panic("there are drops in it")
   for tick in 0..21 {
     expect own.next()
@@ -194,7 +192,7 @@ test "the diary has all that the viewer's hand pours, and none of the habit's wa
 }
 
 test "one click and a wait of 20 seconds make a habit of the same drop every 20 seconds" {
-  var state = World { ..World.new(1), watering: habit.drought() }
+  var state = dry_world()
   at = land.Crevice.nick.middle
   expect state.press(:drip, at)
   state.release()
@@ -228,7 +226,7 @@ test "a bear that's touched under the glass is followed, until the magnifier is 
   chosen = state.moss.colony.nearest_living(state.lens.at + vec2(3, 0)) else panic("no bears")
   expect not state.press(:look, state.lens.at + (chosen.body.at - state.lens.at) * 6.8)
   state.release()
-  state.run(20)
+  run_until(edit state, 20)
   state.keep_up(5)
   latest = state.followed else panic("it's lost")
   expect latest.id == chosen.id and latest.body.distance_crawled > 2
@@ -252,7 +250,7 @@ test "the glass can be dragged by a place where there's a bear" {
 
 test "the picture has every bear, on its way from where it was a tick ago to where it is" {
   var state = World { ..World.new(1), watering: habit.faithful() }
-  state.run(8)
+  run_until(edit state, 8)
   before = copy state.moss.colony
   state.advance(0.125)
   poses = state.poses()
@@ -269,10 +267,10 @@ test "the picture has every bear, on its way from where it was a tick ago to whe
 }
 
 test "a pool at the cushion's right edge leaves its left edge dry" {
-  var state = World { ..World.new(1), watering: habit.drought() }
+  var state = dry_world()
   expect state.press(:drip, vec2(112, -20))
   state.hold()
-  state.run(5)
+  run_until(edit state, 5)
   expect state.moss.water.moisture(land.cell_at(vec2(124, -20))) == :wet
   expect state.moss.water.moisture(land.cell_at(vec2(-124, -20))) == :dry
 }

@@ -1,12 +1,7 @@
 import shading { vec2 }
+import ../helpers/waters { flooded }
 import ./land { Ground }
 import ./pour { Pour }
-
-fn flooded() -> Film {
-  var water = Film.new()
-  for cell in 0..land.cell_count { water.fill(cell, 1000) }
-  water
-}
 
 // Algae fill the cells that are more than `from_y` down, and no others.
 fn algae_below(from_y: F32, edit rng: Rng) -> Algae {

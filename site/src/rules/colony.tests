@@ -1,10 +1,5 @@
+import ../helpers/waters { flooded }
 import ./life { Delay }
-
-fn flooded() -> Film {
-  var water = Film.new()
-  for cell in 0..land.cell_count { water.fill(cell, 1000) }
-  water
-}
 
 // An active bear with this much energy.
 fn adult(delay: Delay, energy: life.Energy, at: Vec2 = vec2(0, 0), heading: F32 = 0) -> Bear {

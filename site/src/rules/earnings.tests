@@ -1,4 +1,5 @@
 import shading { vec2 }
+import ../helpers/waters { run_under }
 import ./colony { Founder }
 import ./cushion { Cushion }
 import ./habit
@@ -23,9 +24,8 @@ test "the lines agree with a watcher who follows every bear through every waking
   var starts = Map<Int, Start>(), model = Map<(Crevice, Temper), Line>()
   var strayed = 0, laid = 0, died_of_age = 0
   for _ in 0..1500 {
-    for poured in watering.next() { moss.receive(poured) }
     before = copy moss.colony
-    moss.tick()
+    run_under(edit moss, edit watering, ticks: 1)
     for now in moss.colony.bears {
       was = before.find(now.id) else continue
       if was.life.stage == :dormant and now.life.stage == :waking {

@@ -1,14 +1,11 @@
+import ../helpers/waters { run_under }
 import ./census { Census }
 import ./cushion { Cushion }
 import ./land { Crevice }
 
 fn census_after(minutes: Int, take habit: Habit, seed: Int) -> Census {
   var moss = Cushion.new(seed)
-  for _ in 0..minutes * 60 * ticks_per_second {
-    for poured in habit.next() { moss.receive(poured) }
-    moss.tick()
-  }
-
+  run_under(edit moss, edit habit, minutes * 60 * ticks_per_second)
   count = moss.census()
   expect 1500 < count.whole.living() < 5500
   count
@@ -57,13 +54,8 @@ test "in its first five minutes, faithful rain favors quick risers most where it
 fn winners_and_losers(take habit: Habit, seconds: Int) -> (Int, Int) {
   var moss = Cushion.new(1)
   founders = copy moss.colony.bears
-  for tick in 0..(seconds + 30) * ticks_per_second {
-    if tick < seconds * ticks_per_second {
-      for poured in habit.next() { moss.receive(poured) }
-    }
-
-    moss.tick()
-  }
+  run_under(edit moss, edit habit, seconds * ticks_per_second)
+  for _ in 0..30 * ticks_per_second { moss.tick() }
 
   gains = founders.map(was => {
     (moss.colony.find(was.id).map(now => now.life.energy + now.eggs_laid * 10) else 0)

@@ -1,5 +1,6 @@
 // Where an hour of each habit leads. These are the figures in README.md's table. They're means
 // from twelve seeds, each of which was inside the margins here.
+import ../helpers/waters { run_under }
 import ./cushion { Cushion }
 import ./habit { Habit }
 import ./land { Crevice }
@@ -8,11 +9,7 @@ import ./land { Crevice }
 fn late_delays(take watering: Habit, seed: Int) -> List<List<F64>> {
   var moss = Cushion.new(seed), delays: List<List<F64>> = Crevice.all.map(_ => [])
   for minute in 1..=60 {
-    for _ in 0..600 {
-      for poured in watering.next() { moss.receive(poured) }
-      moss.tick()
-    }
-
+    run_under(edit moss, edit watering, ticks: 600)
     count = moss.census()
     expect 1500 < count.whole.living() < 5500
     if minute <= 30 { continue }

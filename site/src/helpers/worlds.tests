@@ -1,0 +1,35 @@
+// Helpers for the tests that run a world with no page.
+import ../rules/colony { Founder }
+import ../rules/habit
+import ../rules/land { Crevice }
+import ../world { World }
+
+// A fresh world under None.
+pub fn dry_world(seed: Int = 1, founders: List<Founder>? = none) -> World {
+  var state = World.new(seed, founders)
+  state.watering = habit.drought()
+  state
+}
+
+// Takes one tick. Sixteenths of a second add up exactly, so whole seconds fall on whole ticks.
+pub fn step(edit state: World) {
+  before = state.moss.ticks
+  while state.moss.ticks == before { state.advance(0.0625) }
+}
+
+pub fn run_until(edit state: World, second: Int) {
+  while state.moss.ticks < second * 10 { step(edit state) }
+}
+
+pub fn is_wet(state: World, crevice: Crevice) -> Bool {
+  state.moss.water.moisture(land.cell_at(crevice.middle)) == :wet
+}
+
+pub fn water_on(state: World, crevice: Crevice) -> Int {
+  var total = 0
+  for cell, depth in state.moss.water.depths {
+    if state.moss.ground[cell].belongs_to(crevice) { total += depth }
+  }
+
+  total
+}
