@@ -2,10 +2,14 @@ import shading { Vec2, vec2 }
 import test_tabs { BrowserTab, becomes_true, css, open_tab, wait }
 import ./draw/beads
 import ./draw/stalks
-import ./helpers/looking { Viewer, is_ashen, is_blue, is_brown, is_golden, is_green, is_orange, is_pale, is_white }
-import ./helpers/reading { Headcount, chosen_buttons, clock, covered_names, headcount, row, wait_for_clock }
+import ./helpers/looking {
+  Viewer, is_ashen, is_blue, is_brass, is_brown, is_golden, is_green, is_orange, is_pale, is_white,
+}
+import ./helpers/reading {
+  Headcount, chosen_buttons, clock, covered_names, headcount, row, wait_for_clock,
+}
+import ./helpers/worlds { apart, founders_apart, lone_patient_founder }
 import ./magnifier
-import ./rules/bear { Bear }
 import ./rules/land { Crevice }
 import ./world { World }
 
@@ -32,14 +36,6 @@ test "brown moss stands on gray stone, and turns green where it's touched" {
   expect is_brown(viewer.color_around(far_hummock))
 }
 
-// The bears that have no close neighbors.
-fn apart(all: [Bear], gap: F32) -> List<Bear> {
-  all.filter(one => all.count(other => (other.body.at - one.body.at).length() < gap) == 1)
-}
-
-// The page's first cushion always has these bears.
-fn founders_apart() -> List<Bear> { apart(World.new(1).moss.colony.bears, 2.5) }
-
 test "sleepers are drawn in their places, in the colors of their delays" {
   set_time_limit(12m)
   viewer = Viewer.new(1300, 900)
@@ -51,26 +47,18 @@ test "sleepers are drawn in their places, in the colors of their delays" {
   for one in patient[..5] { expect is_blue(viewer.color_at(one.body.at)) }
 }
 
-// Drags the magnifier by its rim.
-fn carry_magnifier(viewer: Viewer, to: Vec2, from: Vec2 = land.mouth_of_well) {
-  rim = vec2(-magnifier.radius - 1, 0)
-  viewer.drag(from + rim, to + rim)
-}
-
 test "the magnifier is dragged by its rim, and shows a sleeper many times its size" {
   set_time_limit(12m)
   viewer = Viewer.new()
-  sleeper = founders_apart().first_where(one => one.life.delay >= 80 and one.body.at.length() < 30)
-    else panic("there's no such founder")
+  sleeper = lone_patient_founder()
   at = sleeper.body.at
-  carry_magnifier(viewer, at)
+  viewer.carry_magnifier(at)
   viewer.draw()
   side = shading.direction(sleeper.body.heading)
   expect is_blue(viewer.color_at(at + side * 1.8)) and is_blue(viewer.color_at(at - side * 1.8))
   expect not is_blue(viewer.color_at(at + side * 6))
 
-  brass = viewer.color_at(at + vec2(0, -48.5))
-  expect brass.r > 130 and brass.r > brass.g > brass.b + 30
+  expect is_brass(viewer.color_at(at + vec2(0, -48.5)))
   expect is_brown(viewer.color_around(at + magnifier.handle_way * 92))
 
   // Three notches of the wheel make it larger still.
@@ -228,7 +216,7 @@ test "a followed bear has a card and a halo, and is seen to wait and then to str
   sleeper = founders_apart()
       .first_where(one => 72 <= one.life.delay <= 80 and one.body.at.length() < 30)
     else panic("there's no such founder")
-  carry_magnifier(viewer, sleeper.body.at)
+  viewer.carry_magnifier(sleeper.body.at)
   viewer.tab.click("None")
   viewer.tab.click("Follow")
   viewer.zoom_in()
@@ -275,13 +263,13 @@ test "the magnifier shows an egg, a dead bear and a bead of algae where the rule
 
   egg = loners.first_where(one => one.life.is_egg() and one.life.delay > one.life.ticks + 8)
     else panic("there's no such egg")
-  carry_magnifier(viewer, egg.body.at)
+  viewer.carry_magnifier(egg.body.at)
   viewer.draw()
   expect is_pale(viewer.color_at(egg.body.at))
 
   husk = loners.first_where(one => one.life.is_dead() and 12 < one.life.ticks < 20)
     else panic("there's no such husk")
-  carry_magnifier(viewer, husk.body.at, from: egg.body.at)
+  viewer.carry_magnifier(husk.body.at, from: egg.body.at)
   viewer.draw()
   expect viewer.colors_within(husk.body.at, 16).count(is_ashen) > 12
 
@@ -290,7 +278,7 @@ test "the magnifier shows an egg, a dead bear and a bead of algae where the rule
       and model.moss.colony.bears.all(near => (near.body.at - one.at).length() > 3)
   }) else panic("there's no such bead")
 
-  carry_magnifier(viewer, bead.at, from: husk.body.at)
+  viewer.carry_magnifier(bead.at, from: husk.body.at)
   viewer.draw()
   expect viewer.colors_within(bead.at, 3).count(is_golden) > 20
 }
@@ -320,19 +308,11 @@ test "the bears outlive a lost GPU, and are drawn again once it's back" {
   expect is_green(viewer.color_around(hummock))
 }
 
-test "on a phone the page fits, and a pinch zooms the magnifier" {
-  set_time_limit(12m)
-  viewer = Viewer.new(390, 800, has_touch: true)
-  expect not viewer.tab.overflows_horizontally(css("html"))
-  sleeper = founders_apart().first_where(one => one.life.delay >= 80 and one.body.at.length() < 30)
-    else panic("there's no such founder")
-  carry_magnifier(viewer, sleeper.body.at)
-  viewer.tab.click("Look")
-  viewer.pinch(sleeper.body.at + vec2(-48, 0), 3, slide: each(0.0, 12.0))
-  viewer.draw()
-  expect is_blue(viewer.color_at(sleeper.body.at + shading.direction(sleeper.body.heading) * 6))
-}
-
 test "a browser with no GPU is told so" {
   expect open_tab("/").is_visible("This page needs WebGPU.")
+}
+
+test "on a phone the page fits" {
+  set_time_limit(12m)
+  expect not Viewer.new(390, 800, has_touch: true).tab.overflows_horizontally(css("html"))
 }

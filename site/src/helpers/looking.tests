@@ -1,6 +1,7 @@
 // Helpers for the tests that open the page and look at its picture.
 import shading { Vec2, vec2 }
 import test_tabs { BrowserTab, TestColor, css, open_blank_tab, wait }
+import ../magnifier
 import ../rules/land { Crevice }
 import ../world
 import ./reading { row }
@@ -90,6 +91,12 @@ pub fn Viewer.drag(self, from: Vec2, to: Vec2) {
   @tab.pointer_up()
 }
 
+// Drags the magnifier by its rim.
+pub fn Viewer.carry_magnifier(self, to: Vec2, from: Vec2 = land.mouth_of_well) {
+  rim = vec2(-magnifier.radius - 1, 0)
+  @drag(from + rim, to + rim)
+}
+
 // Turns the magnifier up to its highest power, at which its middle enlarges sixteen times.
 pub fn Viewer.zoom_in(self) {
   for _ in 0..4 { @tab.press_in(css("canvas"), "+") }
@@ -123,6 +130,8 @@ pub fn is_ashen(color: TestColor) -> Bool {
 pub fn is_golden(color: TestColor) -> Bool {
   color.r > 150 and (color.r - color.g).abs() < 30 and color.b < color.r - 50
 }
+
+pub fn is_brass(color: TestColor) -> Bool { color.r > 130 and color.r > color.g > color.b + 30 }
 
 pub fn Viewer.put_finger(self, at: Vec2) {
   pixel = @pixel_of(at).to_f64()

@@ -1,4 +1,5 @@
 // Helpers for the tests that run a world with no page.
+import ../rules/bear { Bear }
 import ../rules/colony { Founder }
 import ../rules/habit
 import ../rules/land { Crevice }
@@ -32,4 +33,18 @@ pub fn water_on(state: World, crevice: Crevice) -> Int {
   }
 
   total
+}
+
+// The bears that have no close neighbors.
+pub fn apart(all: [Bear], gap: F32) -> List<Bear> {
+  all.filter(one => all.count(other => (other.body.at - one.body.at).length() < gap) == 1)
+}
+
+// The page's first cushion always has these bears.
+pub fn founders_apart() -> List<Bear> { apart(World.new(1).moss.colony.bears, 2.5) }
+
+// A blue bear near the middle of the first cushion.
+pub fn lone_patient_founder() -> Bear {
+  founders_apart().first_where(one => one.life.delay >= 80 and one.body.at.length() < 30)
+    else panic("there's no such founder")
 }

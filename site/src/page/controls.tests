@@ -23,14 +23,6 @@ test "no key undoes what it did by repeating" {
   }
 }
 
-test "a U that's held down goes on pouring, as a held pointer does" {
-  tab = open_tab("/")
-  tab.key_down("u")
-  tab.click("Pause")
-  tab.key_repeat("u")
-  expect chosen_buttons(tab) == ["Drip"]
-}
-
 test "the dropper's hint and Help tell a drop from a pool, and Help says how bears are counted" {
   tab = open_tab("/")
   expect tab.texts(css(".hint"))

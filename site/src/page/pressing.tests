@@ -1,18 +1,43 @@
 // When the viewer's hand pours: during a press of the mouse, a finger or U, and at no other time.
-import shading { vec2 }
-import test_tabs { css }
-import ../helpers/looking { Viewer, looking_at }
-import ../helpers/reading { covered_names, headcount, last_spell, wait_for_clock }
+import shading { Vec2, vec2 }
+import test_tabs { css, open_tab }
+import ../helpers/looking { Viewer, is_blue, is_brass, looking_at }
+import ../helpers/reading {
+  chosen_buttons, covered_names, headcount, last_spell, row, wait_for_clock,
+}
+import ../helpers/worlds { lone_patient_founder }
 import ../rules/land { Crevice }
 
 with test_tabs
 
 const nick = Crevice.nick.middle
 
-fn leave_and_come_back(viewer: Viewer) {
-  viewer.tab.hide()
-  viewer.wait(1s)
-  viewer.tab.show()
+// The mouse and a finger press in the middle of Sunny Nick, and U in the middle of the glass.
+type Holder = mouse | finger | key
+
+fn Holder.press(self, viewer: Viewer) {
+  match self {
+    :mouse => {
+      viewer.point_at(nick)
+      viewer.tab.pointer_down()
+    }
+    :finger => viewer.put_finger(nick)
+    :key => viewer.tab.key_down("u")
+  }
+}
+
+fn Holder.release(self, viewer: Viewer) {
+  match self {
+    :mouse => viewer.tab.pointer_up()
+    :finger => viewer.tab.finger_up()
+    :key => viewer.tab.key_up("u")
+  }
+}
+
+fn Holder.press_for(self, viewer: Viewer, time: Duration) {
+  @press(viewer)
+  viewer.wait(time)
+  @release(viewer)
 }
 
 // Mine gives the time since the first pour after it was last chosen, so its note changes between
@@ -31,11 +56,68 @@ fn is_pouring(viewer: Viewer, repeats_u: Bool = false) -> Bool {
   notes[1] != notes[2]
 }
 
+// The tool and the pace, the bear that's followed, and the crevices that the magnifier is over.
+fn settings(viewer: Viewer) -> List<Text> {
+  viewer.tab.texts(css(".toolbar [aria-pressed=true], .portrait h2, .covered"))
+}
+
+// ## A click or a hold
+
+// The page under None and Hurry, at a real screen's frame rate or a struggling one's.
+fn hurried_page(frames_per_second: Int) -> Viewer {
+  viewer = Viewer.new(390, 800, has_touch: true)
+  for button in ["None", "Hurry"] { viewer.tab.click(button) }
+  viewer.tab.set_frame_rate(frames_per_second)
+
+  // This stops just short of a slow page's next frame.
+  viewer.wait(240ms)
+  viewer
+}
+
+// Whether any bear is awake at about 3 and 8 of the moss's seconds. One drop in Sunny Nick is over
+// between the two, and any more would outlast both.
+fn is_awake_early_and_late(viewer: Viewer) -> List<Bool> {
+  viewer.tab.set_frame_rate(10)
+  [500ms, 1s].map(time => {
+    viewer.wait(time)
+    headcount(viewer.tab).awake > 0
+  })
+}
+
+test "under Hurry, a click or a tap of 0.15 seconds lets one drop fall" {
+  set_time_limit(12m)
+  viewer = hurried_page(each(60, 4))
+  each(Holder.mouse, Holder.finger).press_for(viewer, 150ms)
+  expect is_awake_early_and_late(viewer) == [true, false]
+}
+
+test "under Hurry, a press that's a little longer makes a pool" {
+  set_time_limit(12m)
+  viewer = hurried_page(60)
+  each(Holder.mouse, Holder.finger).press_for(viewer, 240ms)
+  expect is_awake_early_and_late(viewer) == [true, true]
+}
+
+test "under Hurry, one press of U lets one drop fall, however long the key is down" {
+  set_time_limit(12m)
+  viewer = hurried_page(10)
+  viewer.tab.click(row(:nick))
+  viewer.tab.key_down("u")
+  expect is_awake_early_and_late(viewer) == [true, false]
+}
+
+// ## How a press ends
+
+fn leave_and_come_back(viewer: Viewer) {
+  viewer.tab.hide()
+  viewer.wait(1s)
+  viewer.tab.show()
+}
+
 test "a dropper that's let go in another tab stops, and the next click is one drop" {
   set_time_limit(12m)
   viewer = looking_at(:nick)
-  viewer.point_at(nick)
-  viewer.tab.pointer_down()
+  Holder.mouse.press(viewer)
   viewer.wait(1s)
   leave_and_come_back(viewer)
   viewer.point_at(nick + vec2(5, 5))
@@ -53,8 +135,7 @@ test "the mister stops when the page is hidden" {
   set_time_limit(12m)
   viewer = looking_at(:nick)
   viewer.tab.click("Mist")
-  viewer.point_at(nick)
-  viewer.tab.pointer_down()
+  Holder.mouse.press(viewer)
   expect is_pouring(viewer)
   leave_and_come_back(viewer)
   viewer.point_at(nick + vec2(5, 5))
@@ -84,8 +165,6 @@ test "a held U stops when the page is hidden, even if it goes on repeating" {
   expect not is_pouring(viewer, repeats_u: true)
 }
 
-type Holder = mouse | finger | key
-
 type Mishap =
   | none_at_all
   | hidden
@@ -99,25 +178,6 @@ table ends_press(mishap: Mishap, holder: Holder) -> Bool {
   :hidden or :menu | _                                => true
   :mouse_up_on_moss or :mouse_up_on_notebook | :mouse => true
   _                | _                                => false
-}
-
-fn Holder.press(self, viewer: Viewer) {
-  match self {
-    :mouse => {
-      viewer.point_at(nick)
-      viewer.tab.pointer_down()
-    }
-    :finger => viewer.put_finger(nick)
-    :key => viewer.tab.key_down("u")
-  }
-}
-
-fn Holder.release(self, viewer: Viewer) {
-  match self {
-    :mouse => viewer.tab.pointer_up()
-    :finger => viewer.tab.finger_up()
-    :key => viewer.tab.key_up("u")
-  }
 }
 
 // A move that's fired has no button down.
@@ -155,6 +215,8 @@ test "the hand pours from each press until it's let go or interrupted, and never
     }
   }
 }
+
+// ## The key U
 
 // Holds U for half a second, and then for this many milliseconds more while it repeats.
 fn hold_u(viewer: Viewer, repeating_ms: Int, ms_between_repeats: Int) {
@@ -206,6 +268,14 @@ test "a held U wets the moss as a click and a held mouse do, however fast it rep
   }
 }
 
+test "a U that's held down goes on pouring, as a held pointer does" {
+  tab = open_tab("/")
+  tab.key_down("u")
+  tab.click("Pause")
+  tab.key_repeat("u")
+  expect chosen_buttons(tab) == ["Drip"]
+}
+
 test "Command ends a held U, since a Mac won't say when it's let go" {
   set_time_limit(12m)
   viewer = looking_at(:nick)
@@ -214,4 +284,170 @@ test "Command ends a held U, since a Mac won't say when it's let go" {
   expect is_pouring(viewer)
   viewer.tab.key_down("meta")
   expect not is_pouring(viewer)
+}
+
+// ## One finger
+
+test "one finger still taps, holds and drags" {
+  set_time_limit(12m)
+  viewer = Viewer.new(390, 800, has_touch: true)
+  tab = viewer.tab
+
+  // Water ends a pause, which shows when it falls.
+  tab.click("Pause")
+  viewer.put_finger(nick)
+  tab.finger_up()
+  expect settings(viewer) == ["Drip"]
+
+  tab.click("Pause")
+  viewer.put_finger(nick)
+  viewer.wait(200ms)
+  expect settings(viewer) == ["Drip"]
+  tab.finger_up()
+
+  rim = vec2(48, 0)
+  goal = viewer.pixel_of(nick + rim).to_f64()
+  viewer.put_finger(land.mouth_of_well + rim)
+  tab.finger_move(css("canvas"), goal.x, goal.y)
+  tab.finger_up()
+  expect settings(viewer).first() == "Sunny Nick"
+}
+
+fn flick(viewer: Viewer, at: Vec2) {
+  viewer.put_finger(at)
+  viewer.wait(50ms)
+  viewer.slide_finger(at, 60)
+  viewer.wait(50ms)
+  viewer.tab.finger_up()
+}
+
+test "a quick flick of the rim carries the glass all the way, and spills nothing" {
+  set_time_limit(12m)
+  viewer = Viewer.new(390, 800, has_touch: true)
+  viewer.tab.click("None")
+  flick(viewer, land.mouth_of_well - vec2(48, 0))
+  viewer.draw()
+
+  // The picture is 240 units wide.
+  goal = land.mouth_of_well - vec2(60.0 * 240 / 390, 0)
+  for way in [vec2(-1, 0), vec2(0, -1), vec2(1, 0)] {
+    expect is_brass(viewer.color_at(goal + way * 48.5))
+  }
+
+  viewer.tab.click("Mine")
+  expect viewer.tab.has_text(css(".toast"), "Water the moss by hand first.")
+}
+
+test "a quick flick on the open moss lets one drop fall, where the finger landed" {
+  set_time_limit(12m)
+  viewer = Viewer.new(390, 800, has_touch: true)
+  viewer.tab.click("None")
+  flick(viewer, nick)
+  viewer.wait(6s)
+  viewer.tab.click(row(:nick))
+  expect last_spell(viewer.tab) == 4.5
+}
+
+// ## Pinches
+
+test "a pinch zooms the magnifier" {
+  set_time_limit(12m)
+  viewer = Viewer.new(390, 800, has_touch: true)
+  sleeper = lone_patient_founder()
+  viewer.carry_magnifier(sleeper.body.at)
+  viewer.tab.click("Look")
+  viewer.pinch(sleeper.body.at + vec2(-48, 0), 3, slide: each(0.0, 12.0))
+  viewer.draw()
+  expect is_blue(viewer.color_at(sleeper.body.at + shading.direction(sleeper.body.heading) * 6))
+}
+
+test "a pinch or a canceled touch never pours, ends a pause, moves the glass or loses a bear" {
+  set_time_limit(12m)
+  viewer = Viewer.new(390, 800, has_touch: true)
+  for button in ["Follow", "Pause", each("Drip", "Mist", "Look")] { viewer.tab.click(button) }
+  before = settings(viewer)
+  for at in [land.mouth_of_well - vec2(30, 0), land.mouth_of_well - vec2(48, 0), vec2(-58, -42)] {
+    viewer.pinch(at, 1.5)
+    viewer.wait(500ms)
+    expect settings(viewer) == before
+
+    viewer.put_finger(at)
+    viewer.tab.cancel_touch()
+    viewer.wait(500ms)
+    expect settings(viewer) == before
+  }
+
+  viewer.tab.click("Mine")
+  expect viewer.tab.has_text(css(".toast"), "Water the moss by hand")
+}
+
+test "a pinch whose first finger slides leaves the page paused, on the same bear and dry" {
+  set_time_limit(12m)
+  viewer = Viewer.new(390, 800, has_touch: true)
+  for button in ["Follow", "Pause"] { viewer.tab.click(button) }
+  viewer.wait(2s)
+  for tool in ["Drip", "Mist", "Look"] {
+    viewer.tab.click(tool)
+    before = settings(viewer)
+    for (from_middle, slide) in [(10, 12.0), (10, 40.0), (48, 12.0), (48, 40.0)] {
+      viewer.pinch(land.mouth_of_well - vec2(F32(from_middle), 0), 1.5, slide: slide, gap: 50ms)
+      viewer.wait(500ms)
+      expect settings(viewer) == before
+    }
+  }
+
+  viewer.tab.click("Mine")
+  expect viewer.tab.has_text(css(".toast"), "Water the moss by hand first.")
+}
+
+test "two fingers within 0.15 seconds use no tool, wherever they land and however they slide" {
+  set_time_limit(12m)
+  viewer = Viewer.new(390, 800, has_touch: true)
+  tab = viewer.tab
+  for button in ["Follow", "Pause", each("Drip", "Look")] { tab.click(button) }
+  viewer.wait(2s)
+  before = settings(viewer)
+  glass = viewer.pixel_of(land.mouth_of_well - vec2(10, 0))
+  rim = viewer.pixel_of(land.mouth_of_well - vec2(48, 0))
+  moss = viewer.pixel_of(vec2(-58, -42))
+  margin = vec2(100, viewer.size.y + 4)
+  for (first, second) in [
+    (glass, moss),
+    (rim, glass),
+    (moss, rim),
+    (glass, margin),
+    (margin, moss),
+  ] {
+    (from, to) = (first.to_f64(), second.to_f64())
+    for (gap, slide) in [(0ms, 0.0), (0ms, 60.0), (70ms, 5.0), (149ms, 0.0), (149ms, 25.0)] {
+      tab.finger_down(css("main"), from.x, from.y)
+      if first != margin { tab.finger_move(css("main"), from.x - slide, from.y) }
+      viewer.wait(gap)
+      tab.finger_down(css("main"), to.x, to.y, finger: 2)
+
+      // Either finger may be left alone afterward.
+      for finger in if slide == 0.0 { [1, 2] } else { [2, 1] } {
+        viewer.wait(200ms)
+        tab.finger_up(finger: finger)
+      }
+
+      expect settings(viewer) == before
+    }
+  }
+
+  tab.click("Mine")
+  expect tab.has_text(css(".toast"), "Water the moss by hand first.")
+}
+
+test "a second finger that comes later only ends the press" {
+  set_time_limit(12m)
+  viewer = Viewer.new(390, 800, has_touch: true)
+  viewer.tab.click("None")
+  viewer.put_finger(nick)
+  viewer.wait(160ms)
+  viewer.tab.finger_down(css("canvas"), 200.0, 300.0, finger: 2)
+  viewer.wait(6s)
+  for finger in [1, 2] { viewer.tab.finger_up(finger: finger) }
+  viewer.tab.click(row(:nick))
+  expect last_spell(viewer.tab) == 4.5
 }

@@ -1,7 +1,9 @@
 import test_tabs { css, open_tab, wait }
 import ../blotting
 import ../helpers/looking { Viewer, looking_at }
-import ../helpers/reading { chosen_buttons, headcount, last_spell, number_in, row, sheet_lines, wait_for_clock }
+import ../helpers/reading {
+  chosen_buttons, headcount, last_spell, number_in, row, sheet_lines, wait_for_clock,
+}
 import ../rules/colony { Founder }
 import ./session { Opening }
 
