@@ -1,7 +1,12 @@
-// Blotting, under None, on a cushion whose only bear sleeps in the middle of The Well.
+// Blotting, in the world and then on the page. Most of it is under None, on a cushion whose only
+// bear sleeps in the middle of The Well.
 import shading { Vec2 }
+import test_tabs { css, wait }
 import ./hand { Tool }
+import ./helpers/looking { Viewer, looking_at }
+import ./helpers/reading { chosen_buttons, headcount, last_spell, row, wait_for_clock }
 import ./helpers/worlds { dry_world, is_wet, run_until, step, water_on }
+import ./page/session { Opening }
 import ./rules/bear { Bear }
 import ./rules/colony { Founder }
 import ./rules/land { Crevice }
@@ -9,9 +14,7 @@ import ./rules/pour { Pour }
 import ./rules/shelter { Settings }
 import ./world { World }
 
-pub fn one_sleeper() -> List<Founder> {
-  [Founder { at: Crevice.well.middle, delay: 80, energy: 12 }]
-}
+fn one_sleeper() -> List<Founder> { [Founder { at: Crevice.well.middle, delay: 80, energy: 12 }] }
 
 fn sleeper(state: World) -> Bear { state.moss.colony.bears[0] }
 
@@ -147,4 +150,71 @@ test "a blot keeps the counts, and adds the wakings that it ends" {
   expect state.moss.earned == before and before.of(:well, :quick).wakings > 0
   run_until(edit state, 96)
   expect state.count.earned.of(:well, :quick).wakings > before.of(:well, :quick).wakings + 50
+}
+
+// ## On the page
+
+data OneSleeper {}
+
+OneSleeper is Opening {
+  fn founders(self) -> List<Founder>? { one_sleeper() }
+}
+
+test "Blot ends a drop's spell short of a sleeper's delay, and leaves the counts and the chart"
+    with test_tabs, Opening = OneSleeper {} {
+  set_time_limit(12m)
+  viewer = looking_at(:well)
+  tab = viewer.tab
+  marks = tab.count(css(".history line"))
+  viewer.touch(Crevice.well.middle)
+  wait(4s)
+  tab.click("Blot")
+  expect last_spell(tab) == 4.0
+
+  wait(1m)
+  tab.click("Follow")
+  expect tab.texts(css(".portrait dd")).last() == "12 of 22"
+  expect tab.texts(css(".waking")) == ["No waking yet."]
+  expect tab.texts(css("#sheet h3")) == ["What waking has earned since 0:00"]
+  expect tab.count(css(".history line")) == marks
+}
+
+test "B ends a pool's spell, and a B that's held down blots only once"
+    with test_tabs, Opening = OneSleeper {} {
+  set_time_limit(12m)
+  viewer = looking_at(:well)
+  tab = viewer.tab
+  viewer.point_at(Crevice.well.middle)
+  tab.pointer_down()
+  wait(3s)
+  tab.pointer_up()
+  tab.key_down("b")
+  expect last_spell(tab) == 3.0
+
+  wait(1s)
+  viewer.touch(Crevice.well.middle)
+  wait(1s)
+  tab.key_repeat("b")
+  wait(11s)
+  expect last_spell(tab) == 10.1
+}
+
+test "B does nothing with no sheet open, and blotting dry ground only ends the pause"
+    with test_tabs {
+  set_time_limit(12m)
+  tab = Viewer.new().tab
+  tab.click("Pause")
+  tab.press("b")
+  expect chosen_buttons(tab) == ["Drip", "Pause"]
+  tab.click(row(:nick))
+  tab.press("b")
+  expect chosen_buttons(tab) == ["Drip"]
+
+  tab.click("Hurry")
+  tab.press("b")
+  expect chosen_buttons(tab) == ["Drip", "Hurry"]
+  wait(59s)
+  tab.click("Hurry")
+  wait_for_clock(tab, "5:00", within: 10s)
+  expect headcount(tab).living() == 2709
 }

@@ -3,8 +3,12 @@ import shading { Vec2, vec2 }
 import test_tabs { BrowserTab, TestColor, css, open_blank_tab, wait }
 import ../magnifier
 import ../rules/land { Crevice }
-import ../world
-import ./reading { row }
+import ../world { World }
+import ./reading { row, wait_for_clock }
+
+// Two places on the open moss, too far apart for one drop to wet both.
+pub const hummock = vec2(-28, -32)
+pub const far_hummock = vec2(28, -32)
 
 // A tab, and the size of its canvas. It only draws when it's asked to, since that's slow.
 pub data Viewer { tab: BrowserTab, size: Vec2 }
@@ -155,4 +159,15 @@ pub fn Viewer.pinch(self, at: Vec2, times: F64, slide: F64 = 0.0, gap: Duration 
   @tab.finger_move(css("canvas"), pixel.x + 40.0 * times, pixel.y, finger: 2)
   @tab.finger_up(finger: 2)
   @tab.finger_up()
+}
+
+// Pauses the page in its first rain, and returns a world that has run for as long. The page may be
+// up to four ticks further on.
+pub fn pause_in_the_rain(tab: BrowserTab) -> World {
+  tab.click("Hurry")
+  wait_for_clock(tab, "1:40", within: 30s)
+  tab.click("Pause")
+  var model = World.new(1)
+  while model.moss.ticks < 1000 { model.advance(0.5) }
+  model
 }

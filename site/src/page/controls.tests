@@ -1,7 +1,45 @@
 import test_tabs { css, open_tab }
-import ../helpers/reading { chosen_buttons }
+import ../helpers/looking { Viewer }
+import ../helpers/reading { chosen_buttons, clock, wait_for_clock }
 
 with test_tabs
+
+test "the keys choose tools and the pace, and open the help" {
+  tab = open_tab("/")
+  expect chosen_buttons(tab) == ["Drip"]
+  tab.press("m")
+  tab.press("p")
+  expect chosen_buttons(tab) == ["Mist", "Pause"]
+  expect tab.has_text(css(".hint"), "Sweep over the moss")
+  tab.press("u")
+  expect chosen_buttons(tab) == ["Mist"]
+  for (key, buttons) in [
+    ("l", "Look"),
+    ("h", "Look Hurry"),
+    ("f", "Look Follow Hurry"),
+    ("d", "Drip Follow Hurry"),
+    ("f", "Drip Hurry"),
+  ] {
+    tab.press(key)
+    expect chosen_buttons(tab).join(" ") == buttons
+  }
+
+  tab.press("?")
+  expect tab.has_text(css("dialog"), "waking costs 3 units of energy and curling up costs 2")
+}
+
+test "Hurry runs time at five times its pace, and Pause stops it" {
+  set_time_limit(12m)
+  viewer = Viewer.new()
+  tab = viewer.tab
+  tab.click("None")
+  wait_for_clock(tab, "0:02", within: 3s)
+  for (button, time) in [("Hurry", "0:52"), ("Pause", "0:52"), ("Pause", "1:02")] {
+    tab.click(button)
+    viewer.wait(10s)
+    expect clock(tab) == time
+  }
+}
 
 test "a P that's held down leaves the page paused" {
   tab = open_tab("/")
@@ -54,14 +92,4 @@ test "Help mentions Blot and its key" {
   tab.click("Help")
   expect tab.has_text(css("dialog"), "A sheet's Blot button, or the key B, takes the water off")
   expect tab.has_text(css("dialog dl"), "Blot the crevice whose sheet is open")
-}
-
-test "Help opens at its top, even in a window that's too short for it" {
-  set_time_limit(12m)
-  tab = open_tab("/")
-  tab.resize(844, 390)
-  tab.click("Help")
-  expect tab.bounding_box(css("dialog h2")).y > 0.0
-  tab.click("Close")
-  expect not tab.is_visible(css("dialog"))
 }

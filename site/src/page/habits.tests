@@ -1,5 +1,5 @@
 import test_tabs { BrowserTab, css, open_tab, wait }
-import ../helpers/looking { Viewer }
+import ../helpers/looking { Viewer, far_hummock, hummock, is_brown, is_green }
 import ../helpers/reading { chosen_habit, headcount, wait_for_clock }
 import ../rules/habit { Habit }
 import ../rules/land
@@ -62,6 +62,23 @@ test "each button waters as it says, and New cushion keeps to it" {
   expect chosen_habit(tab) == label
   expect tab.has_text(css(".habit-note"), note)
   expect_much_the_same(awake_on_page(tab), awake_under(watering))
+}
+
+test "the viewer's own watering can be made a habit, and with no habit the moss stays dry" {
+  set_time_limit(12m)
+  viewer = Viewer.new()
+  viewer.tab.click("Mine")
+  expect viewer.tab.has_text(css(".toast"), "Water the moss by hand first")
+  viewer.tab.click("None")
+  viewer.touch(hummock)
+  viewer.wait(4.5s)
+  viewer.tab.click("Mine")
+  expect viewer.tab.has_text(css(".habit-note"), "It comes round every 5 seconds.")
+
+  viewer.wait(32s)
+  viewer.draw()
+  expect is_green(viewer.color_around(hummock))
+  expect is_brown(viewer.color_around(far_hummock))
 }
 
 test "New cushion keeps the viewer's own habit, and has new founders" {

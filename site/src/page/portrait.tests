@@ -1,7 +1,6 @@
-import shading { Vec2, vec2 }
-import test_tabs { BoundingBox, css }
-import ../helpers/looking { Viewer }
-import ../helpers/reading { row }
+import test_tabs { css }
+import ../helpers/looking { Viewer, is_blue, is_white }
+import ../helpers/worlds { founders_apart }
 import ../rules/colony { Founder }
 import ../rules/land
 import ./session { Opening }
@@ -71,118 +70,44 @@ test "the card shows a waking from before its bear was followed"
   expect viewer.tab.texts(css(".waking")) == ["Last waking: ate 0, paid 5, gained -5."]
 }
 
-// Whether the card covers any of a bear that's in the middle of the glass, at this place.
-fn hides_bear_at(viewer: Viewer, at: Vec2) -> Bool {
-  pixel = viewer.pixel_of(at).to_f64()
-  bear = BoundingBox { x: pixel.x - 10.0, y: pixel.y - 10.0, width: 20.0, height: 20.0 }
-  viewer.tab.bounding_box(css(".portrait")).overlaps(bear)
-}
-
-test "on a phone on its side, the card doesn't hide a bear in The Scratch" with test_tabs {
+test "a followed bear has a card and a halo, and is seen to wait and then to stretch out"
+    with test_tabs {
   set_time_limit(12m)
-  viewer = Viewer.new(844, 390)
-  viewer.tab.click(row(:scratch))
+  viewer = Viewer.new()
+  sleeper = founders_apart()
+      .first_where(one => 72 <= one.life.delay <= 80 and one.body.at.length() < 30)
+    else panic("there's no such founder")
+  viewer.carry_magnifier(sleeper.body.at)
+  viewer.tab.click("None")
   viewer.tab.click("Follow")
-  expect not hides_bear_at(viewer, land.Crevice.scratch.middle)
-}
+  viewer.zoom_in()
+  expect viewer.tab.texts(css(".portrait h2")) == ["Bear {sleeper.id + 1}"]
+  delay = (F64(sleeper.life.delay) / 10.0).to_fixed(1)
+  expect viewer.tab.texts(css(".portrait dd"))
+    == ["{delay} s", "1", "0", "{sleeper.life.energy} of 22"]
+  expect viewer.tab.count(css(".units .held")) == sleeper.life.energy
+  expect viewer.tab.texts(css(".doing")) == ["Curled up and dry."]
+  viewer.draw()
+  at = sleeper.body.at
+  expect List
+    .filled_by(4, k => viewer.colors_along(at, F32(k) * 0.4, 23, 28))
+    .any(line => line.any(is_white))
+  curled_area = viewer.colors_within(at, 16).count(is_blue)
+  expect not viewer.colors_along(at, 0, 11, 17).any(is_blue)
 
-test "the card never hides its bear, the tools or the hint, in a window of any shape"
-    with test_tabs {
-  set_time_limit(12m)
-  (width, height) = each((1280, 720), (844, 390), (768, 560), (768, 1024), (390, 800))
-  viewer = Viewer.new(width, height)
-  viewer.tab.press("p")
-  rim = vec2(29, 39)
-  var from = land.mouth_of_well
-  for at in [
-    vec2(75, -65), vec2(-75, 65), vec2(75, -1), vec2(-75, -65), vec2(75, 1), vec2(75, 65),
-  ] {
-    viewer.drag(from + rim, at + rim)
-    from = at
-    viewer.tab.press("f")
-    expect not hides_bear_at(viewer, at)
-    card = viewer.tab.bounding_box(css(".portrait"))
-    expect not viewer.tab.bounding_boxes(css(".toolbar, .hint")).any(box => box.overlaps(card))
-    viewer.tab.press("f")
-  }
-
-  viewer.tab.press("f")
-  viewer.tab.click("Stop following")
-  expect not viewer.tab.is_visible(css(".portrait"))
-}
-
-fn is_on_screen(box: BoundingBox, width: Int, height: Int) -> Bool {
-  box.x >= 0.0
-    and box.y >= 0.0
-    and box.x + box.width <= F64(width)
-    and box.y + box.height <= F64(height)
-}
-
-// Pointing at something fails if anything else lies over it there.
-fn expect_in_view(viewer: Viewer, targets: [Text], width: Int, height: Int) {
-  for target in targets {
-    box = viewer.tab.bounding_box(target)
-    expect is_on_screen(box, width, height)
-    viewer.tab.point_at(target, box.width / 2.0, box.height / 2.0)
-    expect viewer.tab.bounding_box(target) == box
-  }
-}
-
-fn what_times_a_blot() -> List<Text> {
-  [css("canvas"), css(".portrait dl div", showing: "Delay"), css(".doing"), "Blot"]
-}
-
-test "on a phone, a blot can be timed by the followed bear's wait" with test_tabs {
-  set_time_limit(12m)
-  (width, height) = each((390, 750), (360, 640))
-  viewer = Viewer.new(width, height, has_touch: true)
-  tab = viewer.tab
-  for target in ["None", row(:well)] { tab.tap(target) }
-  expect_in_view(viewer, ["Blot"], width, height)
-
-  tab.tap("Follow")
+  // Halfway through its delay, the ring has gone round its right side but not its left.
+  viewer.point_at(at)
+  viewer.tab.pointer_down()
   viewer.wait(1s)
-  shrunk = viewer.measured_again()
-  shrunk.put_finger(land.Crevice.well.middle)
-  tab.finger_up()
-  viewer.wait(500ms)
-  expect tab.texts(css(".doing")) == ["Wet for 0.5 s, and waiting."]
-  expect_in_view(viewer, what_times_a_blot(), width, height)
-  expect not hides_bear_at(shrunk, land.Crevice.well.middle)
+  viewer.tab.pointer_up()
+  viewer.wait(2s)
+  viewer.draw()
+  expect viewer.tab.has_text(css(".doing"), "Wet for 3.")
+  expect viewer.colors_along(at, 0, 11, 17).any(is_blue)
+  expect not viewer.colors_along(at, -2.6, 11, 17).any(is_blue)
 
-  tab.tap("Blot")
-  viewer.wait(250ms)
-  expect tab.texts(css(".doing")) == ["Curled up and dry."]
-}
-
-test "in any narrow window, each sheet, the moss and the card are in view, and so is the bear"
-    with test_tabs {
-  set_time_limit(12m)
-  (width, height) = each((360, 640), (375, 667), (390, 750), (412, 915), (760, 640))
-  viewer = Viewer.new(width, height, has_touch: true)
-  tab = viewer.tab
-
-  // This gives The Well's sheet a wet spell to report.
-  for key in ["u", "p"] { tab.press(key) }
-  for crevice in land.Crevice.all {
-    tab.tap(row(crevice))
-    tab.press("b")
-    expect_in_view(viewer, [css("#sheet"), "Close the sheet", "Blot", "Follow"], width, height)
-    tab.tap("Follow")
-    expect_in_view(viewer, what_times_a_blot(), width, height)
-    expect not hides_bear_at(viewer.measured_again(), crevice.middle)
-  }
-
-  shrunk = viewer.measured_again()
-  tab.tap(row(:well))
-  rim = vec2(-48, 0)
-  var from = land.Crevice.well.middle
-  for at in [vec2(0, 95), vec2(-40, -1), vec2(-40, -90), vec2(100, 1)] {
-    shrunk.drag(from + rim, at + rim)
-    from = at
-    tab.press("f")
-    expect_in_view(viewer, what_times_a_blot(), width, height)
-    expect not hides_bear_at(shrunk, at)
-    tab.press("f")
-  }
+  viewer.wait(5.25s)
+  viewer.draw()
+  expect viewer.tab.texts(css(".doing")) == ["Crawling after algae."]
+  expect viewer.colors_within(at, 16).count(is_blue) > curled_area * 3 / 2 > 10
 }

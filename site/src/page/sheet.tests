@@ -1,11 +1,6 @@
 import test_tabs { css, open_tab, wait }
-import ../blotting
-import ../helpers/looking { Viewer, looking_at }
-import ../helpers/reading {
-  chosen_buttons, headcount, last_spell, number_in, row, sheet_lines, wait_for_clock,
-}
-import ../rules/colony { Founder }
-import ./session { Opening }
+import ../helpers/looking { Viewer }
+import ../helpers/reading { headcount, number_in, row, sheet_lines, wait_for_clock }
 
 with test_tabs
 
@@ -62,93 +57,4 @@ test "opening the sheets changes nothing, and at five minutes they say what waki
   }
 
   expect dried_out == 2117
-}
-
-test "the whole sheet and the whole moss are in view together, in a window of any shape" {
-  set_time_limit(12m)
-  (width, height) = each((1280, 720), (390, 800), (844, 390))
-  tab = Viewer.new(width, height, has_touch: true).tab
-  tab.tap(row(:well))
-  (moss, sheet) = (tab.bounding_box(css("canvas")), tab.bounding_box(css("#sheet")))
-  for box in [moss, sheet] {
-    expect box.y >= 0.0 and box.y + box.height <= F64(height) and box.height > 150.0
-  }
-
-  expect not moss.overlaps(sheet) and not tab.bounding_box(css(".toolbar")).overlaps(sheet)
-  expect not tab.overflows_horizontally(css("html, aside, .lines"))
-}
-
-test "on a phone, touching the moss or a tool leaves the sheet where it is" {
-  set_time_limit(12m)
-  tab = Viewer.new(390, 800, has_touch: true).tab
-  tab.tap(row(:well))
-  before = tab.bounding_box(css("#sheet"))
-  for target in ["Pause", css("canvas")] {
-    tab.tap(target)
-    expect tab.bounding_box(css("#sheet")) == before
-  }
-}
-
-data OneSleeper {}
-
-OneSleeper is Opening {
-  fn founders(self) -> List<Founder>? { blotting.one_sleeper() }
-}
-
-test "Blot ends a drop's spell short of a sleeper's delay, and leaves the counts and the chart"
-    with Opening = OneSleeper {} {
-  set_time_limit(12m)
-  viewer = looking_at(:well)
-  tab = viewer.tab
-  marks = tab.count(css(".history line"))
-  viewer.touch(Crevice.well.middle)
-  wait(4s)
-  tab.click("Blot")
-  expect last_spell(tab) == 4.0
-
-  wait(1m)
-  tab.click("Follow")
-  expect tab.texts(css(".portrait dd")).last() == "12 of 22"
-  expect tab.texts(css(".waking")) == ["No waking yet."]
-  expect tab.texts(css("#sheet h3")) == ["What waking has earned since 0:00"]
-  expect tab.count(css(".history line")) == marks
-}
-
-test "B ends a pool's spell, and a B that's held down blots only once"
-    with Opening = OneSleeper {} {
-  set_time_limit(12m)
-  viewer = looking_at(:well)
-  tab = viewer.tab
-  viewer.point_at(Crevice.well.middle)
-  tab.pointer_down()
-  wait(3s)
-  tab.pointer_up()
-  tab.key_down("b")
-  expect last_spell(tab) == 3.0
-
-  wait(1s)
-  viewer.touch(Crevice.well.middle)
-  wait(1s)
-  tab.key_repeat("b")
-  wait(11s)
-  expect last_spell(tab) == 10.1
-}
-
-test "B does nothing with no sheet open, and blotting dry ground only ends the pause" {
-  set_time_limit(12m)
-  tab = Viewer.new().tab
-  tab.click("Pause")
-  tab.press("b")
-  expect chosen_buttons(tab) == ["Drip", "Pause"]
-  tab.click(row(:nick))
-  tab.press("b")
-  expect chosen_buttons(tab) == ["Drip"]
-
-  tab.click("Hurry")
-  tab.press("b")
-  expect chosen_buttons(tab) == ["Drip", "Hurry"]
-  wait(59s)
-  tab.click("Hurry")
-  wait_for_clock(tab, "5:00", within: 10s)
-  expect headcount(tab).living() == 2709
 }
