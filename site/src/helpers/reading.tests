@@ -44,6 +44,9 @@ pub fn chosen_habit(tab: BrowserTab) -> Text {
   tab.texts(css(".habits [aria-pressed=true]")).join(" and ")
 }
 
+// The name on the card, if there is one.
+pub fn followed_bear(tab: BrowserTab) -> Text? { tab.texts(css(".portrait h2")).first() }
+
 // The crevices whose names have given way to the magnifier.
 pub fn covered_names(tab: BrowserTab) -> List<Text> { tab.texts(css(".covered")) }
 

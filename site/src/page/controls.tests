@@ -1,6 +1,9 @@
 import test_tabs { css, open_tab }
-import ../helpers/looking { Viewer }
-import ../helpers/reading { chosen_buttons, clock, wait_for_clock }
+import ../helpers/looking { Viewer, looking_at }
+import ../helpers/reading {
+  chosen_buttons, clock, covered_names, followed_bear, last_spell, sheet_lines, wait_for_clock,
+}
+import ../rules/land { Crevice }
 
 with test_tabs
 
@@ -39,6 +42,30 @@ test "Hurry runs time at five times its pace, and Pause stops it" {
     viewer.wait(10s)
     expect clock(tab) == time
   }
+}
+
+test "a click ends a pause at the normal pace, even if Hurry was on before it" {
+  set_time_limit(12m)
+  viewer = looking_at(:nick)
+  tab = viewer.tab
+  for button in ["Hurry", "Pause"] { tab.click(button) }
+  viewer.touch(Crevice.nick.middle)
+  viewer.wait(10s)
+  expect chosen_buttons(tab) == ["Drip"] and clock(tab) == "0:10" and last_spell(tab) == 4.5
+  expect sheet_lines(tab) == ["Quick risers 14 -3.6 0", "Middling 5 -5.0 0", "Patient 0 – 0"]
+}
+
+test "New cushion keeps the tool, the pause and the sheet, but not the bear or the glass's place" {
+  set_time_limit(12m)
+  viewer = looking_at(:nick)
+  tab = viewer.tab
+  tab.click("Mist")
+  viewer.wait(3s)
+  for button in ["Pause", "Follow", "New cushion"] { tab.click(button) }
+  viewer.wait(2s)
+  expect chosen_buttons(tab) == ["Mist", "Pause"] and clock(tab) == "0:00"
+  expect tab.texts(css("#sheet h2")) == ["Sunny Nick"] and followed_bear(tab) is none
+  expect tab.count(css(".label")) == 6 and covered_names(tab).is_empty()
 }
 
 test "a P that's held down leaves the page paused" {

@@ -1,5 +1,6 @@
 import test_tabs { css }
-import ../helpers/looking { Viewer, is_blue, is_white }
+import ../helpers/looking { Viewer, is_blue, is_white, looking_at }
+import ../helpers/reading { chosen_buttons, followed_bear, row }
 import ../helpers/worlds { founders_apart }
 import ../rules/colony { Founder }
 import ../rules/land
@@ -81,7 +82,7 @@ test "a followed bear has a card and a halo, and is seen to wait and then to str
   viewer.tab.click("None")
   viewer.tab.click("Follow")
   viewer.zoom_in()
-  expect viewer.tab.texts(css(".portrait h2")) == ["Bear {sleeper.id + 1}"]
+  expect followed_bear(viewer.tab) == "Bear {sleeper.id + 1}"
   delay = (F64(sleeper.life.delay) / 10.0).to_fixed(1)
   expect viewer.tab.texts(css(".portrait dd"))
     == ["{delay} s", "1", "0", "{sleeper.life.energy} of 22"]
@@ -110,4 +111,39 @@ test "a followed bear has a card and a halo, and is seen to wait and then to str
   viewer.draw()
   expect viewer.tab.texts(css(".doing")) == ["Crawling after algae."]
   expect viewer.colors_within(at, 16).count(is_blue) > curled_area * 3 / 2 > 10
+}
+
+test "a bear is followed through a zoom, a habit and a sheet's closing, until the glass is moved"
+    with test_tabs {
+  set_time_limit(12m)
+  tab = looking_at(:nick).tab
+  tab.click("Follow")
+  expect followed_bear(tab) == "Bear 2343"
+  tab.press_in(css("canvas"), "+")
+  for button in ["Faithful", "Close the sheet"] { tab.click(button) }
+  expect followed_bear(tab) == "Bear 2343"
+
+  tab.press_in(css("canvas"), "left")
+  expect followed_bear(tab) is none
+  tab.click("Follow")
+  expect followed_bear(tab) is not none
+  tab.click(row(:well))
+  expect followed_bear(tab) is none
+}
+
+test "the card still tells how its bear died after the body has faded" with test_tabs {
+  set_time_limit(12m)
+  viewer = looking_at(:nick)
+  tab = viewer.tab
+  for button in ["Follow", "Mist", "Hurry"] { tab.click(button) }
+  viewer.wait(1s)
+  tab.key_down("u")
+  tab.key_repeat("u")
+  viewer.wait(20s)
+  tab.key_up("u")
+  expect followed_bear(tab) == "Bear 2343" and tab.texts(css(".doing")) == ["Died of old age."]
+
+  viewer.wait(12s)
+  expect followed_bear(tab) == "Bear 2343" and tab.texts(css(".doing")) == ["Died of old age."]
+  expect chosen_buttons(tab) == ["Mist", "Follow", "Hurry"]
 }

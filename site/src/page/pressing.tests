@@ -3,10 +3,11 @@ import shading { Vec2, vec2 }
 import test_tabs { css, open_tab }
 import ../helpers/looking { Viewer, is_blue, is_brass, looking_at }
 import ../helpers/reading {
-  chosen_buttons, covered_names, headcount, last_spell, row, wait_for_clock,
+  chosen_buttons, clock, covered_names, followed_bear, headcount, last_spell, row, wait_for_clock,
 }
 import ../helpers/worlds { lone_patient_founder }
 import ../rules/land { Crevice }
+import ../world { World }
 
 with test_tabs
 
@@ -104,6 +105,39 @@ test "under Hurry, one press of U lets one drop fall, however long the key is do
   viewer.tab.click(row(:nick))
   viewer.tab.key_down("u")
   expect is_awake_early_and_late(viewer) == [true, false]
+}
+
+test "a press keeps its tool when another is chosen, and the next press has the new one" {
+  set_time_limit(12m)
+  viewer = looking_at(:nick)
+  Holder.mouse.press(viewer)
+  viewer.wait(250ms)
+  viewer.tab.press("m")
+  viewer.wait(750ms)
+  Holder.mouse.release(viewer)
+  viewer.wait(20s)
+  expect chosen_buttons(viewer.tab) == ["Mist"] and last_spell(viewer.tab) == 13.5
+
+  Holder.mouse.press_for(viewer, 1s)
+  viewer.wait(6s)
+  expect last_spell(viewer.tab) == 5.4
+}
+
+test "a held dropper waits out a pause, and then drips as if there had been none" {
+  set_time_limit(12m)
+  viewer = looking_at(:nick)
+  tab = viewer.tab
+  Holder.mouse.press(viewer)
+  viewer.wait(500ms)
+  tab.press("p")
+  viewer.wait(10s)
+  expect chosen_buttons(tab) == ["Drip", "Pause"] and clock(tab) == "0:00"
+
+  tab.press("p")
+  viewer.wait(500ms)
+  Holder.mouse.release(viewer)
+  viewer.wait(14s)
+  expect last_spell(tab) == 13.5
 }
 
 // ## How a press ends
@@ -274,6 +308,39 @@ test "a U that's held down goes on pouring, as a held pointer does" {
   tab.click("Pause")
   tab.key_repeat("u")
   expect chosen_buttons(tab) == ["Drip"]
+}
+
+test "one press of U lets one drop fall, and ends the mouse's press" {
+  set_time_limit(12m)
+  viewer = looking_at(:nick)
+  Holder.mouse.press(viewer)
+  viewer.wait(1s)
+  viewer.tab.press("u")
+  viewer.wait(30s)
+  expect headcount(viewer.tab).awake == 0 and last_spell(viewer.tab) == 14.8
+}
+
+test "with Look, any press picks out the bear that's under it, but U's repeats don't" {
+  set_time_limit(12m)
+  viewer = looking_at(:nick)
+  tab = viewer.tab
+  for button in ["Look", "Follow"] { tab.click(button) }
+  viewer.wait(2s)
+  tab.press("f")
+  tab.key_down("u")
+  expect followed_bear(tab) == "Bear 2343"
+  tab.press("f")
+  tab.key_repeat("u")
+  expect followed_bear(tab) is none
+  tab.key_up("u")
+
+  at = World.new(1).moss.colony.bears[2342].body.at
+  viewer.touch(at)
+  expect followed_bear(tab) == "Bear 2343"
+  tab.press("f")
+  viewer.put_finger(at)
+  tab.finger_up()
+  expect followed_bear(tab) == "Bear 2343"
 }
 
 test "Command ends a held U, since a Mac won't say when it's let go" {
