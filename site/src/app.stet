@@ -5,6 +5,7 @@ import ./page/figures
 import ./page/habits { Habits }
 import ./page/notebook { Crevices, Numbers }
 import ./page/portrait { Portrait }
+import ./page/pressing
 import ./page/session { Opening, UsualOpening }
 import ./page/stage { Stage }
 
@@ -12,21 +13,8 @@ with Opening = UsualOpening {}
 
 live elapsed = figures.clock(session.state.moss.ticks)
 
-// A button or a key that's let go in another tab, another window or a menu is never reported.
-fn end_presses() {
-  stage.forget_pointers()
-  controls.let_go_of_key()
-}
-
-task end_presses_on_leaving {
-  loop {
-    await Window.wait_for(["visibilitychange", "blur"])
-    end_presses()
-  }
-}
-
 view Page() {
-  <main class="dark" on.keydown={controls.hear(event)} on.contextmenu={end_presses()}>
+  <main class="dark" on.keydown={controls.hear(event)} on.contextmenu={pressing.end_all()}>
     <div class="bench">
       <div class="stage"><Stage/></div>
       <Toolbar/>

@@ -21,12 +21,12 @@ fn sleeper(state: World) -> Bear { state.moss.colony.bears[0] }
 // The magnifier goes there first, so that it doesn't bend the aim.
 fn press(edit state: World, tool: Tool, at: Vec2) {
   state.look_at(at)
-  expect state.press(tool, at)
+  expect state.press(:pointer, tool, at)
 }
 
 fn click(edit state: World, tool: Tool, at: Vec2) {
   press(edit state, tool, at)
-  state.release()
+  state.release(:pointer)
 }
 
 fn half_a_second(edit state: World) {
@@ -50,9 +50,9 @@ test "a drop that's blotted after 4 seconds has lasted just that long, and wakes
 test "a pool that would last half a minute is gone in half a second" {
   var state = dry_world(founders: one_sleeper())
   press(edit state, :drip, Crevice.well.middle)
-  state.hold()
+  state.hold(:pointer)
   run_until(edit state, 3)
-  state.release()
+  state.release(:pointer)
   var unblotted = copy state
   state.blot(:well)
   half_a_second(edit state)

@@ -81,8 +81,8 @@ test "a sheltered Well sleeps through Teasing, and keeps counting when the habit
 
 test "the hand waters sheltered ground, but Mine doesn't until the shelter is off" {
   var state = experiment(habit.drought(), :nick, no_timers)
-  expect state.press(:drip, Crevice.nick.middle)
-  state.release()
+  expect state.press(:pointer, :drip, Crevice.nick.middle)
+  state.release(:pointer)
   run_until(edit state, 20)
   from_click = lines(state, :nick)
   expect state.logbook(:nick).last_spell == 45 and wakings(state, :nick) > 10
@@ -153,7 +153,7 @@ test "only a change to a crevice's watering starts its counts afresh, and no oth
   run_until(edit state, 25)
   before = copy state.count.earned
   state.adjust(:nick, Settings { spritz_every: 7 })
-  expect state.press(:mist, Crevice.nick.middle)
+  expect state.press(:pointer, :mist, Crevice.nick.middle)
   expect state.count.earned == before and state.logbook(:nick).changes.is_empty()
 
   state.adjust(:nick, as_it_starts)

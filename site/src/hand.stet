@@ -1,9 +1,12 @@
-// What the viewer's pointer is doing, in the world's units.
+// What the viewer's hand is doing, in the world's units.
 import shading { Vec2 }
 import ./magnifier { Magnifier }
 import ./rules/pour { Kind, Pour }
 
 pub type Tool = drip | mist | look
+
+// What a press is made with. The pointer is the mouse, a pen or a finger, and the key is U.
+pub type Input = pointer | key
 
 // While the dropper is held, it lets a drop go this often.
 const ticks_between_drops = 3

@@ -3,7 +3,7 @@ import shading { Camera2d, Vec2, exp, vec2 }
 import ./draw/damp { Damp }
 import ./draw/pose { Pose }
 import ./draw/splash { Splash }
-import ./hand { Hand, Tool }
+import ./hand { Hand, Input, Tool }
 import ./magnifier { Magnifier }
 import ./rules/bear { Bear }
 import ./rules/census { Census, History }
@@ -19,8 +19,8 @@ import ./rules/shelter { Settings }
 const ticks_between_counts = 5
 
 // `progress` is how far time has gone from the last tick toward the next, from 0 to 1. `followed`
-// is the bear that the magnifier keeps up with, as it was last seen. `key` is the hand that a held
-// U keeps in the middle of the glass.
+// is the bear that the magnifier keeps up with, as it was last seen. Each input has one of the
+// `hands`, so a held U and the pointer can pour at once.
 pub type World {
   pub readonly moss: Cushion,
   pub readonly dampness: Damp,
@@ -33,8 +33,7 @@ pub type World {
   pub watering: Habit,
   logbooks: List<Logbook> = List.filled(Crevice.all.size, Logbook.new()),
   diary: Diary,
-  pointer: Hand,
-  key: Hand,
+  hands: List<Hand> = List.filled(Input.all.size, Hand.new()),
 }
 
 pub fn World.new(seed: Int, founders: List<Founder>? = none) -> World {
@@ -50,8 +49,6 @@ pub fn World.new(seed: Int, founders: List<Founder>? = none) -> World {
     lens: Magnifier { at: land.mouth_of_well },
     watering: habit.changeable(),
     diary: Diary.new(),
-    pointer: Hand.new(),
-    key: Hand.new(),
   }
 }
 
@@ -78,9 +75,7 @@ pub fn World.advance(edit self, seconds: F32) {
 fn World.tick(edit self) {
   for poured in @watering.next() { @water_by_habit(poured) }
   for crevice in Crevice.all { @water_by_timers(crevice) }
-  if @pointer.tick(@lens) is some(poured) { @water_by_hand(poured) }
-  @key.move(@lens.at, edit @lens)
-  if @key.tick(@lens) is some(poured) { @water_by_hand(poured) }
+  for input in Input.all { @tick_hand(input) }
   @diary.tick()
   @moss.tick()
   for crevice in Crevice.all {
@@ -152,6 +147,13 @@ fn World.count_afresh(edit self, crevice: Crevice) {
 
 // ## The viewer's hand
 
+// The key's hand stays in the middle of the glass, wherever that goes.
+fn World.tick_hand(edit self, input: Input) {
+  edit held = @hands[Int(input)]
+  if input == :key { held.move(@lens.at, edit @lens) }
+  if held.tick(@lens) is some(poured) { @water_by_hand(poured) }
+}
+
 fn World.water_by_hand(edit self, poured: Pour) {
   @water(poured)
   @diary.note(poured)
@@ -163,43 +165,36 @@ pub fn World.take_diary(edit self) -> Habit? { replace(edit @diary, Diary.new())
 pub fn World.has_forgotten_watering(self) -> Bool { @diary.has_forgotten_all() }
 
 // Returns whether any water fell.
-pub fn World.press(edit self, tool: Tool, point: Vec2) -> Bool {
-  if tool == :look { @followed = @bear_seen_at(point) }
-  poured = @pointer.press(tool, point, edit @lens) else return false
+pub fn World.press(edit self, input: Input, tool: Tool, point: Vec2) -> Bool {
+  poured = @hands[Int(input)].press(tool, point, edit @lens) else return false
   @water_by_hand(poured)
   true
 }
 
+pub fn World.is_pressed(self, input: Input) -> Bool { @hands[Int(input)].is_pressed() }
+
+// Only the pointer is moved by the viewer.
 pub fn World.move(edit self, point: Vec2) {
-  @pointer.move(point, edit @lens)
-  if @pointer.is_carrying() { @followed = none }
+  edit pointer = @hands[Int(Input.pointer)]
+  pointer.move(point, edit @lens)
+  if pointer.is_carrying() { @followed = none }
 }
 
 // The press has lasted too long to be a click.
-pub fn World.hold(edit self) { @pointer.hold() }
+pub fn World.hold(edit self, input: Input) { @hands[Int(input)].hold() }
 
-pub fn World.release(edit self) { @pointer.release() }
+pub fn World.release(edit self, input: Input) { @hands[Int(input)].release() }
 
-// Holds a tool in the middle of the glass, unless the key already does. Returns whether any water
-// fell.
-pub fn World.hold_key(edit self, tool: Tool) -> Bool {
-  if @key.is_pressed() { return false }
-  poured = @key.press(tool, @lens.at, edit @lens)
-  @key.hold()
-  @water_by_hand(poured else return false)
-  true
-}
+// ## The magnifier
 
-pub fn World.release_key(edit self) { @key.release() }
+// Follows the bear that's seen at a point of the glass, or else none.
+pub fn World.pick_out_bear(edit self, point: Vec2) { @followed = @bear_seen_at(point) }
 
-// Bears can only be picked out under the glass.
 fn World.bear_seen_at(self, point: Vec2) -> Bear? {
   place = @lens.place_seen_at(point)
   nearest = try @moss.colony.nearest_living(place)
   if @lens.covers(point) and (nearest.body.at - place).length() < 1.2 { nearest } else { none }
 }
-
-// ## The magnifier
 
 pub fn World.toggle_following(edit self) {
   @followed = if @followed is none { @moss.colony.nearest_living(@lens.at) } else { none }

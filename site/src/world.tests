@@ -30,10 +30,10 @@ fn trial(tool: Tool, crevice: land.Crevice, seed: Int, seconds: Int = 0) -> Tria
   var wet_ticks = 0, greenest: F32 = 0
   founders = copy state.moss.colony.bears
   state.look_at(crevice.middle)
-  expect state.press(tool, crevice.middle)
-  state.hold()
+  expect state.press(:pointer, tool, crevice.middle)
+  state.hold(:pointer)
   while state.moss.water.depths.sum() > 0 or state.moss.census().whole.awake > 0 {
-    if state.moss.ticks == seconds * 10 { state.release() }
+    if state.moss.ticks == seconds * 10 { state.release(:pointer) }
     state.advance(0.1)
     if state.moss.water.moisture(land.cell_at(crevice.middle)) == :wet { wet_ticks += 1 }
     greenest = max(greenest, state.green_at(crevice.middle))
@@ -120,7 +120,7 @@ test "a pool that's kept up pays the patient too, but quick risers best" {
 
 test "a drop that's aimed through the glass lands on what's seen there" {
   var state = World.new(1)
-  expect state.press(:drip, state.lens.at + vec2(-36, 0))
+  expect state.press(:pointer, :drip, state.lens.at + vec2(-36, 0))
   expect state.moss.water.moisture(land.cell_at(state.lens.at)) == :wet
   expect state.moss.water.moisture(land.cell_at(state.lens.at + vec2(-36, 0))) == :dry
 }
@@ -128,21 +128,21 @@ test "a drop that's aimed through the glass lands on what's seen there" {
 test "carrying the magnifier spills nothing, and ends when it's let go" {
   var state = World.new(1)
   start = state.lens.at
-  expect not state.press(each(Tool.all), start + vec2(-48, 0))
+  expect not state.press(:pointer, each(Tool.all), start + vec2(-48, 0))
   state.move(start + vec2(-58, -30))
-  state.release()
+  state.release(:pointer)
   state.move(vec2(0, 0))
   expect state.lens.at == start + vec2(-10, -30) and state.moss.water.depths.sum() == 0
 }
 
 test "a held dropper drips three times a second, and a held mister sprays where it's moved" {
   var state = World.new(1)
-  expect state.press(:drip, vec2(-50, -20))
-  state.hold()
+  expect state.press(:pointer, :drip, vec2(-50, -20))
+  state.hold(:pointer)
   run_until(edit state, 1)
   expect state.splashes.map(one => one.look) == [:drop, :drop, :drop, :drop]
 
-  expect state.press(:mist, vec2(-50, -20))
+  expect state.press(:pointer, :mist, vec2(-50, -20))
   state.move(vec2(0, -70))
   run_until(edit state, 2)
   expect state.moss.water.moisture(land.cell_at(vec2(20, -70))) == :wet
@@ -150,10 +150,10 @@ test "a held dropper drips three times a second, and a held mister sprays where 
 
 test "a click is one drop however many ticks it lasts, even just after a hold" {
   var state = World.new(1)
-  expect state.press(:drip, vec2(-50, -20))
-  state.hold()
-  state.release()
-  expect state.press(:drip, vec2(0, -70))
+  expect state.press(:pointer, :drip, vec2(-50, -20))
+  state.hold(:pointer)
+  state.release(:pointer)
+  expect state.press(:pointer, :drip, vec2(0, -70))
   run_until(edit state, 1)
   expect state.splashes.map(one => one.at) == [vec2(-50, -20), vec2(0, -70)]
 }
@@ -161,12 +161,14 @@ test "a click is one drop however many ticks it lasts, even just after a hold" {
 test "a held key drips under the glass wherever that goes, and pays the pointer no heed" {
   var state = World.new(1)
   (start, goal) = (state.lens.at, vec2(-50, -20))
-  expect state.hold_key(:drip) and not state.hold_key(:drip)
+  expect state.press(:key, :drip, start)
+  state.hold(:key)
   state.look_at(goal)
   state.move(vec2(0, -70))
-  state.release()
+  state.release(:pointer)
   state.advance(0.7)
-  state.release_key()
+  expect state.is_pressed(:key) and not state.is_pressed(:pointer)
+  state.release(:key)
   state.advance(0.4)
   expect state.splashes.map(one => one.at) == [start, goal, goal]
 }
@@ -177,10 +179,10 @@ test "the diary has all that the viewer's hand pours, and none of the habit's wa
   expect state.take_diary() is none
 
   at = vec2(-50, -20)
-  expect state.press(:drip, at)
-  state.hold()
+  expect state.press(:pointer, :drip, at)
+  state.hold(:pointer)
   run_until(edit state, 3)
-  state.release()
+  state.release(:pointer)
   run_until(edit state, 4)
   var own = state.take_diary() else panic("there are drops in it")
   for tick in 0..21 {
@@ -194,8 +196,8 @@ test "the diary has all that the viewer's hand pours, and none of the habit's wa
 test "one click and a wait of 20 seconds make a habit of the same drop every 20 seconds" {
   var state = dry_world()
   at = land.Crevice.nick.middle
-  expect state.press(:drip, at)
-  state.release()
+  expect state.press(:pointer, :drip, at)
+  state.release(:pointer)
   first = state.wet_ticks_of_round(at)
   expect first == List.filled_by(45, tick => tick)
 
@@ -217,22 +219,24 @@ fn World.wet_ticks_of_round(edit self, at: Vec2) -> List<Int> {
 
 test "looking at a place brings the magnifier there" {
   var state = World.new(1)
-  expect not state.press(:look, vec2(-50, -20))
+  expect not state.press(:pointer, :look, vec2(-50, -20))
   expect state.lens.at == vec2(-50, -20)
 }
 
 test "a bear that's touched under the glass is followed, until the magnifier is taken away" {
   var state = World.new(1)
   chosen = state.moss.colony.nearest_living(state.lens.at + vec2(3, 0)) else panic("no bears")
-  expect not state.press(:look, state.lens.at + (chosen.body.at - state.lens.at) * 6.8)
-  state.release()
+  seen_at = state.lens.at + (chosen.body.at - state.lens.at) * 6.8
+  state.pick_out_bear(seen_at)
+  expect not state.press(:pointer, :look, seen_at)
+  state.release(:pointer)
   run_until(edit state, 20)
   state.keep_up(5)
   latest = state.followed else panic("it's lost")
   expect latest.id == chosen.id and latest.body.distance_crawled > 2
   expect (state.lens.at - latest.body.at).length() < 0.2
 
-  expect not state.press(:drip, state.lens.at + vec2(48, 0))
+  expect not state.press(:pointer, :drip, state.lens.at + vec2(48, 0))
   state.move(state.lens.at + vec2(58, 0))
   expect state.followed is none
 }
@@ -241,7 +245,8 @@ test "the glass can be dragged by a place where there's a bear" {
   var state = World.new(1)
   at = (state.moss.colony.nearest_living(vec2(0, 0)) else panic("no bears")).body.at
   state.look_at(at)
-  expect not state.press(:look, at)
+  state.pick_out_bear(at)
+  expect not state.press(:pointer, :look, at)
   state.move(at + vec2(1, 0))
   expect state.followed is not none and state.lens.at == at
   state.move(vec2(30, 0))
@@ -268,8 +273,8 @@ test "the picture has every bear, on its way from where it was a tick ago to whe
 
 test "a pool at the cushion's right edge leaves its left edge dry" {
   var state = dry_world()
-  expect state.press(:drip, vec2(112, -20))
-  state.hold()
+  expect state.press(:pointer, :drip, vec2(112, -20))
+  state.hold(:pointer)
   run_until(edit state, 5)
   expect state.moss.water.moisture(land.cell_at(vec2(124, -20))) == :wet
   expect state.moss.water.moisture(land.cell_at(vec2(-124, -20))) == :dry

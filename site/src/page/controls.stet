@@ -1,31 +1,29 @@
 // The toolbar, its keys, and the help that explains them.
-import browser
 import icons { Icon }
 import widgets/dialog
 import widgets/shortcuts { Command }
 import ../hand { Tool }
 import ../rules/life
+import ./pressing
 import ./session
 
-type Action = choose(Tool) | use_tool | blot | follow | pause | hurry | help
+type Action = choose(Tool) | blot | follow | pause | hurry | help
+type Shortcut = perform(Action) | use_tool
 
-const commands: List<Command<Action>> = [
-  Command { id: :choose(:drip), label: "Take the dropper", keys: "d" },
-  Command { id: :choose(:mist), label: "Take the mister", keys: "m" },
-  Command { id: :choose(:look), label: "Take the magnifier", keys: "l" },
+const commands: List<Command<Shortcut>> = [
+  Command { id: :perform(:choose(:drip)), label: "Take the dropper", keys: "d" },
+  Command { id: :perform(:choose(:mist)), label: "Take the mister", keys: "m" },
+  Command { id: :perform(:choose(:look)), label: "Take the magnifier", keys: "l" },
   Command { id: :use_tool, label: "Use the tool under the magnifier", keys: "u" },
-  Command { id: :blot, label: "Blot the crevice whose sheet is open", keys: "b" },
-  Command { id: :follow, label: "Follow the nearest bear", keys: "f" },
-  Command { id: :pause, label: "Pause", keys: "p" },
-  Command { id: :hurry, label: "Hurry", keys: "h" },
-  Command { id: :help, label: "Help", keys: "?" },
+  Command { id: :perform(:blot), label: "Blot the crevice whose sheet is open", keys: "b" },
+  Command { id: :perform(:follow), label: "Follow the nearest bear", keys: "f" },
+  Command { id: :perform(:pause), label: "Pause", keys: "p" },
+  Command { id: :perform(:hurry), label: "Hurry", keys: "h" },
+  Command { id: :perform(:help), label: "Help", keys: "?" },
 ]
 
 var listener = shortcuts.Listener()
 var shows_help = false
-
-// The code of the key that typed U, for as long as that press lasts.
-var pressed_key: Text? = none
 live is_following = session.state.followed is not none
 
 pub fn hear(event: KeyEvent) {
@@ -33,34 +31,15 @@ pub fn hear(event: KeyEvent) {
   chosen = @listener.press(KeyEvent { ..event, in_text_field: false }, commands) else return
 
   // A held U goes on pouring, but no key may flip a switch back and forth.
-  if event.repeat {
-    if chosen == :use_tool and @pressed_key is not none { session.hold_key() }
-    return
+  match chosen {
+    :use_tool => pressing.key_down(event)
+    :perform(once) => if not event.repeat { perform(once) }
   }
-
-  if chosen == :use_tool {
-    let_go_of_key()
-    @pressed_key = event.code
-  }
-
-  perform(chosen)
-}
-
-// This hears keys in Help too. A Mac doesn't report a key that's let go while Command is down.
-fn watch_keys() {
-  window.on_keyup(key => if @pressed_key == key.code { let_go_of_key() }, capture: true)
-  window.on_keydown(key => if key.meta_key { let_go_of_key() }, capture: true)
-}
-
-pub fn let_go_of_key() {
-  @pressed_key = none
-  session.release_key()
 }
 
 fn perform(chosen: Action) {
   match chosen {
     :choose(tool) => session.choose_tool(tool)
-    :use_tool => session.use_tool_under_magnifier()
     :blot => session.blot()
     :follow => session.toggle_following()
     :pause => session.toggle_pace(:paused)
@@ -76,7 +55,7 @@ table hint(tool: Tool) -> Str {
 }
 
 pub view Toolbar() {
-  <div class="toolbar" on.mount={watch_keys()}>
+  <div class="toolbar">
     <div role="group" aria-label="Tools">
       <ToolButton tool={:drip}><Icon name={icons.pipette}/>"Drip"</ToolButton>
       <ToolButton tool={:mist}><Icon name={icons.spray_can}/>"Mist"</ToolButton>

@@ -93,8 +93,8 @@ test "New cushion keeps the viewer's own habit, and has new founders" {
   expect chosen_habit(tab) == "Mine"
 
   var model = World.new(1)
-  expect model.press(:drip, model.lens.at)
-  model.release()
+  expect model.press(:pointer, :drip, model.lens.at)
+  model.release(:pointer)
   model.advance(2)
   own = model.take_diary() else panic("there's a drop in it")
   expect_much_the_same(awake_on_page(tab), awake_under(own))

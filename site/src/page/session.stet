@@ -1,6 +1,6 @@
 // The page's state, and every way in which the viewer can change it.
 import shading { Vec2, vec2 }
-import ../hand { Tool }
+import ../hand { Input, Tool }
 import ../rules/colony { Founder }
 import ../rules/habit { Habit }
 import ../rules/land { Crevice }
@@ -61,26 +61,17 @@ fn end_pause() {
   if @pace == :paused { @pace = :normal }
 }
 
-pub fn press(point: Vec2) {
-  if @state.press(@tool, point) { end_pause() }
+pub fn press(input: Input, point: Vec2) {
+  if @state.press(input, @tool, point) { end_pause() }
 }
 
 pub fn move(point: Vec2) { @state.move(point) }
 
-pub fn hold() { @state.hold() }
+pub fn hold(input: Input) { @state.hold(input) }
 
-pub fn release() { @state.release() }
+pub fn release(input: Input) { @state.release(input) }
 
-pub fn use_tool_under_magnifier() {
-  press(@state.lens.at)
-  release()
-}
-
-pub fn hold_key() {
-  if @state.hold_key(@tool) { end_pause() }
-}
-
-pub fn release_key() { @state.release_key() }
+pub fn pick_out_bear(point: Vec2) { @state.pick_out_bear(point) }
 
 pub fn zoom(factor: F64) { @state.zoom(F32(factor)) }
 
