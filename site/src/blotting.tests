@@ -5,7 +5,7 @@ import test_tabs { css, wait }
 import ./hand { Tool }
 import ./helpers/looking { Viewer, looking_at }
 import ./helpers/reading { chosen_buttons, headcount, last_spell, row, wait_for_clock }
-import ./helpers/worlds { dry_world, is_wet, run_until, step, water_on }
+import ./helpers/worlds { choose_mine, is_wet, run_until, step, water_on, world_under }
 import ./page/session { Opening }
 import ./rules/bear { Bear }
 import ./rules/colony { Founder }
@@ -34,7 +34,7 @@ fn half_a_second(edit state: World) {
 }
 
 test "a drop that's blotted after 4 seconds has lasted just that long, and wakes no one" {
-  var state = dry_world(founders: one_sleeper())
+  var state = world_under(:drought, founders: one_sleeper())
   click(edit state, :drip, Crevice.well.middle)
   run_until(edit state, 4)
   state.blot(:well)
@@ -44,11 +44,11 @@ test "a drop that's blotted after 4 seconds has lasted just that long, and wakes
 
   run_until(edit state, 64)
   expect sleeper(state).life.energy == 12 and not sleeper(state).life.has_woken()
-  expect state.logbook(:well).last_spell == 40 and state.logbook(:well).changes.is_empty()
+  expect state.logbook(:well).last_spell == 40 and state.logbook(:well).changes == [0]
 }
 
 test "a pool that would last half a minute is gone in half a second" {
-  var state = dry_world(founders: one_sleeper())
+  var state = world_under(:drought, founders: one_sleeper())
   press(edit state, :drip, Crevice.well.middle)
   state.hold(:pointer)
   run_until(edit state, 3)
@@ -63,7 +63,7 @@ test "a pool that would last half a minute is gone in half a second" {
 }
 
 test "a second drop starts a whole new spell, and Mine has both drops and no blot" {
-  var state = dry_world(founders: one_sleeper())
+  var state = world_under(:drought, founders: one_sleeper())
   click(edit state, :drip, Crevice.well.middle)
   run_until(edit state, 4)
   state.blot(:well)
@@ -74,14 +74,12 @@ test "a second drop starts a whole new spell, and Mine has both drops and no blo
   run_until(edit state, 20)
   expect state.logbook(:well).last_spell == 101
 
-  own = state.take_diary() else panic("there are drops in it")
-  var round = copy own
+  var round = choose_mine(edit state)
   drop = Pour { kind: :droplet, at: Crevice.well.middle }
   for tick in 0..200 {
     expect round.next() == (if tick is 0 | 50 { [drop] } else { [] })
   }
 
-  state.choose_habit(own)
   while state.moss.ticks < 350 {
     step(edit state)
     expect is_wet(state, :well)
@@ -89,7 +87,7 @@ test "a second drop starts a whole new spell, and Mine has both drops and no blo
 }
 
 test "a blot leaves a waiting timer alone, but ends a soak, which then waits in full" {
-  var state = dry_world(founders: one_sleeper()), soaks = List<Int>()
+  var state = world_under(:drought, founders: one_sleeper()), soaks = List<Int>()
   state.adjust(:nick, Settings { is_on: true, soak_every: 60, soak_length: 20 })
   while state.moss.ticks < 1240 {
     if state.moss.ticks is 100 | 630 { state.blot(:nick) }
@@ -105,7 +103,7 @@ test "a blot leaves a waiting timer alone, but ends a soak, which then waits in 
 }
 
 test "mist across a border goes from the blotted side, and lasts as ever on the other" {
-  var state = dry_world(founders: one_sleeper())
+  var state = world_under(:drought, founders: one_sleeper())
   click(edit state, :mist, Crevice.seam.middle.mix(Crevice.scratch.middle, 0.5))
   run_until(edit state, 1)
   var unblotted = copy state
@@ -130,7 +128,7 @@ test "mist across a border goes from the blotted side, and lasts as ever on the 
 }
 
 test "under a held mister, a blot still ends the spell for the sheet and the sleeper alike" {
-  var state = dry_world(founders: one_sleeper())
+  var state = world_under(:drought, founders: one_sleeper())
   press(edit state, :mist, Crevice.well.middle)
   run_until(edit state, 7)
   state.blot(:well)

@@ -1,17 +1,16 @@
 // Experiments with shelters, on fresh cushions, with everything set at 0:00.
-import ./helpers/worlds { is_wet, run_until, step, water_on }
+import ./helpers/worlds { is_wet, run_until, step, water_on, world_under }
 import ./rules/earnings { Earnings, Line, Temper }
-import ./rules/habit { Habit }
 import ./rules/land { Crevice }
 import ./rules/shelter { Settings }
+import ./rules/watering { Routine }
 import ./world { World }
 
 const as_it_starts = Settings { is_on: true }
 const no_timers = Settings { is_on: true, soak_every: none }
 
-fn experiment(watering: Habit, crevice: Crevice, settings: Settings) -> World {
-  var state = World.new(each(1, 2, 3))
-  state.choose_habit(watering)
+fn experiment(routine: Routine, crevice: Crevice, settings: Settings) -> World {
+  var state = world_under(routine, seed: each(1, 2, 3))
   state.adjust(crevice, settings)
   state
 }
@@ -27,7 +26,7 @@ fn wakings(state: World, crevice: Crevice) -> Int {
 fn mean(line: Line) -> F64 { F64(line.gain) / F64(line.wakings) }
 
 test "a spritz every 10 seconds costs Sunny Nick's quick risers, and wakes no others" {
-  var state = experiment(habit.drought(), :nick, Settings { ..no_timers, spritz_every: 10 })
+  var state = experiment(:drought, :nick, Settings { ..no_timers, spritz_every: 10 })
   while state.moss.ticks < 180 {
     if state.moss.ticks < 100 { expect state.moss.water.depths.sum() == 0 }
     expect state.moss.water.depths.sum() == water_on(state, :nick)
@@ -48,11 +47,11 @@ test "a spritz every 10 seconds costs Sunny Nick's quick risers, and wakes no ot
     expect (one.life.waking.eaten, one.life.waking.paid) == (0, 5)
   }
 
-  expect state.take_diary() is none
+  expect state.choose_habit(:mine) == :refused
 }
 
 test "the soak that a shelter starts with pays quick risers, and costs the patient" {
-  var state = experiment(habit.drought(), :nick, as_it_starts)
+  var state = experiment(:drought, :nick, as_it_starts)
   run_until(edit state, 50)
   [quick, middling, patient] = lines(state, :nick) else panic("there are three")
   expect state.logbook(:nick).last_spell == 94
@@ -60,7 +59,7 @@ test "the soak that a shelter starts with pays quick risers, and costs the patie
 }
 
 test "a sheltered Well sleeps through Teasing, and keeps counting when the habit changes" {
-  var state = experiment(habit.teasing(), :well, no_timers)
+  var state = experiment(:teasing, :well, no_timers)
   while state.moss.ticks < 600 {
     step(edit state)
     expect water_on(state, :well) == 0
@@ -72,7 +71,7 @@ test "a sheltered Well sleeps through Teasing, and keeps counting when the habit
 
   for crevice in Crevice.all { expect (wakings(state, crevice) == 0) == (crevice == :well) }
 
-  state.choose_habit(habit.faithful())
+  expect state.choose_habit(:faithful) == :as_asked
   expect state.count.earned == Earnings.new()
   for crevice in Crevice.all {
     expect state.logbook(crevice).changes == (if crevice == :well { [0] } else { [0, 600] })
@@ -80,14 +79,14 @@ test "a sheltered Well sleeps through Teasing, and keeps counting when the habit
 }
 
 test "the hand waters sheltered ground, but Mine doesn't until the shelter is off" {
-  var state = experiment(habit.drought(), :nick, no_timers)
+  var state = experiment(:drought, :nick, no_timers)
   expect state.press(:pointer, :drip, Crevice.nick.middle)
   state.release(:pointer)
   run_until(edit state, 20)
   from_click = lines(state, :nick)
   expect state.logbook(:nick).last_spell == 45 and wakings(state, :nick) > 10
 
-  state.choose_habit(state.take_diary() else panic("there's a drop in it"))
+  expect state.choose_habit(:mine) == :as_asked
   while state.moss.ticks < 800 {
     step(edit state)
     expect not is_wet(state, :nick)
@@ -103,7 +102,7 @@ test "the hand waters sheltered ground, but Mine doesn't until the shelter is of
 test "two shelters make the usual winners change places, and outlast New cushion" {
   set_time_limit(2m)
   for_well = Settings { is_on: true, spritz_every: 12, soak_every: 60, soak_length: 10 }
-  var state = experiment(habit.changeable(), :nick, as_it_starts)
+  var state = experiment(:changeable, :nick, as_it_starts)
   state.adjust(:well, for_well)
   state.advance(300)
   delay_in = Crevice.all.map(crevice => state.count.of(crevice).mean_delay() else panic("empty"))
@@ -123,7 +122,7 @@ test "two shelters make the usual winners change places, and outlast New cushion
 
 test "Help's experiment gives Sunny Nick to the quick risers, and its sheet shows why" {
   set_time_limit(2m)
-  var state = experiment(habit.changeable(), :nick, as_it_starts)
+  var state = experiment(:changeable, :nick, as_it_starts)
   state.advance(300)
   [quick, middling, patient] = lines(state, :nick) else panic("there are three")
   expect mean(quick) > 0.0 > mean(middling) > mean(patient)
@@ -132,7 +131,7 @@ test "Help's experiment gives Sunny Nick to the quick risers, and its sheet show
 
 test "a change ends a soak but leaves its water, and the wakings under way go in the new counts" {
   long_soaks = Settings { is_on: true, soak_every: 60, soak_length: 20 }
-  var state = experiment(habit.drought(), :nick, long_soaks)
+  var state = experiment(:drought, :nick, long_soaks)
   run_until(edit state, 62)
   (under_way, water) = (state.count.whole.awake, copy state.moss.water)
   state.adjust(:nick, Settings { ..long_soaks, soak_every: 40 })

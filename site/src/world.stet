@@ -9,12 +9,12 @@ import ./rules/bear { Bear }
 import ./rules/census { Census, History }
 import ./rules/colony { Founder }
 import ./rules/cushion { Cushion }
-import ./rules/habit { Diary, Habit }
 import ./rules/land { Crevice }
 import ./rules/life { ticks_per_second }
 import ./rules/logbook { Logbook }
 import ./rules/pour { Pour }
 import ./rules/shelter { Settings }
+import ./rules/watering { Choice, Routine, Watering }
 
 const ticks_between_counts = 5
 
@@ -30,9 +30,8 @@ pub type World {
   pub readonly history: History,
   pub readonly lens: Magnifier,
   pub readonly followed: Bear? = none,
-  pub watering: Habit,
+  pub readonly watering: Watering,
   logbooks: List<Logbook> = List.filled(Crevice.all.size, Logbook.new()),
-  diary: Diary,
   hands: List<Hand> = List.filled(Input.all.size, Hand.new()),
 }
 
@@ -47,14 +46,15 @@ pub fn World.new(seed: Int, founders: List<Founder>? = none) -> World {
     history,
     dampness: Damp.new(),
     lens: Magnifier { at: land.mouth_of_well },
-    watering: habit.changeable(),
-    diary: Diary.new(),
+    watering: Watering.new(),
   }
 }
 
-// The diary and the shelters' settings are the viewer's own, so they outlast the cushion.
+// The watering and the shelters' settings are the viewer's own, so they outlast the cushion. The
+// habit starts its round again, and since nothing has been chosen, no chart is marked.
 pub fn World.start_again(edit self, seed: Int) {
-  var fresh = World { ..World.new(seed), diary: @diary }
+  var fresh = World { ..World.new(seed), watering: @watering }
+  fresh.watering.rewind()
   for crevice in Crevice.all { fresh.moss.set_shelter(crevice, @settings(crevice)) }
   self = fresh
 }
@@ -76,7 +76,7 @@ fn World.tick(edit self) {
   for poured in @watering.next() { @water_by_habit(poured) }
   for crevice in Crevice.all { @water_by_timers(crevice) }
   for input in Input.all { @tick_hand(input) }
-  @diary.tick()
+  @watering.end_tick()
   @moss.tick()
   for crevice in Crevice.all {
     @logbooks[Int(crevice)].tick(@moss.water.moisture(land.cell_at(crevice.middle)))
@@ -131,11 +131,14 @@ pub fn World.blot(edit self, crevice: Crevice) {
   @logbooks[Int(crevice)].end_spell()
 }
 
-pub fn World.choose_habit(edit self, take chosen: Habit) {
-  @watering = chosen
+pub fn World.choose_habit(edit self, routine: Routine) -> Choice {
+  choice = @watering.choose(routine)
+  if choice == :refused { return choice }
   for crevice in Crevice.all {
     if not @moss.is_sheltered(crevice) { @count_afresh(crevice) }
   }
+
+  choice
 }
 
 // The census is taken at once, since the moss may be paused.
@@ -156,13 +159,8 @@ fn World.tick_hand(edit self, input: Input) {
 
 fn World.water_by_hand(edit self, poured: Pour) {
   @water(poured)
-  @diary.note(poured)
+  @watering.note(poured)
 }
-
-// The viewer's recent watering as a habit, if there has been any. The diary then starts afresh.
-pub fn World.take_diary(edit self) -> Habit? { replace(edit @diary, Diary.new()).habit() }
-
-pub fn World.has_forgotten_watering(self) -> Bool { @diary.has_forgotten_all() }
 
 // Returns whether any water fell.
 pub fn World.press(edit self, input: Input, tool: Tool, point: Vec2) -> Bool {

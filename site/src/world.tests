@@ -1,4 +1,4 @@
-import ./helpers/worlds { dry_world, run_until }
+import ./helpers/worlds { choose_mine, run_until, world_under }
 
 fn World.green_at(self, at: Vec2) -> F32 { @dampness.greens[land.cell_at(at)] }
 
@@ -9,7 +9,7 @@ test "the rules take ten ticks a second" {
 }
 
 test "leaves are green within seconds of a drop, and brown again after it has dried" {
-  var state = dry_world()
+  var state = world_under(:drought)
   at = vec2(-30, -40)
   state.water(Pour { kind: each(:drop, :droplet), at })
   run_until(edit state, 3)
@@ -26,7 +26,7 @@ data Trial { outcomes: List<Outcome>, wet_ticks: Int, greenest: F32 }
 
 // Holds a tool over a crevice of a fresh cushion, and waits until all is dry again.
 fn trial(tool: Tool, crevice: land.Crevice, seed: Int, seconds: Int = 0) -> Trial {
-  var state = dry_world(seed)
+  var state = world_under(:drought, seed)
   var wet_ticks = 0, greenest: F32 = 0
   founders = copy state.moss.colony.bears
   state.look_at(crevice.middle)
@@ -174,9 +174,9 @@ test "a held key drips under the glass wherever that goes, and pays the pointer 
 }
 
 test "the diary has all that the viewer's hand pours, and none of the habit's water" {
-  var state = World { ..World.new(1), watering: habit.faithful() }
+  var state = world_under(:faithful)
   run_until(edit state, 2)
-  expect state.take_diary() is none
+  expect state.choose_habit(:mine) == :refused
 
   at = vec2(-50, -20)
   expect state.press(:pointer, :drip, at)
@@ -184,26 +184,28 @@ test "the diary has all that the viewer's hand pours, and none of the habit's wa
   run_until(edit state, 3)
   state.release(:pointer)
   run_until(edit state, 4)
-  var own = state.take_diary() else panic("there are drops in it")
+  own = choose_mine(edit state)
+  var round = copy own
   for tick in 0..21 {
-    expect own.next()
+    expect round.next()
       == (if tick is 0 | 2 | 5 | 8 | 20 { [Pour { kind: :droplet, at }] } else { [] })
   }
 
-  expect state.take_diary() is none
+  // The diary has started afresh, so there's nothing new for Mine to repeat.
+  run_until(edit state, 5)
+  expect choose_mine(edit state) == own
 }
 
 test "one click and a wait of 20 seconds make a habit of the same drop every 20 seconds" {
-  var state = dry_world()
+  var state = world_under(:drought)
   at = land.Crevice.nick.middle
   expect state.press(:pointer, :drip, at)
   state.release(:pointer)
   first = state.wet_ticks_of_round(at)
   expect first == List.filled_by(45, tick => tick)
 
-  state.watering = state.take_diary() else panic("there's a drop in it")
+  expect choose_mine(edit state).seconds() == 20
   for _ in 0..3 { expect state.wet_ticks_of_round(at) == first }
-  expect state.watering.seconds() == 20
 }
 
 // Runs for 20 seconds, and returns the ticks after which a place was wet.
@@ -254,7 +256,7 @@ test "the glass can be dragged by a place where there's a bear" {
 }
 
 test "the picture has every bear, on its way from where it was a tick ago to where it is" {
-  var state = World { ..World.new(1), watering: habit.faithful() }
+  var state = world_under(:faithful)
   run_until(edit state, 8)
   before = copy state.moss.colony
   state.advance(0.125)
@@ -272,7 +274,7 @@ test "the picture has every bear, on its way from where it was a tick ago to whe
 }
 
 test "a pool at the cushion's right edge leaves its left edge dry" {
-  var state = dry_world()
+  var state = world_under(:drought)
   expect state.press(:pointer, :drip, vec2(112, -20))
   state.hold(:pointer)
   run_until(edit state, 5)
@@ -284,13 +286,13 @@ test "a pool at the cushion's right edge leaves its left edge dry" {
 // drops of its own.
 test "if the viewer pours nothing, each habit's first five minutes are what they always were" {
   set_time_limit(2m)
-  (watering, figures) = each(
-    (habit.changeable(), [2709, 136394, 30107, 2245485]),
-    (habit.teasing(), [4610, 318406, 19746, 15059651]),
-    (habit.faithful(), [3498, 131253, 39966, 5107837]),
+  (routine, figures) = each(
+    (Routine.changeable, [2709, 136394, 30107, 2245485]),
+    (Routine.teasing, [4610, 318406, 19746, 15059651]),
+    (Routine.faithful, [3498, 131253, 39966, 5107837]),
   )
 
-  var state = World { ..World.new(1), watering }
+  var state = world_under(routine)
   state.advance(300)
   (whole, moss) = (state.count.whole, state.moss)
   expect [whole.living(), whole.total_delay, moss.colony.ledger.wakings, moss.water.depths.sum()]

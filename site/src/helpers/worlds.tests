@@ -1,15 +1,22 @@
 // Helpers for the tests that run a world with no page.
 import ../rules/bear { Bear }
 import ../rules/colony { Founder }
-import ../rules/habit
+import ../rules/habit { Habit }
 import ../rules/land { Crevice }
+import ../rules/watering { Routine }
 import ../world { World }
 
-// A fresh world under None.
-pub fn dry_world(seed: Int = 1, founders: List<Founder>? = none) -> World {
+// A fresh world whose habit was chosen at 0:00.
+pub fn world_under(routine: Routine, seed: Int = 1, founders: List<Founder>? = none) -> World {
   var state = World.new(seed, founders)
-  state.watering = habit.drought()
+  expect state.choose_habit(routine) == :as_asked
   state
+}
+
+// Chooses Mine, which has to go as asked, and returns the habit that it plays.
+pub fn choose_mine(edit state: World) -> Habit {
+  expect state.choose_habit(:mine) == :as_asked
+  state.watering.own else panic("Mine has no habit")
 }
 
 // Takes one tick. Sixteenths of a second add up exactly, so whole seconds fall on whole ticks.

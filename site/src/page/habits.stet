@@ -1,15 +1,34 @@
-// The choice of how the moss is watered when the viewer isn't watering it.
+// The buttons that choose how the moss is watered when the viewer isn't watering it.
 import widgets/toasts
-import ./session { Routine }
+import ../rules/watering { Routine }
+import ./session
 
 const time_limit = "within a minute, or 12 seconds if Hurry is on"
 
+table label(routine: Routine) -> Str {
+  :changeable => "Changeable"
+  :teasing    => "Teasing"
+  :faithful   => "Faithful"
+  :mine       => "Mine"
+  :drought    => "None"
+}
+
+table note(routine: Routine) -> Str {
+  :changeable => "Mists that pass in the sun and last in the shade, and now and then a rain."
+  :teasing    => "Spritz after spritz that isn't worth waking for, and at last a rain."
+  :faithful   => "Short rains that most bears do well to wake for."
+  :mine       => "Your own watering, over and over."
+  :drought    => "No water but what you give. Sleepers can wait forever."
+}
+
+live chosen = session.state.watering.routine
+live own_seconds = session.state.watering.own.map(own => own.seconds())
+
 fn choose(routine: Routine) {
-  is_too_late = routine == :mine and session.state.has_forgotten_watering()
-  if not session.choose_routine(routine) {
-    toasts.show("Water the moss by hand first. Then choose Mine {time_limit}.")
-  } else if is_too_late {
-    toasts.show(
+  match session.choose_habit(routine) {
+    :as_asked => {}
+    :refused => toasts.show("Water the moss by hand first. Then choose Mine {time_limit}.")
+    :earlier_habit => toasts.show(
       "That watering was too long ago, so Mine repeats your earlier habit. Choose Mine {time_limit}."
     )
   }
@@ -20,15 +39,15 @@ pub view Habits() {
     <h2>"Habit of watering"</h2>
     <div class="habits" role="group" aria-label="Habit of watering">
       for routine in Routine.all {
-        <button aria-pressed={session.routine == routine} on.click={choose(routine)}>
-          {routine.label}
+        <button aria-pressed={@chosen == routine} on.click={choose(routine)}>
+          {label(routine)}
         </button>
       }
     </div>
     <p class="habit-note">
-      {session.routine.note}
-      if session.routine == :mine and session.own_habit is some(own) {
-        " It comes round every {own.seconds().with_noun("second", "seconds")}."
+      {note(@chosen)}
+      if @chosen == :mine and @own_seconds is some(seconds) {
+        " It comes round every {seconds.with_noun("second", "seconds")}."
         " Choosing Mine after new watering replaces this habit."
       }
     </p>

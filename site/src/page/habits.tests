@@ -1,6 +1,9 @@
 import test_tabs { BrowserTab, css, open_tab, wait }
 import ../helpers/looking { Viewer, far_hummock, hummock, is_brown, is_green }
 import ../helpers/reading { chosen_habit, headcount, wait_for_clock }
+import ../helpers/waters { run_under }
+import ../helpers/worlds { choose_mine }
+import ../rules/cushion { Cushion }
 import ../rules/habit { Habit }
 import ../rules/land
 import ../world { World }
@@ -25,13 +28,12 @@ fn page_at_one_second() -> BrowserTab {
 }
 
 // How many bears are awake at 5, 10 and 15 seconds, which tells any two habits apart.
-fn awake_under(watering: Habit, from_second: Int = 0) -> List<Int> {
-  var model = World.new(1)
-  model.advance(F32(from_second))
-  model.watering = watering
+fn awake_under(take watering: Habit, from_second: Int = 0) -> List<Int> {
+  var model = Cushion.new(1)
+  for _ in 0..from_second * 10 { model.tick() }
   [50, 100, 150].map(tick => {
-    while model.moss.ticks < tick { model.advance(0.5) }
-    model.count.whole.awake
+    run_under(edit model, edit watering, ticks: tick - model.ticks)
+    model.census().whole.awake
   })
 }
 
@@ -96,7 +98,7 @@ test "New cushion keeps the viewer's own habit, and has new founders" {
   expect model.press(:pointer, :drip, model.lens.at)
   model.release(:pointer)
   model.advance(2)
-  own = model.take_diary() else panic("there's a drop in it")
+  own = choose_mine(edit model)
   expect_much_the_same(awake_on_page(tab), awake_under(own))
 }
 

@@ -2,23 +2,15 @@
 import shading { Vec2, vec2 }
 import ../hand { Input, Tool }
 import ../rules/colony { Founder }
-import ../rules/habit { Habit }
 import ../rules/land { Crevice }
 import ../rules/shelter { Settings }
+import ../rules/watering { Choice, Routine }
 import ../world { World }
 
 pub table Pace | times: F32 {
   paused       | 0
   normal       | 1
   fast         | 5
-}
-
-pub table Routine | label: Str   | note: Str {
-  changeable      | "Changeable" | "Mists that pass in the sun and last in the shade, and now and then a rain."
-  teasing         | "Teasing"    | "Spritz after spritz that isn't worth waking for, and at last a rain."
-  faithful        | "Faithful"   | "Short rains that most bears do well to wake for."
-  mine            | "Mine"       | "Your own watering, over and over."
-  by_hand         | "None"       | "No water but what you give. Sleepers can wait forever."
 }
 
 // Who lives on the first cushion, if not the usual founders. It's a port so that a test can open
@@ -36,8 +28,6 @@ pub UsualOpening is Opening {
 pub var state = World.new(1, Opening.founders())
 pub var tool = Tool.drip
 pub var pace = Pace.normal
-pub var routine = Routine.changeable
-pub var own_habit: Habit? = none
 pub var open_sheet: Crevice? = none
 
 // When a crevice's row was last chosen, by the viewer's clock.
@@ -93,26 +83,6 @@ pub fn blot() {
 
 pub fn adjust(crevice: Crevice, settings: Settings) { @state.adjust(crevice, settings) }
 
-// A fresh cushion, under the same habit and shelters.
-pub fn start_again() {
-  @state.start_again(Random.below(1_000_000))
-  @state.watering = habit_of(@routine) else habit.drought()
-}
+pub fn choose_habit(routine: Routine) -> Choice { @state.choose_habit(routine) }
 
-// Returns false if there's no watering of the viewer's to repeat.
-pub fn choose_routine(chosen: Routine) -> Bool {
-  if chosen == :mine and @state.take_diary() is some(latest) { @own_habit = latest }
-  @state.choose_habit(habit_of(chosen) else return false)
-  @routine = chosen
-  true
-}
-
-fn habit_of(chosen: Routine) -> Habit? {
-  match chosen {
-    :changeable => habit.changeable()
-    :teasing => habit.teasing()
-    :faithful => habit.faithful()
-    :mine => @own_habit
-    :by_hand => habit.drought()
-  }
-}
+pub fn start_again() { @state.start_again(Random.below(1_000_000)) }

@@ -13,6 +13,8 @@ pub fn Habit.next(edit self) -> List<Pour> {
   pours
 }
 
+pub fn Habit.rewind(edit self) { @played = 0 }
+
 pub fn Habit.seconds(self) -> Int { @beats.size.ceil_div(ticks_per_second) }
 
 const remembered_ticks = 60 * ticks_per_second
