@@ -140,7 +140,7 @@ test "a held dropper drips three times a second, and a held mister sprays where 
   expect state.press(:pointer, :drip, vec2(-50, -20))
   state.hold(:pointer)
   run_until(edit state, 1)
-  expect state.splashes.map(one => one.look) == [:drop, :drop, :drop, :drop]
+  expect state.splashes.map(one => one.shape) == [:rings, :rings, :rings, :rings]
 
   expect state.press(:pointer, :mist, vec2(-50, -20))
   state.move(vec2(0, -70))

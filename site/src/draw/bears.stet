@@ -36,17 +36,17 @@ fn over(top: Rgba, under: Rgba) -> Rgba { top + under * (1 - top.a) }
 
 fn painted(color: Rgb, coverage: F32) -> Rgba { (color * coverage).with_alpha(coverage) }
 
-// A sleeper is dull until it has soaked for a while, and the dead are ashen.
+// A sleeper is dull until it has been wet for a while, and the dead are ashen.
 fn skin(bear: Pose) -> Rgb {
   if bear.is_dead {
     return gray(0.3).mix(bear.color, smoothstep(0.25, 0, bear.faded))
   }
 
   bear.color.mix(rgb(0.5, 0.4, 0.3), 0.16 * (1 - bear.out))
-    * mix(0.58 + bear.soaked * 0.2, 0.92, bear.out)
+    * mix(0.58 + bear.waited * 0.2, 0.92, bear.out)
 }
 
-fn half_length(bear: Pose) -> F32 { mix(0.17 + bear.soaked * 0.05, 0.64, bear.out) }
+fn half_length(bear: Pose) -> F32 { mix(0.17 + bear.waited * 0.05, 0.64, bear.out) }
 
 // 1 in the folds between segments, which crowd together as the bear curls.
 fn crease(bear: Pose, at: Vec2) -> F32 {
@@ -121,13 +121,13 @@ fn egg(bear: Pose, at: Vec2, view: Shot) -> Rgba {
   painted(color, view.coverage(at.length() - 0.44 - spikes))
 }
 
-// Up close, a ring fills clockwise around a soaking sleeper, and closes as it wakes.
+// Up close, a ring fills clockwise around a waiting sleeper, and closes as it wakes.
 fn countdown(bear: Pose, place: Vec2, view: Shot) -> Rgba {
-  if bear.soaked == 0 { return transparent }
+  if bear.waited == 0 { return transparent }
   offset = place - bear.at
   turn = 0.5 - offset.x.atan2(offset.y) / tau
   ring = view.coverage((offset.length() - 0.76 * bear.size).abs() - 0.022) * view.resolves(0.34)
-  if turn < bear.soaked {
+  if turn < bear.waited {
     painted(bear.color.mix(white, 0.1), ring)
   } else {
     painted(shading.black, ring * 0.45)

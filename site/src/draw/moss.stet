@@ -68,7 +68,7 @@ fn Shoot.leaves(self) -> List<Leaf> {
 fn light_at(at: Vec2) -> Rgb {
   across = land.height(at - vec2(2, 0)) - land.height(at + vec2(2, 0))
   down = land.height(at - vec2(0, 2)) - land.height(at + vec2(0, 2))
-  shade = (1 - land.hollowness(at) * 0.7) * (1.25 - land.shelter(at) * 0.3)
+  shade = (1 - land.hollowness(at) * 0.7) * (1.25 - land.shadiness(at) * 0.3)
   shot.light_on(vec3(across, down, 3.2).normalize_or_zero()) * shade
 }
 

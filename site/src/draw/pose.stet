@@ -4,7 +4,7 @@ import ../rules/bear { Bear }
 import ../rules/life { Life }
 import ./coat
 
-// These run from 0 to 1: `out` from curled to stretched, `soaked` through the bear's delay,
+// These run from 0 to 1: `out` from curled to stretched, `waited` through the bear's delay,
 // `fullness` through its reserves, and `faded` from its death until it's gone. `gait` is the angle
 // that the legs have reached in their cycle.
 pub data Pose {
@@ -13,7 +13,7 @@ pub data Pose {
   size: F32,
   gait: F32,
   out: F32,
-  soaked: F32,
+  waited: F32,
   fullness: F32,
   faded: F32,
   color: Rgb,
@@ -26,7 +26,7 @@ pub data Pose {
 pub fn Pose.new(bear: Bear, progress: F32, is_followed: Bool = false) -> Pose {
   (body, state) = (bear.body, bear.life)
   ticks = F32(state.ticks) + progress
-  is_soaking = state.stage == :dormant and state.ticks > 0
+  is_waiting = state.stage == :dormant and state.ticks > 0
   grown = if bear.generation == 0 { 1 } else { saturate(F32(state.age) / 150) }
   paddling = (F32(state.age) + (if state.stage == :active { progress } else { 0 })) * 0.3
   Pose {
@@ -36,7 +36,7 @@ pub fn Pose.new(bear: Bear, progress: F32, is_followed: Bool = false) -> Pose {
     gait: (body.distance_crawled - (body.at - body.came_from).length() * (1 - progress)) * 5
       + paddling,
     out: stretch(state, ticks),
-    soaked: if is_soaking { ticks / F32(state.delay) } else { 0 },
+    waited: if is_waiting { ticks / F32(state.delay) } else { 0 },
     fullness: F32(state.energy) / F32(life.full),
     faded: if state.is_dead() { saturate(ticks / F32(life.fading_time)) } else { 0 },
     color: coat.for_delay(F32(state.delay) / F32(life.ticks_per_second)),

@@ -8,9 +8,9 @@ fn pose_after(wet_ticks: Int, then: [Moisture] = []) -> Pose {
   Pose.new(one, 0)
 }
 
-test "a bear stays curled while it soaks, stretches as it wakes, and curls again" {
-  expect (pose_after(10).soaked, pose_after(10).out) == (0.25, 0)
-  expect (pose_after(45).soaked, pose_after(45).out) == (0, 0.5)
+test "a bear stays curled while it waits, stretches as it wakes, and curls again" {
+  expect (pose_after(10).waited, pose_after(10).out) == (0.25, 0)
+  expect (pose_after(45).waited, pose_after(45).out) == (0, 0.5)
   expect pose_after(60).out == 1
   expect pose_after(60, [:thin, :dry, :dry, :dry, :dry, :dry]).out == 0.5
 }

@@ -10,7 +10,7 @@ import ../rules/pour { Kind, Pour }
 import ./shot { Shot }
 
 const seconds_shown: F32 = 1.5
-const spray = rgb(0.72, 0.9, 1)
+const tint = rgb(0.72, 0.9, 1)
 
 // A set of places has a bit for each crevice's ground and one for the stone.
 const stone: u32 = 64
@@ -23,10 +23,10 @@ pub fn map_of(ground: Land) -> List<u32> {
   ground.map(cell => if cell.is_moss { ground_of(cell.crevice) } else { stone })
 }
 
-pub type Look = drop | mist | blot
+pub type Shape = rings | cloud | bead
 
 // `age` runs from 0 to 1. It's only seen over the places that it `falls_on`.
-pub data Splash { at: Vec2, radius: F32, look: Look, strength: F32, falls_on: u32, age: F32 = 0 }
+pub data Splash { at: Vec2, radius: F32, shape: Shape, strength: F32, falls_on: u32, age: F32 = 0 }
 
 pub fn Splash.new(poured: Pour, kept_off: [Crevice] = []) -> Splash {
   var falls_on = everywhere
@@ -34,7 +34,7 @@ pub fn Splash.new(poured: Pour, kept_off: [Crevice] = []) -> Splash {
   Splash {
     at: poured.at,
     radius: poured.kind.radius,
-    look: if poured.kind.is_drop { :drop } else { :mist },
+    shape: if poured.kind.is_drop { :rings } else { :cloud },
     strength: poured.kind.depth / Kind.mist.depth,
     falls_on,
   }
@@ -58,13 +58,13 @@ pub fn over_ground(kind: Kind, crevice: Crevice, ground: Land) -> List<Splash> {
 pub fn blot(edit splashes: List<Splash>, crevice: Crevice, water: Film, ground: Land) {
   falls_on = ground_of(crevice)
   for edit one in splashes {
-    if one.look != :blot { one.falls_on &= ~falls_on }
+    if one.shape != :bead { one.falls_on &= ~falls_on }
   }
 
   for cell in 0..land.cell_count {
     if not ground[cell].belongs_to(crevice) or water.moisture(cell) != :wet { continue }
     at = land.center_of(cell) + vec2(random(cell * 2) - 0.5, random(cell * 2 + 1) - 0.5) * 2
-    splashes.push(Splash { at, radius: land.cell_size * 0.6, look: :blot, strength: 1, falls_on })
+    splashes.push(Splash { at, radius: land.cell_size * 0.6, shape: :bead, strength: 1, falls_on })
   }
 }
 
@@ -77,10 +77,10 @@ pub fn Splash.quad(self) -> Quad { Quad.square(@at, @radius * 1.25) }
 
 pub fn Splash.color_at(self, place: Vec2, map: [u32], view: Shot) -> Rgba? {
   if map[land.cell_at(place)] & @falls_on == 0 { return none }
-  spray.with_alpha(match @look {
-    :drop => @rings(place) + @droplets(place, view)
-    :mist => @cloud(place, view)
-    :blot => @bead(place, view)
+  tint.with_alpha(match @shape {
+    :rings => @rings(place) + @spray(place, view)
+    :cloud => @cloud(place, view)
+    :bead => @bead(place, view)
   })
 }
 
@@ -94,7 +94,7 @@ fn Splash.rings(self, place: Vec2) -> F32 {
 }
 
 // A crown of beads is thrown out, one in each of several sectors.
-fn Splash.droplets(self, place: Vec2, view: Shot) -> F32 {
+fn Splash.spray(self, place: Vec2, view: Shot) -> F32 {
   offset = place - @at
   flight = @age * 3
   if flight > 1 { return 0 }

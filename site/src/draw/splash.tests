@@ -4,7 +4,7 @@ import ../helpers/reading { row }
 
 test "a timer's puffs cover all of its ground, and are seen nowhere else" {
   (crevice, ground) = (each(Crevice.all), land.survey())
-  puffs = over_ground(:mist, crevice, ground)
+  puffs = over_ground(:soak, crevice, ground)
   for cell, place in map_of(ground) {
     is_seen = puffs.any(puff => {
       place & puff.falls_on != 0 and (puff.at - land.center_of(cell)).length() < puff.radius * 0.65

@@ -8,12 +8,12 @@ fn bear_in(crevice: Crevice, delay: Delay, weather: [Moisture] = []) -> Bear {
 }
 
 test "the living are counted by their crevice and their delay, and the dead aren't" {
-  soaked: List<Moisture> = List.filled(10, :wet)
+  wet_second: List<Moisture> = List.filled(10, :wet)
   bears = [
     bear_in(:nick, 100),
     bear_in(:nick, 11),
-    bear_in(:well, 10, soaked),
-    bear_in(:well, 5, soaked + [:dry]),
+    bear_in(:well, 10, wet_second),
+    bear_in(:well, 5, wet_second + [:dry]),
   ]
   count = Census.new(bears, land.survey())
   expect (count.whole.asleep, count.whole.awake) == (2, 1)

@@ -156,7 +156,7 @@ pub fn Cushion.blot(edit self, crevice: Crevice) {
   claim every other: Crevice {
     (now, was) = (@shelter_of(other), old @shelter_of(other))
     now.settings == was.settings
-      and now.ticks == (if other == crevice and was.due() == :mist { 0 } else { was.ticks })
+      and now.ticks == (if other == crevice and was.due() == :soak { 0 } else { was.ticks })
   }
 
   @water.blot(crevice, @ground)

@@ -6,7 +6,7 @@ fn Cushion.run(edit self, ticks: Int) {
   for _ in 0..ticks { @tick() }
 }
 
-fn Cushion.soak(edit self, at: Vec2, ticks: Int) {
+fn Cushion.keep_wet(edit self, at: Vec2, ticks: Int) {
   for _ in 0..ticks {
     @receive(Pour { kind: :mist, at })
     @tick()
@@ -22,7 +22,7 @@ test "nothing changes in a drought" {
 
 test "a wet spell wakes just the bears under it whose delays it outlasts" {
   var cushion = Cushion.new(1)
-  cushion.soak(vec2(20, 10), 30)
+  cushion.keep_wet(vec2(20, 10), 30)
   for bear in cushion.colony.bears {
     distance = (bear.body.at - vec2(20, 10)).length()
     if distance < 20 { expect bear.life.is_out() == (bear.life.delay <= 30) }
@@ -32,9 +32,9 @@ test "a wet spell wakes just the bears under it whose delays it outlasts" {
   expect cushion.colony.ledger.wakings == cushion.colony.bears.count(bear => bear.life.is_out()) > 0
 }
 
-test "a long soak brings eggs, and everyone is asleep or gone once it has dried" {
+test "a long wet spell brings eggs, and everyone is asleep or gone once it has dried" {
   var cushion = Cushion.new(1)
-  cushion.soak(vec2(60, 0), 300)
+  cushion.keep_wet(vec2(60, 0), 300)
   expect cushion.colony.bears.count(bear => bear.generation > 0) > 100
   cushion.run(250)
   expect cushion.colony.bears.all(bear => bear.life.stage == :dormant)
@@ -43,7 +43,7 @@ test "a long soak brings eggs, and everyone is asleep or gone once it has dried"
 test "an egg that's laid in the wet wakes after just its own delay" {
   var cushion = Cushion.new(1), laid_at = Map<Int, Int>(), hatched = Set<Int>()
   for _ in 0..300 {
-    cushion.soak(vec2(60, 0), 1)
+    cushion.keep_wet(vec2(60, 0), 1)
     for bear in cushion.colony.bears {
       if bear.generation == 0 or (bear.body.at - vec2(60, 0)).length() > 20 { continue }
       if bear.life.stage == :dormant { _ = laid_at.get_or_insert(bear.id, cushion.ticks) }
@@ -60,7 +60,7 @@ test "in a crowded crevice, most of the bears that are out keep clear of the oth
   var overlapping = 0, out = 0
   for seed in 1..=3 {
     var cushion = Cushion.new(seed)
-    cushion.soak(vec2(60, 0), 400)
+    cushion.keep_wet(vec2(60, 0), 400)
     bears = cushion.colony.bears
     for bear in bears.filter(one => one.life.stage == :active) {
       out += 1
@@ -85,7 +85,7 @@ test "the founders are on the moss, and no two begin on one spot" {
 
 test "a bear is found by its id, until it has died and faded" {
   var cushion = Cushion.new(1)
-  cushion.soak(vec2(60, 0), 700)
+  cushion.keep_wet(vec2(60, 0), 700)
   expect cushion.colony.ledger.lost > 0
   for id in 0..=cushion.colony.next_id {
     expect cushion.colony.find(id) == cushion.colony.bears.first_where(bear => bear.id == id)
@@ -96,7 +96,7 @@ test "the census counts every egg and every bear that dries out" {
   var cushion = Cushion.new(1), eggs = Set<Int>(), dried = Set<Int>()
   for tick in 0..1000 {
     is_misting = if tick < 400 { tick % 80 == 0 } else { tick < 700 }
-    if is_misting { cushion.soak(vec2(-50, -40), 1) } else { cushion.tick() }
+    if is_misting { cushion.keep_wet(vec2(-50, -40), 1) } else { cushion.tick() }
     for bear in cushion.colony.bears {
       if bear.generation > 0 { _ = eggs.add(bear.id) }
       if bear.life.stage == :dried { _ = dried.add(bear.id) }
@@ -111,7 +111,7 @@ test "a cushion that never dries stays within its limit, and doesn't die out" {
   set_time_limit(2m)
   var cushion = Cushion.new(1)
   for tick in 0..3000 {
-    cushion.soak(vec2(F32(tick % 5 - 2), F32(tick / 5 % 5 - 2)) * 42, 1)
+    cushion.keep_wet(vec2(F32(tick % 5 - 2), F32(tick / 5 % 5 - 2)) * 42, 1)
   }
 
   expect 3000 < cushion.census().whole.living() <= 6000 and cushion.census().dried_out < 100
@@ -195,7 +195,7 @@ test "a pool beside blotted ground runs in, and wets its edge again" {
 test "bears that are out when their ground is blotted all curl, however often it's pressed" {
   (crevice, presses) = (each(Crevice.nick, Crevice.well), each(1, 3))
   var moss = Cushion.new(1)
-  moss.soak(crevice.middle, 60)
+  moss.keep_wet(crevice.middle, 60)
   out = moss.colony.bears.filter(one => one.life.is_out() and is_ground_of(crevice, one.body.cell))
   for _ in 0..presses { moss.blot(crevice) }
   moss.tick()
@@ -207,9 +207,9 @@ test "bears that are out when their ground is blotted all curl, however often it
 test "a blot starts its own sleepers' waits again, even if water comes before the next tick" {
   between = Crevice.seam.middle.mix(Crevice.scratch.middle, 0.5)
   var moss = Cushion.new(1), waits = Set<(Bool, Int)>()
-  moss.soak(between, 20)
+  moss.keep_wet(between, 20)
   moss.blot(:seam)
-  moss.soak(between, 1)
+  moss.keep_wet(between, 1)
   for one in moss.colony.bears {
     if one.life.stage == :dormant and (one.body.at - between).length() < 20 {
       _ = waits.add((is_ground_of(:seam, one.body.cell), one.life.ticks))

@@ -90,7 +90,7 @@ pub fn height(at: Vec2) -> F32 {
 }
 
 // How well a place is kept from the sun and the wind, from 0 to 1. The sun is at the top left.
-pub fn shelter(at: Vec2) -> F32 {
+pub fn shadiness(at: Vec2) -> F32 {
   from_crevices =
     Crevice.all.sum(crevice => crevice.depth * smoothstep(44, 8, crevice.distance_to(at)))
   shade = smoothstep(-30, 110, at.x + at.y)
@@ -120,7 +120,7 @@ fn ground_at(at: Vec2) -> Ground {
   Ground {
     is_moss,
     level: i16((hollowness(at) * -700).to_int_clamped(-2000, 0)),
-    drying: if is_moss { (21 - shelter(at) * 12).to_int_clamped(1, 21) } else { fastest_drying },
+    drying: if is_moss { (21 - shadiness(at) * 12).to_int_clamped(1, 21) } else { fastest_drying },
     fertility: if is_moss { 0.01 + F64(richness) * 0.045 } else { 0.0 },
     crevice: nearest_crevice(at),
   }

@@ -149,14 +149,14 @@ pub fn Life.tick(edit self, moisture: Moisture) {
   claim never panics
 
   match @stage {
-    :dormant => @soak(moisture)
+    :dormant => @wait_out_delay(moisture)
     :waking | :active => @stay_out(moisture)
     :curling => if @ticks < curling_time - 1 { @ticks += 1 } else { @begin(:dormant, 0) }
     :dried | :spent => if @ticks < fading_time { @ticks += 1 }
   }
 }
 
-fn Life.soak(edit self, moisture: Moisture) {
+fn Life.wait_out_delay(edit self, moisture: Moisture) {
   proved require @stage == :dormant
 
   if moisture != :wet {

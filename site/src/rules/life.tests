@@ -30,7 +30,7 @@ test "an hour's drought costs a sleeper nothing" {
   expect bear == Life.new(20, 10)
 }
 
-test "waking for a passing drop costs more than it earns, and a long soak pays" {
+test "waking for a passing drop costs more than it earns, and a long wet spell pays" {
   expect energy_after_spell(delay: 5, spell: 30) == 7
   expect energy_after_spell(delay: 40, spell: 30) == 10
   expect energy_after_spell(delay: 5, spell: 120) == 20

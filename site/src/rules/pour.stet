@@ -5,12 +5,13 @@ import ./land { Cell }
 
 // A drop adds to the film, so drops in one place make a pool. Mist only clings, and tops the film
 // up to its own depth, however long it's sprayed. A droplet is the dropper's lighter drop, and a
-// spritz is a lighter mist.
+// spritz is a lighter mist. A soak is the Soak timer's water, which is as deep as mist.
 pub table Kind | is_drop: Bool | radius: F32 | depth: F32 {
   drop         | true          | 20          | 3600
   droplet      | true          | 20          | 1110
   mist         | false         | 34          | 1110
   spritz       | false         | 34          | 680
+  soak         | false         | 34          | 1110
 }
 
 pub data Pour { kind: Kind, at: Vec2 }

@@ -33,7 +33,7 @@ pub spec fn Shelter.due(self) -> Kind? {
   if @settings.soak_every is some(wait)
       and @ticks >= wait * 10
       and @ticks % (wait * 10) < @settings.soak_length * 10 {
-    return :mist
+    return :soak
   }
 
   if @settings.spritz_every is some(wait) and @ticks >= wait * 10 and @ticks % (wait * 10) == 0 {
@@ -50,7 +50,7 @@ pub fn Shelter.tick(edit self) -> Kind? {
 
   if not @settings.is_on { return none }
   @ticks += 1
-  if @soak_left() > 0 { return :mist }
+  if @soak_left() > 0 { return :soak }
   wait = try @settings.spritz_every
   if @ticks % (wait * ticks_per_second) == 0 { :spritz } else { none }
 }

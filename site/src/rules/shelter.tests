@@ -26,7 +26,7 @@ test "the timers pour when they should, and count down to it" (settings: Setting
       soaking = settings.soak_length * 10
     }
 
-    if soaking > 0 { expected = :mist }
+    if soaking > 0 { expected = :soak }
     expect timers.tick() == expected
   }
 }
