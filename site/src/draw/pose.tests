@@ -1,4 +1,4 @@
-import ../rules/bear { Body }
+import ../rules/body { Body }
 import ../rules/life { Moisture }
 
 fn pose_after(wet_ticks: Int, then: [Moisture] = []) -> Pose {

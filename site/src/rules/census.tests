@@ -1,4 +1,4 @@
-import ./bear { Body }
+import ./body { Body }
 import ./life { Life, Moisture }
 
 fn bear_in(crevice: Crevice, delay: Delay, weather: [Moisture] = []) -> Bear {

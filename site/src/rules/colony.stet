@@ -3,7 +3,8 @@ import math { tau }
 import random { Rng }
 import shading { Vec2, vec2 }
 import ./algae { Algae }
-import ./bear { Bear, Body }
+import ./bear { Bear }
+import ./body { Body }
 import ./crowd { Crowd }
 import ./film { Film }
 import ./land { Crevice, Land }
