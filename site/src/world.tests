@@ -282,9 +282,9 @@ test "a pool at the cushion's right edge leaves its left edge dry" {
   expect state.moss.water.moisture(land.cell_at(vec2(-124, -20))) == :dry
 }
 
-// Any change to a habit's water shows in these figures, which are from before the dropper had
-// drops of its own.
-test "if the viewer pours nothing, each habit's first five minutes are what they always were" {
+// The figures are the living, the sum of their delays, the wakings and the water that's left. They
+// were recorded from a run, so that any change to a habit's water shows.
+test "if the viewer pours nothing, each habit's first five minutes end with the recorded figures" {
   set_time_limit(2m)
   (routine, figures) = each(
     (Routine.changeable, [2709, 136394, 30107, 2245485]),

@@ -169,17 +169,11 @@ pub fn Cushion.blot(edit self, crevice: Crevice) {
 // ## Time
 
 pub fn Cushion.tick(edit self) {
-  // No sleeper is ever lost, moved or charged, except that it wakes at the end of its delay.
-  claim every was in old @colony.bears {
-    if was.life.stage == :dormant {
-      any now in @colony.bears { is_sleeper_a_tick_later(was, now, @water) }
-    }
-  }
-
   // No tick leaves a bear that could curl out where it isn't wet.
   claim @colony.heeds(@water)
 
-  // Only the faded dead are dropped. Each other bear lives one tick in the water that's under it.
+  // Only the faded dead are dropped. Each other bear lives one tick in the water that's under it,
+  // so no sleeper is ever lost, moved or charged, except that it wakes at the end of its delay.
   spec kept = (old @colony.bears).filter(bear => not bear.life.has_faded())
   claim @colony.bears.size >= kept.size
   claim every at, was in kept {
@@ -233,10 +227,4 @@ pub fn Cushion.tick(edit self) {
   @colony.breed(@water, edit @rng)
   @earned.count(@colony.bears, @ground)
   @ticks += 1
-}
-
-spec fn is_sleeper_a_tick_later(was: Bear, now: Bear, water: Film) -> Bool {
-  now.id == was.id
-    and identical(now.body.at, was.body.at)
-    and now.life == life.after_tick(was.life, water.moisture(was.body.cell))
 }

@@ -76,7 +76,6 @@ pub fn Film.tick(edit self, ground: Land) {
   }
 
   // Water doesn't appear by itself, and some goes in every tick until there's none.
-  claim @depths.sum() <= old @depths.sum()
   claim @depths.sum() < old @depths.sum() or @depths.sum() == 0
 
   @run(ground)
