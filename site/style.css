@@ -7,6 +7,8 @@
   --paper: #121615;
   --rule: #ffffff1c;
   --smoke: #0c100fc4;
+  --leaf: #b5d977;
+  --on-leaf: #13200a;
 }
 
 body { background: var(--paper); }
@@ -32,7 +34,7 @@ canvas:focus-visible { outline: 2px solid var(--ring); outline-offset: -2px; }
 .toolbar [role="group"] { display: grid; gap: 2px; padding: 4px; border: 1px solid var(--rule); border-radius: 14px; background: var(--smoke); }
 .toolbar button { flex-direction: column; gap: 3px; height: auto; padding: 0.5rem 0.65rem; border: 0; border-radius: 10px; font-size: 0.75rem; background: none; box-shadow: none; }
 .toolbar button:hover { background: var(--rule); }
-.toolbar button[aria-pressed="true"] { color: #13200a; background: #b5d977; }
+.toolbar button[aria-pressed="true"] { color: var(--on-leaf); background: var(--leaf); }
 .toolbar svg { width: 1.25rem; height: 1.25rem; }
 
 .hint { position: absolute; bottom: 1rem; left: 1rem; max-width: 14rem; margin: 0; color: #d8ded6; text-shadow: 0 1px 4px black; pointer-events: none; }
@@ -45,7 +47,7 @@ canvas:focus-visible { outline: 2px solid var(--ring); outline-offset: -2px; }
 .portrait dl div { display: flex; justify-content: space-between; }
 .portrait dt { font-size: inherit; color: var(--muted-foreground); }
 .portrait dd { margin: 0; font-variant-numeric: tabular-nums; }
-.doing { margin: 0; color: #b5d977; }
+.doing { margin: 0; color: var(--leaf); }
 .units { display: flex; justify-content: space-between; }
 .units i { width: 7px; height: 7px; border-radius: 50%; background: var(--rule); }
 .units .held { background: #dcd44a; }
@@ -65,7 +67,7 @@ aside h2 { margin: 0 0 0.5rem; font-size: 1.05rem; font-weight: 500; }
 
 .habits { display: flex; flex-wrap: wrap; gap: 0.3rem; }
 .habits button { flex: 1 0 auto; min-width: 26%; height: 1.9rem; min-height: 0; padding: 0 0.5rem; }
-.habits button[aria-pressed="true"] { color: #13200a; background: #b5d977; }
+.habits button[aria-pressed="true"] { color: var(--on-leaf); background: var(--leaf); }
 .habit-note { min-height: 3em; }
 
 .numbers { display: grid; grid-template-columns: repeat(4, 1fr); gap: 0; margin: 0 0 0.6rem; }
@@ -78,7 +80,7 @@ aside h2 { margin: 0 0 0.5rem; font-size: 1.05rem; font-weight: 500; }
 h2 + .scale { margin: -0.4rem 0 0.3rem; }
 
 .crevice { display: grid; grid-template-columns: 5.6rem 0.9rem 1fr 2.6rem; align-items: center; gap: 0.25rem; width: 100%; padding: 0.12rem 0; text-align: start; }
-.crevice:hover span, .crevice[aria-expanded="true"] span { color: #b5d977; }
+.crevice:hover span, .crevice[aria-expanded="true"] span { color: var(--leaf); }
 .crevice > span { white-space: nowrap; }
 .sheltered svg { display: block; width: 0.9rem; height: 0.9rem; color: #7fe9ff; }
 .history line { stroke: white; stroke-width: 2px; vector-effect: non-scaling-stroke; }
@@ -89,7 +91,7 @@ h2 + .scale { margin: -0.4rem 0 0.3rem; }
 #sheet header { display: flex; align-items: center; justify-content: space-between; }
 #sheet h2 { margin: 0; font-size: 1.2rem; outline: none; }
 #sheet h3 { margin: 0.6rem 0 0.1rem; padding-top: 0.5rem; border-top: 1px solid var(--rule); font-size: 0.95rem; font-weight: 500; }
-#sheet [role="timer"] { color: #b5d977; }
+#sheet [role="timer"] { color: var(--leaf); }
 .timers { display: grid; grid-template-columns: repeat(3, minmax(0, 1fr)); gap: 0.4rem; margin-top: 0.4rem; }
 .timers label { gap: 0.1rem; font-size: 0.8rem; }
 .timers select { width: 100%; height: 1.9rem; min-height: 0; padding-block: 0; }
@@ -114,27 +116,45 @@ aside footer { display: flex; align-items: center; justify-content: space-betwee
   .portrait { position: static; width: auto; margin: 0.75rem 1.25rem 0; }
   aside { border: 0; }
   .crevice { grid-template-columns: 6.2rem 0.9rem 1fr 2.6rem; }
-
-  /* While a sheet is open, the moss stays at the top, and the rest scrolls under it. */
-  main:has(#sheet) { --moss: min(104vw, 42dvh); --pinned: var(--moss); }
-  main:has(#sheet) aside * { scroll-margin-top: var(--pinned); }
-  main:has(#sheet) .bench { display: contents; }
-  main:has(#sheet) .stage { position: sticky; top: 0; z-index: 5; height: var(--moss); }
-
-  /* The card is then one line, along the top or the bottom of the picture. */
-  main:has(#sheet) .portrait { --height: 2rem; position: fixed; inset: 0.25rem 0.5rem auto; z-index: 6; display: flex; align-items: center; gap: 0.75rem; max-width: 24rem; height: var(--height); margin: 0 auto; padding: 0 0 0 0.75rem; font-size: 0.85rem; white-space: nowrap; }
-  main:has(#sheet) .portrait.low { top: calc(var(--moss) - var(--height) - 0.25rem); }
-  main:has(#sheet) .portrait :is(h2, dl div + div, .units, .waking) { display: none; }
-  main:has(#sheet) .portrait header { order: 1; }
-  main:has(#sheet) .portrait header button { height: var(--height); min-height: 0; }
-  main:has(#sheet) .portrait dl div { gap: 0.3rem; }
-  main:has(#sheet) .doing { flex: 1; }
 }
 
-@media (max-width: 760px) and (min-height: 640px) {
-  /* The moss leaves room for the toolbar and all of the sheet. */
-  main:has(#sheet) { --moss: min(104vw, 42dvh, 100dvh - 26rem); --pinned: calc(var(--moss) + 5.4rem); }
-  main:has(#sheet) .toolbar { position: sticky; top: var(--moss); z-index: 5; }
+/* While a sheet is open on a phone, the moss stays at the top, and the rest scrolls under it.
+   --moss is the picture's height, and --pinned is that of all that stays. */
+@media (max-width: 760px) {
+  main:has(#sheet) {
+    --moss: min(104vw, 42dvh);
+    --pinned: var(--moss);
+
+    & aside * { scroll-margin-top: var(--pinned); }
+    & .bench { display: contents; }
+    & .stage { position: sticky; top: 0; z-index: 5; height: var(--moss); }
+
+    /* The card is then one line, along the top or the bottom of the picture. */
+    & .portrait {
+      --height: 2rem;
+      position: fixed; inset: 0.25rem 0.5rem auto; z-index: 6; max-width: 24rem; height: var(--height); margin: 0 auto;
+      display: flex; align-items: center; gap: 0.75rem; padding: 0 0 0 0.75rem; font-size: 0.85rem; white-space: nowrap;
+
+      &.low { top: calc(var(--moss) - var(--height) - 0.25rem); }
+      & :is(h2, dl div + div, .units, .waking) { display: none; }
+      & header { order: 1; }
+      & header button { height: var(--height); min-height: 0; }
+      & dl div { gap: 0.3rem; }
+      & .doing { flex: 1; }
+    }
+
+    /* On a screen that's tall enough, the toolbar stays too, and the moss leaves room for it and all
+       of the sheet. Their heights were measured, at 5.3rem and 19.7rem, and the sheet gets a margin.
+       layout.tests fails if the sheet no longer fits. */
+    @media (min-height: 640px) {
+      --toolbar-room: 5.4rem;
+      --sheet-room: 20.6rem;
+      --moss: min(104vw, 42dvh, 100dvh - var(--toolbar-room) - var(--sheet-room));
+      --pinned: calc(var(--moss) + var(--toolbar-room));
+
+      & .toolbar { position: sticky; top: var(--moss); z-index: 5; }
+    }
+  }
 }
 
 /* The card has to fit in half of the picture. */
