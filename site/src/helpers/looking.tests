@@ -1,4 +1,9 @@
 // Helpers for the tests that open the page and look at its picture.
+//
+// Every test that opens a Viewer begins with `set_time_limit(12m)`. Stet allows a run 30 seconds,
+// but these run thousands of bears in Chromium, on a GPU that's drawn in software. The slowest take
+// about three minutes on a busy machine, so twelve leaves room for a slower one. Stet only takes
+// the limit as a literal in the test's own block, so it can't be set once here.
 import shading { Vec2, vec2 }
 import test_tabs { BrowserTab, TestColor, css, open_blank_tab, wait }
 import ../magnifier

@@ -13,7 +13,6 @@ test "on a phone the page fits" {
 }
 
 test "Help opens at its top, even in a window that's too short for it" {
-  set_time_limit(12m)
   tab = open_tab("/")
   tab.resize(844, 390)
   tab.click("Help")
