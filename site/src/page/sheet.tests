@@ -1,6 +1,8 @@
 import test_tabs { css, open_tab, wait }
 import ../helpers/looking { Viewer }
-import ../helpers/reading { headcount, number_in, row, sheet_lines, wait_for_clock }
+import ../helpers/reading {
+  Headcount, headcount, last_spell, number_in, row, sheet_lines, wait_for_clock,
+}
 
 with test_tabs
 
@@ -57,4 +59,26 @@ test "opening the sheets changes nothing, and at five minutes they say what waki
   }
 
   expect dried_out == 2117
+}
+
+test "README.md's example comes out as written, however long the reader takes between steps" {
+  set_time_limit(12m)
+
+  // The page's first drop falls at 0:03, and its first mist is still crossing at 0:13.
+  delay = each(0s, 4.3s, 13.1s)
+  tab = Viewer.new().tab
+  for button in ["None", "New cushion"] {
+    wait(delay)
+    tab.click(button)
+  }
+
+  wait(delay)
+  expect headcount(tab) == Headcount { asleep: 2600 }
+  for (crevice, later, spell) in [(Crevice.nick, 5s, 4.5), (Crevice.well, 11s, 10.1)] {
+    tab.click(row(crevice))
+    wait(delay)
+    tab.press("u")
+    wait(later)
+    expect last_spell(tab) == spell
+  }
 }
